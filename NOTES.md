@@ -1,0 +1,14 @@
+# Notes
+
+## Open questions
+- **What is "the full lockout"?** Here it's a set time, 250 ms by default, that runs from the early press. Opening the buzzers doesn't shorten it, and another early press starts it again. It could also mean sitting out the whole question.
+- **Who gets the doubt at a boundary?** A press is only timed to within 150 ns. One that may have come after the buzzers opened, or before the clock ran out, counts. One that may have come inside a lockout doesn't, so that no lockout is ever short.
+- **What follows a tie?** The spec only declares one. Here the clock stops, and the host chooses which of the tied podiums answers, by whatever tie-break the show uses.
+
+## Rules that must always hold
+1. If I pressed first and was allowed to, nobody beats me, wherever my podium is on the chain.
+2. If two of us pressed within the timing uncertainty of each other, it's a tie.
+3. If I press early, I serve the whole lockout.
+4. Undoing a ruling puts back the scores and the remaining time exactly.
+5. Every press is settled, and in the evidence log, within one video frame.
+6. One press counts once, from its first contact, however the button bounces.
