@@ -1,0 +1,86 @@
+// The hardware on the studio floor: cables, buttons and a daisy chain of shift registers.
+//
+// Pulses and bits travel away from the desk, and the last podium sends the bits back. The real
+// delays and press times are private to this module, so the desk can only go by what it measures.
+import ./podium { DebounceMs, Latch, Podium }
+import ./timing
+
+pub const register_bits = 16
+
+// A button's contacts closing or opening.
+pub data Edge { at: Int, is_closed: Bool }
+
+// A podium, its real delay from the desk, and the edges that no scan has reached yet.
+type Link { delay: Int, latch: Latch = Latch(), edges: Deque<Edge> = Deque() }
+
+pub type Chain {
+  links: List<Link>,
+  debounce_ms: DebounceMs,
+
+  // Moving every bit on every tick would take quadratic time. So the registers stay as they were
+  // loaded, and this counts the bits that are still in the chain.
+  registers: List<u16>,
+  bits_left: Size = 0,
+}
+
+// Each cable's delay is from the podium before it, or from the desk.
+pub fn Chain.new(cables: [u32], debounce_ms: DebounceMs) -> Chain {
+  var links = List<Link>(), delay = 0
+  for cable in cables {
+    delay += cable
+    links.push(Link { delay })
+  }
+
+  Chain { links, debounce_ms, registers: List.filled(cables.size, u16(0)) }
+}
+
+pub fn Chain.podium_count(self) -> Size { @links.size }
+
+// Whether an edge at this time would keep a button's edges in order.
+pub fn Chain.is_in_order(self, podium: Podium, at: Int) -> Bool {
+  last = @links[podium].edges.last() else return true
+  last.at <= at
+}
+
+pub fn Chain.add_edge(edit self, podium: Podium, edge: Edge) {
+  require @is_in_order(podium, edge.at)
+
+  @links[podium].edges.push_back(edge)
+}
+
+// Whether a podium's answer to a ping has reached the desk, this many ticks after it was sent.
+pub fn Chain.has_echoed(self, podium: Podium, ticks: u32) -> Bool {
+  2 * @links[podium].delay < Int(ticks) * timing.tick
+}
+
+// Sends a pulse that loads each podium's shift register as it passes.
+pub fn Chain.load(edit self, sent_at: Int) {
+  for podium, edit link in @links {
+    link.run_until(sent_at + link.delay, @debounce_ms)
+    @registers[podium] = link.latch.unload()
+  }
+
+  @bits_left = @registers.size * register_bits
+}
+
+fn Link.run_until(edit self, end: Int, debounce_ms: DebounceMs) {
+  while @edges.first() is some(edge) and edge.at < end {
+    if edge.is_closed {
+      @latch.close(timing.stamp_at(edge.at, @delay), debounce_ms)
+    } else {
+      @latch.open()
+    }
+
+    @edges.pop_front()
+  }
+}
+
+// Steps the chain by one tick, and returns the bit that leaves its end. The last podium's top bit
+// comes first, and zeros follow the first podium's bottom bit.
+pub fn Chain.shift(edit self) -> u16 {
+  claim result <= 1
+
+  if @bits_left == 0 { return 0 }
+  @bits_left -= 1
+  (@registers[@bits_left / register_bits] >> (@bits_left % register_bits)) & 1
+}
