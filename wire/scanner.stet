@@ -1,0 +1,92 @@
+// The desk's end of the chain. It measures each podium's delay, and turns scans into timed presses.
+import ./chain { Chain, register_bits }
+import ./podium { Podium, scan_period, stamp_in }
+import ./timing { Nanos, Stamp, tick }
+
+// One scan's bits have to leave the registers before the next scan loads them.
+pub const max_podiums = scan_period / (register_bits * tick)
+
+// `at` is the measured time. The real press came before it, by at most the timing uncertainty.
+pub data Press { podium: Podium, at: Int, stamp: Stamp }
+
+pub type BadChain = no_podiums | too_many_podiums | too_slow
+
+BadChain is Shown {
+  fn text(self) -> Text {
+    match self {
+      :no_podiums => "the chain has no podiums"
+      :too_many_podiums => "a scan has room for only {max_podiums} podiums"
+      :too_slow => "the chain can't settle a press within one video frame"
+    }
+  }
+}
+
+pub type Scanner {
+  // How long each podium's echo took, in ticks.
+  round_trips: List<u32>,
+
+  // The time from sending a load pulse to having the scan's last bit.
+  readout_time: Int,
+  next_scan_at: Int,
+}
+
+// Measures a chain, and refuses it if a press could take more than a frame to settle.
+pub fn Scanner.new(chain: Chain, frame: Nanos) -> Scanner fails BadChain {
+  claim if succeeds { result.settle_time() <= frame }
+
+  if chain.podium_count() == 0 { fail :no_podiums }
+  if chain.podium_count() > max_podiums { fail :too_many_podiums }
+
+  // Every podium answers the same ping, so the echoes come back in the chain's order.
+  var round_trips = List<u32>(), ticks: u32 = 0
+  for podium in 0..chain.podium_count() {
+    while not chain.has_echoed(podium, ticks + 1) {
+      if Int(ticks) * tick > frame { fail :too_slow }
+      ticks += 1
+    }
+
+    round_trips.push(ticks)
+  }
+
+  readout_time = (Int(ticks) + 1 + round_trips.size * register_bits) * tick
+
+  // The chain is already running at time 0, when older pulses are on their way to the far podiums.
+  next_scan_at = -readout_time.round_up(scan_period)
+  scanner = Scanner { round_trips, readout_time, next_scan_at }
+  if scanner.settle_time() > frame { fail :too_slow }
+  scanner
+}
+
+// Each podium's delay from the desk, as measured.
+pub fn Scanner.delays(self) -> List<Int> { @round_trips.map(timing.one_way) }
+
+// The longest that it takes, from a real press, for `settled_until` to pass its measured time.
+pub fn Scanner.settle_time(self) -> Int {
+  timing.uncertainty + timing.tie_window + scan_period + @readout_time
+}
+
+// Every press up to this time has been collected, and so has every press that could tie with one.
+// Later presses from far podiums may have come in too, ahead of earlier ones from near podiums.
+pub fn Scanner.settled_until(self) -> Int { @next_scan_at - scan_period - timing.tie_window }
+
+// Runs every scan that's back by `now`, and passes on the presses in the order that they arrive.
+pub fn Scanner.run_until(edit self, edit chain: Chain, now: Nanos, collect: fn(Press)) {
+  claim @settled_until() >= now - @settle_time() + timing.uncertainty
+
+  while @next_scan_at + @readout_time <= now {
+    chain.load(@next_scan_at)
+    for podium, round_trip in reverse @round_trips {
+      stamp = stamp_in(read_register(edit chain)) else continue
+      at = timing.measured_time(stamp, @next_scan_at / tick, round_trip)
+      collect(Press { podium, at, stamp })
+    }
+
+    @next_scan_at += scan_period
+  }
+}
+
+fn read_register(edit chain: Chain) -> u16 {
+  var register: u16 = 0
+  for _ in 0..register_bits { register = (register << 1) | chain.shift() }
+  register
+}
