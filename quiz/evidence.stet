@@ -1,0 +1,18 @@
+// The evidence log: every press and command, and what came of it.
+import ../wire/scanner { Press }
+import ./board { Command }
+
+// Why a press didn't win.
+pub type Rejection =
+  | closed       // No question was open.
+  | beaten(Int)  // It came this long after the first eligible press.
+
+pub type Event =
+  | won(Press)
+  | tied(List<Press>)
+  | rejected(Press, Rejection)
+  | time_up
+  | obeyed(Command, Int)  // The number is what the countdown showed afterward.
+  | refused(Command)
+
+pub data Entry { at: Int, event: Event }

@@ -1,0 +1,83 @@
+// Decides what each press and command means. It has to be given them in order of time.
+import ../wire/scanner { Press }
+import ../wire/timing { is_tie, uncertainty }
+import ./board { Board, Buzz, Command }
+import ./evidence { Entry, Event, Rejection }
+
+pub type Referee { pub readonly board: Board, pub readonly log: List<Entry> = [] }
+
+pub fn Referee.new() -> Referee { Referee { board: Board {} } }
+
+// Ends the question if its time has run out. That waits for the timing uncertainty, since a press
+// that was really in time can be measured as that much later.
+pub fn Referee.pass_time(edit self, now: Int) {
+  if @board.phase is :open(deadline) and now >= deadline + uncertainty {
+    @record(deadline + uncertainty, :time_up)
+    @board.stop_clock(now, :idle)
+  }
+}
+
+pub fn Referee.command(edit self, command: Command, now: Int) {
+  if @board.obey(command, now) {
+    @record(now, :obeyed(command, @board.time_left(now)))
+  } else {
+    @record(now, :refused(command))
+  }
+}
+
+// Why a press can't win, or none if it's eligible.
+pub fn Referee.rejection(self, press: Press) -> Rejection? {
+  earliest = press.at - uncertainty
+  match @board.phase {
+    :idle | :reading => :closed
+    :buzzed(buzz) => :beaten(press.at - buzz.at)
+    :open(deadline) if earliest >= deadline => :closed
+    :open(_) => none
+  }
+}
+
+pub spec fn is_in_time_order(presses: [Press]) -> Bool {
+  every later in 0..presses.size {
+    every earlier in 0..later { presses[earlier].at <= presses[later].at }
+  }
+}
+
+// Judges the first of the waiting presses, together with its close rivals if it's eligible.
+// Returns how many presses it judged.
+pub fn Referee.judge(edit self, waiting: [Press]) -> Size {
+  require waiting.size > 0
+
+  claim 1 <= result <= waiting.size
+
+  // The contenders are exactly the eligible presses that can't be told from the first.
+  claim if is_in_time_order(waiting) and (old self).rejection(waiting[0]) is none {
+    @board.phase is :buzzed(buzz) and every press: Press {
+      buzz.contenders.has(press)
+        == (waiting.has(press)
+          and press.at < waiting[0].at + 300
+          and (old self).rejection(press) is none)
+    }
+  }
+
+  first = waiting[0]
+  if @rejection(first) is some(rejection) {
+    @record(first.at, :rejected(first, rejection))
+    return 1
+  }
+
+  size = waiting.find_where(press => not is_tie(first.at, press.at)) else waiting.size
+  @settle_race(waiting[..size], first.at)
+  size
+}
+
+fn Referee.settle_race(edit self, race: [Press], at: Int) {
+  contenders = race.filter(press => @rejection(press) is none)
+  @record(at, if contenders is [winner] { :won(winner) } else { :tied(contenders) })
+  for press in race {
+    if @rejection(press) is some(rejection) { @record(at, :rejected(press, rejection)) }
+  }
+
+  @board.stop_clock(at, :buzzed(Buzz(at, contenders)))
+}
+
+fn Referee.record(edit self, at: Int, take event: Event) { @log.push(Entry { at, event }) }

@@ -1,0 +1,58 @@
+import ./board { Question }
+
+const question = Question { time: 50_000 }
+
+fn press(podium: Size, at: Int) -> Press { Press { podium, at, stamp: 0 } }
+
+fn reading() -> Referee {
+  var referee = Referee()
+  referee.command(:ask(question), 0)
+  referee
+}
+
+// The buzzers opened at 10,000, so the countdown ends at 60,000.
+fn opened() -> Referee {
+  var referee = reading()
+  referee.command(:open, 10_000)
+  referee
+}
+
+fn Referee.last_event(self) -> Event { @log[@log.size - 1].event }
+
+test "the first press wins and stops the clock, and the next is told its margin" {
+  var referee = opened()
+  expect referee.judge([press(2, 20_000), press(0, 20_300)]) == 1
+  expect referee.last_event() == :won(press(2, 20_000))
+  expect referee.judge([press(0, 20_300)]) == 1
+  expect referee.last_event() == :rejected(press(0, 20_300), :beaten(300))
+  expect referee.board.time_left(999_999) == 40_000
+}
+
+test "a tie is measured from the first press, and doesn't chain on to later ones" {
+  var referee = opened()
+  expect referee.judge([press(2, 20_000), press(0, 20_250), press(1, 20_500)]) == 2
+  expect referee.last_event() == :tied([press(2, 20_000), press(0, 20_250)])
+  expect referee.board.phase is :buzzed(Buzz { answering: none, .. })
+}
+
+test "a press that may have beaten the clock wins, and one that can't have doesn't tie with it" {
+  var referee = opened()
+  referee.pass_time(60_100)
+  expect referee.judge([press(0, 60_100), press(1, 60_150)]) == 2
+  expect referee.log.last_items(2).map(entry => entry.event)
+    == [:won(press(0, 60_100)), :rejected(press(1, 60_150), :closed)]
+}
+
+test "the question ends when nobody presses in time" {
+  var referee = opened()
+  referee.pass_time(each(60_150, 999_999))
+  expect referee.log.last() == Entry { at: 60_150, event: :time_up }
+  expect referee.board.phase == :idle and referee.board.time_left(999_999) == 0
+}
+
+test "a command out of turn is logged as refused" {
+  var referee = opened()
+  command = each(Command.open, :ask(question))
+  referee.command(command, 11_000)
+  expect referee.last_event() == :refused(command) and referee.board == opened().board
+}
