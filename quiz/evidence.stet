@@ -1,4 +1,5 @@
 // The evidence log: every press and command, and what came of it.
+import ../wire/podium { Podium }
 import ../wire/scanner { Press }
 import ./board { Command }
 
@@ -8,6 +9,7 @@ pub type Rejection =
   | beaten(Int)  // It came this long after the first eligible press.
 
 pub type Event =
+  | measured(Podium, Int)  // The number is the podium's delay from the desk.
   | won(Press)
   | tied(List<Press>)
   | rejected(Press, Rejection)

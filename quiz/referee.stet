@@ -6,7 +6,12 @@ import ./evidence { Entry, Event, Rejection }
 
 pub type Referee { pub readonly board: Board, pub readonly log: List<Entry> = [] }
 
-pub fn Referee.new() -> Referee { Referee { board: Board {} } }
+// The log begins with each podium's measured delay.
+pub fn Referee.new(delays: [Int]) -> Referee {
+  var referee = Referee { board: Board {} }
+  for podium, delay in delays { referee.record(0, :measured(podium, delay)) }
+  referee
+}
 
 // Ends the question if its time has run out. That waits for the timing uncertainty, since a press
 // that was really in time can be measured as that much later.

@@ -5,7 +5,7 @@ const question = Question { time: 50_000 }
 fn press(podium: Size, at: Int) -> Press { Press { podium, at, stamp: 0 } }
 
 fn reading() -> Referee {
-  var referee = Referee()
+  var referee = Referee([0, 0, 0])
   referee.command(:ask(question), 0)
   referee
 }

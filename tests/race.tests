@@ -1,0 +1,102 @@
+// Races through the whole package, judged by when the buttons were really pressed.
+import buzzer { Bounce, Settings, Studio, microsecond, millisecond, second }
+import ./helpers { leaders, question, rejections, studio_with_question }
+
+const frame = second / 60
+
+type Cable = u32 where it <= 1_300_000
+type Lag = Int where 0 <= it <= 700
+type Bounces = List<(u16, u16)> where it.size <= 8
+data Racer { cable: Cable, lag: Lag, bounces: Bounces }
+type Racers = List<Racer> where 1 <= it.size <= 6
+
+test "on any chain the earliest press leads and close ones tie, within a frame" (
+  racers: Racers,
+  scan: u8,
+) {
+  var studio = studio_with_question(racers.map(racer => u32(racer.cable)))
+
+  // The race straddles a load pulse or a counter's wrap, at the desk or at the first podium.
+  boundary = each((1001 + Int(scan)) * millisecond, (306 + Int(scan)) * 3_276_800)
+  start = boundary + each(0, Int(racers[0].cable)) - 350
+  for podium, racer in racers {
+    bounces = racer.bounces.map(((closed, open)) => Bounce { closed, open: Int(open) * 300 })
+    studio.press(podium, start + racer.lag, bounces)
+  }
+
+  best = racers.map(racer => racer.lag).min() else panic("a race has racers")
+  expect studio.settle_time() <= frame
+  studio.advance(start + best + studio.settle_time())
+  verdict = leaders(studio.log())
+  for podium, racer in racers {
+    if racer.lag <= best + 150 { expect verdict.has(podium) }
+    if racer.lag >= best + 450 { expect not verdict.has(podium) }
+  }
+
+  studio.advance(2 * second)
+  expect leaders(studio.log()) == verdict
+  losers = rejections(studio.log()).map(rejection => rejection.0)
+  expect (verdict + losers).sorted() == List.filled_by(racers.size, podium => podium)
+}
+
+test "a lead of a microsecond wins from any seat, though the cable takes far longer" {
+  winner = each(0..3)
+  var studio = studio_with_question([100, 2_000_000, 3_000_000])
+  for podium in 0..3 {
+    studio.press(podium, if podium == winner { 2 * second } else { 2 * second + microsecond })
+  }
+
+  studio.advance(2 * second + frame)
+  expect leaders(studio.log()) == [winner]
+}
+
+test "a press that's still in the cable when the clock runs out wins" {
+  var studio = studio_with_question([100, 5_000_000])
+  studio.press(1, 6 * second - 1)
+  studio.press(0, 6 * second + 150)
+  for step in 0..20 { studio.advance(6 * second + step * millisecond) }
+  expect leaders(studio.log()) == [1]
+  expect not studio.log().any(entry => entry.event is :time_up)
+}
+
+test "a press in the studio's first nanosecond counts" {
+  var studio = Studio([5_000_000])
+  studio.command(:ask(question), 0)
+  studio.command(:open, 0)
+  studio.press(0, 0)
+  studio.advance(frame)
+  expect leaders(studio.log()) == [0]
+}
+
+test "a break of 20 ms is a bounce, and one of 21 ms is a new press" (phase: u32) {
+  gap_ms = each(20, 21)
+  start = Int(phase) % millisecond
+  var studio = Studio([700])
+  studio.press(0, start, [Bounce { closed: microsecond, open: gap_ms * millisecond }])
+  studio.advance(100 * millisecond)
+  expect rejections(studio.log()).size == if gap_ms == 20 { 1 } else { 2 }
+}
+
+test "a chain that's too slow for one frame rate can suit a lower one" {
+  expect Studio([10_000_000]) fails :too_slow
+  expect Studio([10_000_000], Settings { frames_per_second: 25 }) succeeds
+}
+
+test "bad input is refused, and leaves no trace" {
+  var studio = studio_with_question()
+  studio.press(0, 3 * second)
+  studio.advance(100)
+  expect studio.press(3, second) fails :no_such_podium
+  expect studio.contact(1, 99, true) fails :in_the_past
+  expect studio.press(0, 2 * second) fails :out_of_order
+  expect studio.press(1, 2 * second, hold: 1 << 61) fails :too_far_ahead
+  expect studio.command(:open, 99) fails :in_the_past
+  expect studio.command(:open, second - 1) fails :out_of_order
+  expect studio.advance(99) fails :in_the_past
+
+  var untouched = studio_with_question()
+  untouched.press(0, 3 * second)
+  untouched.advance(4 * second)
+  studio.advance(4 * second)
+  expect studio.log() == untouched.log()
+}
