@@ -36,7 +36,11 @@ pub type Rejection = evidence.Rejection
 
 pub type FrameRate = u16 where it >= 1
 
-pub data Settings { frames_per_second: FrameRate = 60, debounce_ms: DebounceMs = 20 }
+pub data Settings {
+  frames_per_second: FrameRate = 60,
+  debounce_ms: DebounceMs = 20,
+  lockout: Nanos = 250 * millisecond,
+}
 
 // A button's contacts touch for `closed`, and then fly apart for `open`.
 pub data Bounce { closed: Nanos, open: Nanos }
@@ -68,7 +72,7 @@ pub type Studio {
 pub fn Studio.new(cables: [u32], settings: Settings = Settings {}) -> Studio fails BadChain {
   chain = Chain(cables, settings.debounce_ms)
   scanner = scanning.Scanner(chain, second / Int(settings.frames_per_second))
-  referee = Referee(scanner.delays())
+  referee = Referee(scanner.delays(), settings.lockout)
   Studio { chain, scanner, referee }
 }
 

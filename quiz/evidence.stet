@@ -5,8 +5,10 @@ import ./board { Command }
 
 // Why a press didn't win.
 pub type Rejection =
-  | closed       // No question was open.
-  | beaten(Int)  // It came this long after the first eligible press.
+  | closed           // No question was open.
+  | early(Int)       // The buzzers weren't open yet, so the podium is locked out until this time.
+  | locked_out(Int)  // The podium was serving a lockout that ends at this time.
+  | beaten(Int)      // It came this long after the first eligible press.
 
 pub type Event =
   | measured(Podium, Int)  // The number is the podium's delay from the desk.

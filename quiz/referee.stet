@@ -1,14 +1,23 @@
 // Decides what each press and command means. It has to be given them in order of time.
+import ../wire/podium { Podium }
 import ../wire/scanner { Press }
-import ../wire/timing { is_tie, uncertainty }
+import ../wire/timing { Nanos, is_tie, uncertainty }
 import ./board { Board, Buzz, Command }
 import ./evidence { Entry, Event, Rejection }
 
-pub type Referee { pub readonly board: Board, pub readonly log: List<Entry> = [] }
+pub type Referee {
+  pub readonly board: Board,
+  pub readonly log: List<Entry> = [],
+  pub readonly lockout: Nanos,
+
+  // When each podium's latest lockout ends, if it has had one.
+  pub readonly locked_until: List<Int?>,
+}
 
 // The log begins with each podium's measured delay.
-pub fn Referee.new(delays: [Int]) -> Referee {
-  var referee = Referee { board: Board {} }
+pub fn Referee.new(delays: [Int], lockout: Nanos) -> Referee {
+  locked_until = List<Int?>.filled(delays.size, none)
+  var referee = Referee { board: Board {}, lockout, locked_until }
   for podium, delay in delays { referee.record(0, :measured(podium, delay)) }
   referee
 }
@@ -16,6 +25,8 @@ pub fn Referee.new(delays: [Int]) -> Referee {
 // Ends the question if its time has run out. That waits for the timing uncertainty, since a press
 // that was really in time can be measured as that much later.
 pub fn Referee.pass_time(edit self, now: Int) {
+  claim @locked_until == old @locked_until
+
   if @board.phase is :open(deadline) and now >= deadline + uncertainty {
     @record(deadline + uncertainty, :time_up)
     @board.stop_clock(now, :idle)
@@ -23,6 +34,9 @@ pub fn Referee.pass_time(edit self, now: Int) {
 }
 
 pub fn Referee.command(edit self, command: Command, now: Int) {
+  // Nothing that the host does lifts a lockout.
+  claim @locked_until == old @locked_until
+
   if @board.obey(command, now) {
     @record(now, :obeyed(command, @board.time_left(now)))
   } else {
@@ -30,11 +44,22 @@ pub fn Referee.command(edit self, command: Command, now: Int) {
   }
 }
 
+pub fn Referee.is_locked_out(self, podium: Podium, time: Int) -> Bool {
+  @locked_until[podium] is some(until) and time < until
+}
+
 // Why a press can't win, or none if it's eligible.
 pub fn Referee.rejection(self, press: Press) -> Rejection? {
+  claim (result is none)
+    == (@board.phase is :open(deadline)
+      and press.at - 150 < deadline
+      and not @is_locked_out(press.podium, press.at - 150))
+
   earliest = press.at - uncertainty
   match @board.phase {
-    :idle | :reading => :closed
+    :idle => :closed
+    :reading => :early(press.at + @lockout)
+    _ if @locked_until[press.podium] is some(until) and earliest < until => :locked_out(until)
     :buzzed(buzz) => :beaten(press.at - buzz.at)
     :open(deadline) if earliest >= deadline => :closed
     :open(_) => none
@@ -64,8 +89,21 @@ pub fn Referee.judge(edit self, waiting: [Press]) -> Size {
     }
   }
 
+  // An early press starts a whole lockout for its podium, and no other press changes any.
+  claim @locked_until.size == old @locked_until.size
+  claim every podium, until in @locked_until {
+    if old @board.phase is :reading and podium == waiting[0].podium {
+      until is some(end) and end == waiting[0].at + @lockout
+    } else {
+      until == (old @locked_until)[podium]
+    }
+  }
+
+  claim if (old self).rejection(waiting[0]) is not none { @board == old @board }
+
   first = waiting[0]
   if @rejection(first) is some(rejection) {
+    if rejection is :early(until) { @locked_until[first.podium] = until }
     @record(first.at, :rejected(first, rejection))
     return 1
   }

@@ -5,7 +5,7 @@ const question = Question { time: 50_000 }
 fn press(podium: Size, at: Int) -> Press { Press { podium, at, stamp: 0 } }
 
 fn reading() -> Referee {
-  var referee = Referee([0, 0, 0])
+  var referee = Referee([0, 0, 0], 5000)
   referee.command(:ask(question), 0)
   referee
 }
@@ -55,4 +55,15 @@ test "a command out of turn is logged as refused" {
   command = each(Command.open, :ask(question))
   referee.command(command, 11_000)
   expect referee.last_event() == :refused(command) and referee.board == opened().board
+}
+
+test "a locked-out press neither wins nor ties, whichever side of the winner it falls" {
+  var referee = reading()
+  _ = referee.judge([press(0, 9000)])
+  referee.command(:open, 10_000)
+  waiting = each([press(0, 11_000), press(1, 11_050)], [press(1, 11_050), press(0, 11_100)])
+  var judged = 0
+  while judged < 2 { judged += referee.judge(waiting[judged..]) }
+  expect referee.log.any(entry => entry.event == :won(press(1, 11_050)))
+  expect referee.log.any(entry => entry.event is :rejected(_, :locked_out(14_000)))
 }

@@ -1,0 +1,42 @@
+import buzzer { microsecond, millisecond, second }
+import ./helpers { leaders, rejections, studio_with_question }
+
+const lockout = 250 * millisecond
+
+type Cable = u32 where it <= 7_000_000
+type Lead = Int where 150 <= it <= 200_000_000
+
+test "an early press costs the whole lockout and no more" (cable: Cable, lead: Lead) {
+  early = second - lead
+  is_served = each(false, true)
+  var studio = studio_with_question([u32(cable)])
+  studio.press(0, early)
+  studio.press(0, early + lockout + if is_served { 300 } else { -1 })
+  studio.advance(2 * second)
+  expect rejections(studio.log())[0].1 is :early(_)
+  expect leaders(studio.log()).has(0) == is_served
+}
+
+test "a press just as the buzzers open isn't early" (cable: Cable) {
+  var studio = studio_with_question([u32(cable)])
+  studio.press(0, second)
+  studio.advance(2 * second)
+  expect leaders(studio.log()) == [0]
+}
+
+test "a second early press starts the lockout again, but a press during it doesn't" {
+  var studio = studio_with_question()
+  for at_ms in [800, 900, 1090, 1151] { studio.press(2, at_ms * millisecond) }
+  studio.advance(2 * second)
+  expect rejections(studio.log())
+    == [(2, :early(1_050_000_150)), (2, :early(1_150_000_150)), (2, :locked_out(1_150_000_150))]
+  expect leaders(studio.log()) == [2]
+}
+
+test "holding the button down from before the opening never wins" {
+  var studio = studio_with_question()
+  studio.contact(0, second - microsecond, true)
+  studio.press(1, 3 * second)
+  studio.advance(4 * second)
+  expect leaders(studio.log()) == [1]
+}
