@@ -3,12 +3,16 @@ import ../wire/podium { Podium }
 import ../wire/scanner { Press }
 import ../wire/timing { Nanos }
 
-// `time` is how long the buzzers stay open in all.
-pub data Question { time: Nanos }
+// `time` is how long the buzzers stay open in all. A wrong answer loses `penalty` points.
+pub data Question { points: u32, penalty: u32 = 0, time: Nanos }
 
 pub type Command =
-  | ask(Question)  // The host starts to read a question.
-  | open           // The buzzers open, and the countdown starts.
+  | ask(Question)   // The host starts to read a question.
+  | open            // The buzzers open, and the countdown starts.
+  | choose(Podium)  // This one of the tied podiums answers.
+  | correct
+  | wrong
+  | scrap  // The question is thrown out.
 
 // The presses that won the race, and which of them is answering. In a tie, none is yet.
 pub data Buzz { at: Int, contenders: List<Press>, answering: Podium? }
@@ -20,6 +24,9 @@ pub type Phase =
   | buzzed(Buzz)
 
 pub data Board {
+  scores: List<Int>,
+  question: Question = Question { points: 0, time: 0 },
+  answered_wrong: List<Podium> = [],
   phase: Phase = :idle,
 
   // What the countdown showed when it was last set or stopped.
@@ -29,6 +36,12 @@ pub data Board {
 pub fn Buzz.new(at: Int, take contenders: List<Press>) -> Buzz {
   answering = if contenders is [only] { some(only.podium) } else { none }
   Buzz { at, contenders, answering }
+}
+
+pub fn Buzz.has(self, podium: Podium) -> Bool { @contenders.any(press => press.podium == podium) }
+
+pub fn Board.answering(self) -> Podium? {
+  if @phase is :buzzed(buzz) { buzz.answering } else { none }
 }
 
 pub fn Board.time_left(self, now: Int) -> Int {
@@ -45,16 +58,54 @@ pub fn Board.stop_clock(edit self, now: Int, take next: Phase) {
 pub fn Board.obey(edit self, command: Command, now: Int) -> Bool {
   claim result or self == old self
 
+  // Only the podium that's answering gains or loses, and only by the question's stakes.
+  claim @scores.size == old @scores.size
+  claim every podium, score in @scores {
+    score - (old @scores)[podium] == match command {
+      :correct if (old self).answering() == podium => Int(old @question.points)
+      :wrong if (old self).answering() == podium => -Int(old @question.penalty)
+      else => 0
+    }
+  }
+
   match command {
     :ask(question) => {
       if @phase is not :idle { return false }
-      self = Board { phase: :reading, stopped_clock: question.time }
+      self = Board { scores: @scores, question, phase: :reading, stopped_clock: question.time }
     }
     :open => {
       if @phase is not :reading { return false }
       @phase = :open(now + @stopped_clock)
     }
+    :choose(podium) => {
+      :buzzed(buzz) = @phase else return false
+      if buzz.answering is not none or not buzz.has(podium) { return false }
+      @phase = :buzzed(Buzz { ..buzz, answering: podium })
+    }
+    :correct => {
+      podium = @answering() else return false
+      @scores[podium] += @question.points
+      @phase = :idle
+    }
+    :wrong => {
+      :buzzed(buzz) = @phase else return false
+      podium = buzz.answering else return false
+      @scores[podium] -= @question.penalty
+      @answered_wrong.push(podium)
+      @phase = @phase_after_wrong_answer(buzz, now)
+    }
+    :scrap => {
+      if @phase is :idle { return false }
+      @stop_clock(now, :idle)
+    }
   }
 
   true
+}
+
+// The rest of a tie pressed ahead of everyone else, so they answer before the buzzers reopen.
+fn Board.phase_after_wrong_answer(self, buzz: Buzz, now: Int) -> Phase {
+  others = buzz.contenders.filter(press => press.podium != buzz.answering)
+  if not others.is_empty() { return :buzzed(Buzz(buzz.at, others)) }
+  if @answered_wrong.size == @scores.size { :idle } else { :open(now + @stopped_clock) }
 }

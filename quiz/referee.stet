@@ -17,7 +17,8 @@ pub type Referee {
 // The log begins with each podium's measured delay.
 pub fn Referee.new(delays: [Int], lockout: Nanos) -> Referee {
   locked_until = List<Int?>.filled(delays.size, none)
-  var referee = Referee { board: Board {}, lockout, locked_until }
+  board = Board { scores: List.filled(delays.size, 0) }
+  var referee = Referee { board, lockout, locked_until }
   for podium, delay in delays { referee.record(0, :measured(podium, delay)) }
   referee
 }
@@ -37,10 +38,16 @@ pub fn Referee.command(edit self, command: Command, now: Int) {
   // Nothing that the host does lifts a lockout.
   claim @locked_until == old @locked_until
 
-  if @board.obey(command, now) {
-    @record(now, :obeyed(command, @board.time_left(now)))
-  } else {
+  scores_before = @board.scores
+  if not @board.obey(command, now) {
     @record(now, :refused(command))
+    return
+  }
+
+  @record(now, :obeyed(command, @board.time_left(now)))
+  for podium, before in scores_before {
+    score = @board.scores[podium]
+    if score != before { @record(now, :scored(podium, score)) }
   }
 }
 
@@ -53,12 +60,14 @@ pub fn Referee.rejection(self, press: Press) -> Rejection? {
   claim (result is none)
     == (@board.phase is :open(deadline)
       and press.at - 150 < deadline
+      and not @board.answered_wrong.has(press.podium)
       and not @is_locked_out(press.podium, press.at - 150))
 
   earliest = press.at - uncertainty
   match @board.phase {
     :idle => :closed
     :reading => :early(press.at + @lockout)
+    _ if @board.answered_wrong.has(press.podium) => :already_answered
     _ if @locked_until[press.podium] is some(until) and earliest < until => :locked_out(until)
     :buzzed(buzz) => :beaten(press.at - buzz.at)
     :open(deadline) if earliest >= deadline => :closed

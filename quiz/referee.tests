@@ -1,6 +1,6 @@
 import ./board { Question }
 
-const question = Question { time: 50_000 }
+const question = Question { points: 10, time: 50_000 }
 
 fn press(podium: Size, at: Int) -> Press { Press { podium, at, stamp: 0 } }
 

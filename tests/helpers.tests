@@ -1,6 +1,6 @@
 import buzzer { Entry, Event, Podium, Question, Rejection, Studio, second }
 
-pub const question = Question { time: 5 * second }
+pub const question = Question { points: 10, penalty: 5, time: 5 * second }
 
 // The host starts to read at 0, and opens the buzzers at 1 s.
 pub fn studio_with_question(cables: [u32] = [500, 4000, 4000]) -> Studio {
