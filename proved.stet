@@ -1,4 +1,7 @@
 // Laws that span several calls. This file is only here for its proofs.
+import ./quiz/board { Command }
+import ./quiz/referee { Referee }
+import ./wire/scanner { Press }
 import ./wire/timing
 
 // A press as it really happened, which the desk never sees, and the scan that collected it.
@@ -39,4 +42,73 @@ pub proof fn a_lead_of_450_ns_is_never_a_tie(press: RealPress, rival: RealPress)
 
   a_press_is_timed_to_150_ns(press)
   a_press_is_timed_to_150_ns(rival)
+}
+
+// Everything that can be done to a referee.
+pub type Step = command(Command, Int) | judge(List<Press>) | pass_time(Int)
+
+// Returns true if the step was a command that was obeyed.
+fn take_step(edit referee: Referee, step: Step) -> ignorable Bool {
+  match step {
+    :command(command, now) => return referee.command(command, now)
+    :judge(waiting) => _ = referee.judge(waiting)
+    :pass_time(now) => referee.pass_time(now)
+  }
+
+  false
+}
+
+// Whatever follows a ruling, including other rulings that are undone first, its own undo is obeyed,
+// and brings back the scores and the time that was left.
+pub fn undo_is_exact(edit referee: Referee, ruling: Command, at: Int, steps: [Step]) -> Bool {
+  require ruling is :correct | :wrong | :choose(_) | :scrap
+
+  claim result
+
+  before = referee.board
+  if not referee.command(ruling, at) { return referee.board == before }
+
+  var later_rulings = 0
+  for step in steps {
+    invariant referee.can_go_back_to(before, at, later_rulings)
+
+    was_obeyed = take_step(edit referee, step)
+    if step is :command(:undo, now) {
+      if later_rulings == 0 {
+        return was_obeyed
+          and referee.board.scores == before.scores
+          and referee.board.time_left(now) == before.time_left(at)
+          and referee.board.answering() == before.answering()
+      }
+
+      later_rulings -= 1
+    } else if was_obeyed and step is :command(:correct | :wrong | :choose(_) | :scrap, _) {
+      later_rulings += 1
+    }
+  }
+
+  true
+}
+
+// Whatever follows an early press, its podium isn't eligible until the whole lockout has passed,
+// even if the next press is measured 150 ns late.
+pub fn lockout_is_served(edit referee: Referee, early: Press, steps: [Step], next: Press) -> Bool {
+  require referee.board.phase is :reading
+  require next.podium == early.podium, next.at - 150 < early.at + referee.lockout
+  require every step in steps {
+    if step is :judge(waiting) { waiting.size > 0 and waiting[0].at >= early.at }
+  }
+
+  claim result
+
+  _ = referee.judge([early])
+  for step in steps {
+    invariant referee.lockout == old referee.lockout
+    invariant early.podium < referee.locked_until.size
+    invariant referee.locked_until[early.podium] is some(end) and end >= early.at + referee.lockout
+
+    take_step(edit referee, step)
+  }
+
+  referee.rejection(next) is not none
 }

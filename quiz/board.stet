@@ -13,6 +13,14 @@ pub type Command =
   | correct
   | wrong
   | scrap  // The question is thrown out.
+  | undo   // The quiz goes back to just before the latest ruling that still stands.
+
+pub fn Command.is_ruling(self) -> Bool {
+  match self {
+    :choose(_) | :correct | :wrong | :scrap => true
+    :ask(_) | :open | :undo => false
+  }
+}
 
 // The presses that won the race, and which of them is answering. In a tie, none is yet.
 pub data Buzz { at: Int, contenders: List<Press>, answering: Podium? }
@@ -52,6 +60,11 @@ pub fn Board.time_left(self, now: Int) -> Int {
 pub fn Board.stop_clock(edit self, now: Int, take next: Phase) {
   @stopped_clock = @time_left(now)
   @phase = next
+}
+
+// Carries on as if no time had passed between `paused_at` and `now`.
+pub fn Board.resume(edit self, paused_at: Int, now: Int) {
+  if @phase is :open(_) { @phase = :open(now + @time_left(paused_at)) }
 }
 
 // Returns false if the command makes no sense in this phase.
@@ -98,6 +111,7 @@ pub fn Board.obey(edit self, command: Command, now: Int) -> Bool {
       if @phase is :idle { return false }
       @stop_clock(now, :idle)
     }
+    :undo => panic("a board has no past, so the referee does the undoing")
   }
 
   true

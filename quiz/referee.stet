@@ -5,6 +5,9 @@ import ../wire/timing { Nanos, is_tie, uncertainty }
 import ./board { Board, Buzz, Command }
 import ./evidence { Entry, Event, Rejection }
 
+// The board as it stood just before a ruling.
+data Checkpoint { board: Board, at: Int }
+
 pub type Referee {
   pub readonly board: Board,
   pub readonly log: List<Entry> = [],
@@ -12,6 +15,7 @@ pub type Referee {
 
   // When each podium's latest lockout ends, if it has had one.
   pub readonly locked_until: List<Int?>,
+  checkpoints: List<Checkpoint> = [],
 }
 
 // The log begins with each podium's measured delay.
@@ -34,14 +38,15 @@ pub fn Referee.pass_time(edit self, now: Int) {
   }
 }
 
-pub fn Referee.command(edit self, command: Command, now: Int) {
+// Returns whether the command was obeyed.
+pub fn Referee.command(edit self, command: Command, now: Int) -> ignorable Bool {
   // Nothing that the host does lifts a lockout.
   claim @locked_until == old @locked_until
 
   scores_before = @board.scores
-  if not @board.obey(command, now) {
+  if not @obey(command, now) {
     @record(now, :refused(command))
-    return
+    return false
   }
 
   @record(now, :obeyed(command, @board.time_left(now)))
@@ -49,6 +54,30 @@ pub fn Referee.command(edit self, command: Command, now: Int) {
     score = @board.scores[podium]
     if score != before { @record(now, :scored(podium, score)) }
   }
+
+  true
+}
+
+fn Referee.obey(edit self, command: Command, now: Int) -> Bool {
+  if command is :undo {
+    checkpoint = @checkpoints.pop() else return false
+    @board = checkpoint.board
+    @board.resume(checkpoint.at, now)
+    return true
+  }
+
+  checkpoint = Checkpoint { board: @board, at: now }
+  if not @board.obey(command, now) { return false }
+  if command.is_ruling() { @checkpoints.push(checkpoint) }
+  true
+}
+
+// Whether there's a checkpoint of this board and time, under this many later ones.
+pub spec fn Referee.can_go_back_to(self, board: Board, at: Int, later_rulings: Int) -> Bool {
+  index = @checkpoints.size - 1 - later_rulings
+  0 <= index < @checkpoints.size
+    and @checkpoints[index].board == board
+    and @checkpoints[index].at == at
 }
 
 pub fn Referee.is_locked_out(self, podium: Podium, time: Int) -> Bool {

@@ -1,6 +1,6 @@
 import ./board { Question }
 
-const question = Question { points: 10, time: 50_000 }
+const question = Question { points: 10, penalty: 5, time: 50_000 }
 
 fn press(podium: Size, at: Int) -> Press { Press { podium, at, stamp: 0 } }
 
@@ -66,4 +66,40 @@ test "a locked-out press neither wins nor ties, whichever side of the winner it 
   while judged < 2 { judged += referee.judge(waiting[judged..]) }
   expect referee.log.any(entry => entry.event == :won(press(1, 11_050)))
   expect referee.log.any(entry => entry.event is :rejected(_, :locked_out(14_000)))
+}
+
+test "undoing a wrong answer takes back the penalty, the time since and a later buzz" {
+  var referee = opened()
+  _ = referee.judge([press(1, 20_000)])
+  before = referee.board
+  referee.command(:wrong, 30_000)
+  if each(false, true) { _ = referee.judge([press(2, 45_000)]) }
+  referee.pass_time(500_000)
+  expect referee.command(:undo, 500_000)
+  expect referee.board == before
+  expect referee.log.last_items(2).map(entry => entry.event)
+    == [:obeyed(:undo, 40_000), :scored(1, 0)]
+}
+
+test "undoing a scrap restarts the countdown from where it was" {
+  var referee = opened()
+  referee.command(:scrap, 22_345)
+  referee.command(:undo, 900_000)
+  expect referee.board.time_left(900_000) == 37_655
+  expect referee.board.time_left(900_005) == 37_650
+}
+
+test "rulings are undone latest first, across questions, until none is left" {
+  var referee = opened()
+  _ = referee.judge([press(1, 20_000)])
+  for command in [Command.correct, :ask(question), :open] { referee.command(command, 30_000) }
+  _ = referee.judge([press(2, 31_000)])
+  referee.command(:correct, 40_000)
+  expect not referee.command(:wrong, 40_000)
+
+  expect referee.command(:undo, 50_000)
+  expect referee.board.scores == [0, 10, 0] and referee.board.time_left(50_000) == 49_000
+  expect referee.command(:undo, 50_000)
+  expect referee.board.scores == [0, 0, 0] and referee.board.time_left(50_000) == 40_000
+  expect not referee.command(:undo, 50_000)
 }
