@@ -6,6 +6,7 @@
 pub module
 
 import ./quiz/board
+import ./quiz/display
 import ./quiz/evidence
 import ./quiz/referee { Referee }
 import ./quiz/timeline { Timeline }
@@ -30,6 +31,10 @@ pub type BadChain = scanning.BadChain
 pub type Press = scanning.Press
 pub type Question = board.Question
 pub type Command = board.Command
+pub type Display = display.Display
+pub type Stage = display.Stage
+pub type Lamp = display.Lamp
+pub type Cue = display.Cue
 pub type Entry = evidence.Entry
 pub type Event = evidence.Event
 pub type Rejection = evidence.Rejection
@@ -116,12 +121,17 @@ pub fn Studio.command(edit self, command: Command, at: Nanos) fails BadInput {
   @timeline.add_command(at, command)
 }
 
-// Runs the studio up to a time. Give it all the input from before that time first.
-pub fn Studio.advance(edit self, to: Nanos) fails BadInput {
+// Runs the studio up to a time, and returns its display, which is at most `settle_time` behind.
+// Give it all the input from before that time first.
+pub fn Studio.advance(edit self, to: Nanos) -> ignorable Display fails BadInput {
   if to < @now { fail :in_the_past }
   @now = to
   @scanner.run_until(edit @chain, to, press => @timeline.add_press(press))
-  @timeline.play_until(edit @referee, @scanner.settled_until())
+
+  already_shown = @referee.log.size
+  settled_until = @scanner.settled_until()
+  @timeline.play_until(edit @referee, settled_until)
+  display.display_at(@referee, settled_until, @referee.log[already_shown..])
 }
 
 // The longest that a press or a command waits to be settled. It's never more than a video frame.
