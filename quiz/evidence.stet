@@ -1,6 +1,7 @@
 // The evidence log: every press and command, and what came of it.
 import ../wire/podium { Podium }
 import ../wire/scanner { Press }
+import ../wire/timing { second, tie_window, uncertainty }
 import ./board { Command }
 
 // Why a press didn't win.
@@ -22,3 +23,51 @@ pub type Event =
   | scored(Podium, Int)  // The number is the podium's new score.
 
 pub data Entry { at: Int, event: Event }
+
+// One line that the crew can read out.
+pub Entry is Shown {
+  fn text(self) -> Text { "{in_seconds(@at)}  {describe_event(@event)}" }
+}
+
+fn describe_event(event: Event) -> Text {
+  match event {
+    :measured(podium, delay) => "podium {podium} is {delay} ns down the chain"
+    :won(press) => "first: {describe_press(press)}"
+    :tied(presses) => "tie, under {tie_window} ns apart: {presses.map(describe_press).join("; ")}"
+    :rejected(press, rejection) => "{describe_rejection(rejection)}: {describe_press(press)}"
+    :time_up => "time is up"
+    :obeyed(command, left) => "host: {describe_command(command)}, with {in_seconds(left)} left"
+    :refused(command) => "host: {describe_command(command)}, refused as out of turn"
+    :scored(podium, score) => "podium {podium} now has {score}"
+  }
+}
+
+// Gives the span that the real press is known to lie in, and the raw stamp that it came from.
+fn describe_press(press: Press) -> Text {
+  middle = in_seconds(press.at - uncertainty / 2)
+  "podium {press.podium} at {middle} ±{uncertainty / 2} ns (stamp {press.stamp})"
+}
+
+fn describe_rejection(rejection: Rejection) -> Text {
+  match rejection {
+    :closed => "buzzers closed"
+    :early(until) => "early, so locked out until {in_seconds(until)}"
+    :locked_out(until) => "still locked out until {in_seconds(until)}"
+    :already_answered => "already answered"
+    :beaten(margin) => "beaten by {margin} ns"
+  }
+}
+
+fn describe_command(command: Command) -> Text {
+  match command {
+    :ask(question) => "ask for +{question.points}/-{question.penalty}"
+    :choose(podium) => "choose podium {podium}"
+    :open | :correct | :wrong | :scrap | :undo => "{command}"
+  }
+}
+
+// The span of a press at the studio's very start can be centered before 0.
+fn in_seconds(time: Int) -> Text {
+  sign = if time < 0 { "-" } else { "" }
+  "{sign}{time.abs() / second}.{(time.abs() % second).zero_pad(9)} s"
+}
