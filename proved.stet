@@ -51,7 +51,7 @@ pub type Step = command(Command, Int) | judge(List<Press>) | pass_time(Int)
 fn take_step(edit referee: Referee, step: Step) -> ignorable Bool {
   match step {
     :command(command, now) => return referee.command(command, now)
-    :judge(waiting) => _ = referee.judge(waiting)
+    :judge(waiting) => referee.judge(waiting)
     :pass_time(now) => referee.pass_time(now)
   }
 
@@ -101,7 +101,7 @@ pub fn lockout_is_served(edit referee: Referee, early: Press, steps: [Step], nex
 
   claim result
 
-  _ = referee.judge([early])
+  referee.judge([early])
   for step in steps {
     invariant referee.lockout == old referee.lockout
     invariant early.podium < referee.locked_until.size

@@ -98,6 +98,8 @@ pub fn Referee.rejection(self, press: Press) -> Rejection? {
     :reading => :early(press.at + @lockout)
     _ if @board.answered_wrong.has(press.podium) => :already_answered
     _ if @locked_until[press.podium] is some(until) and earliest < until => :locked_out(until)
+    // A press this close would have tied, if the clock hadn't run out between the two.
+    :buzzed(buzz) if is_tie(buzz.at, press.at) => :closed
     :buzzed(buzz) => :beaten(press.at - buzz.at)
     :open(deadline) if earliest >= deadline => :closed
     :open(_) => none
@@ -111,11 +113,12 @@ pub spec fn is_in_time_order(presses: [Press]) -> Bool {
 }
 
 // Judges the first of the waiting presses, together with its close rivals if it's eligible.
-// Returns how many presses it judged.
-pub fn Referee.judge(edit self, waiting: [Press]) -> Size {
+// Returns the presses that it judged. An ineligible rival keeps its place in line, since a command
+// may come before it.
+pub fn Referee.judge(edit self, waiting: [Press]) -> ignorable List<Press> {
   require waiting.size > 0
 
-  claim 1 <= result <= waiting.size
+  claim result.has(waiting[0])
 
   // The contenders are exactly the eligible presses that can't be told from the first.
   claim if is_in_time_order(waiting) and (old self).rejection(waiting[0]) is none {
@@ -143,22 +146,14 @@ pub fn Referee.judge(edit self, waiting: [Press]) -> Size {
   if @rejection(first) is some(rejection) {
     if rejection is :early(until) { @locked_until[first.podium] = until }
     @record(first.at, :rejected(first, rejection))
-    return 1
+    return [first]
   }
 
   size = waiting.find_where(press => not is_tie(first.at, press.at)) else waiting.size
-  @settle_race(waiting[..size], first.at)
-  size
-}
-
-fn Referee.settle_race(edit self, race: [Press], at: Int) {
-  contenders = race.filter(press => @rejection(press) is none)
-  @record(at, if contenders is [winner] { :won(winner) } else { :tied(contenders) })
-  for press in race {
-    if @rejection(press) is some(rejection) { @record(at, :rejected(press, rejection)) }
-  }
-
-  @board.stop_clock(at, :buzzed(Buzz(at, contenders)))
+  contenders = waiting[..size].filter(press => @rejection(press) is none)
+  @record(first.at, if contenders is [winner] { :won(winner) } else { :tied(contenders) })
+  @board.stop_clock(first.at, :buzzed(Buzz(first.at, contenders)))
+  contenders
 }
 
 fn Referee.record(edit self, at: Int, take event: Event) { @log.push(Entry { at, event }) }

@@ -21,16 +21,16 @@ fn Referee.last_event(self) -> Event { @log[@log.size - 1].event }
 
 test "the first press wins and stops the clock, and the next is told its margin" {
   var referee = opened()
-  expect referee.judge([press(2, 20_000), press(0, 20_300)]) == 1
+  expect referee.judge([press(2, 20_000), press(0, 20_300)]) == [press(2, 20_000)]
   expect referee.last_event() == :won(press(2, 20_000))
-  expect referee.judge([press(0, 20_300)]) == 1
+  expect referee.judge([press(0, 20_300)]) == [press(0, 20_300)]
   expect referee.last_event() == :rejected(press(0, 20_300), :beaten(300))
   expect referee.board.time_left(999_999) == 40_000
 }
 
 test "a tie is measured from the first press, and doesn't chain on to later ones" {
   var referee = opened()
-  expect referee.judge([press(2, 20_000), press(0, 20_250), press(1, 20_500)]) == 2
+  expect referee.judge([press(2, 20_000), press(0, 20_250), press(1, 20_500)]).size == 2
   expect referee.last_event() == :tied([press(2, 20_000), press(0, 20_250)])
   expect referee.board.phase is :buzzed(Buzz { answering: none, .. })
 }
@@ -38,7 +38,8 @@ test "a tie is measured from the first press, and doesn't chain on to later ones
 test "a press that may have beaten the clock wins, and one that can't have doesn't tie with it" {
   var referee = opened()
   referee.pass_time(60_100)
-  expect referee.judge([press(0, 60_100), press(1, 60_150)]) == 2
+  expect referee.judge([press(0, 60_100), press(1, 60_150)]) == [press(0, 60_100)]
+  referee.judge([press(1, 60_150)])
   expect referee.log.last_items(2).map(entry => entry.event)
     == [:won(press(0, 60_100)), :rejected(press(1, 60_150), :closed)]
 }
@@ -59,21 +60,20 @@ test "a command out of turn is logged as refused" {
 
 test "a locked-out press neither wins nor ties, whichever side of the winner it falls" {
   var referee = reading()
-  _ = referee.judge([press(0, 9000)])
+  referee.judge([press(0, 9000)])
   referee.command(:open, 10_000)
   waiting = each([press(0, 11_000), press(1, 11_050)], [press(1, 11_050), press(0, 11_100)])
-  var judged = 0
-  while judged < 2 { judged += referee.judge(waiting[judged..]) }
+  for next in 0..2 { expect referee.judge(waiting[next..]) == [waiting[next]] }
   expect referee.log.any(entry => entry.event == :won(press(1, 11_050)))
   expect referee.log.any(entry => entry.event is :rejected(_, :locked_out(14_000)))
 }
 
 test "undoing a wrong answer takes back the penalty, the time since and a later buzz" {
   var referee = opened()
-  _ = referee.judge([press(1, 20_000)])
+  referee.judge([press(1, 20_000)])
   before = referee.board
   referee.command(:wrong, 30_000)
-  if each(false, true) { _ = referee.judge([press(2, 45_000)]) }
+  if each(false, true) { referee.judge([press(2, 45_000)]) }
   referee.pass_time(500_000)
   expect referee.command(:undo, 500_000)
   expect referee.board == before
@@ -91,9 +91,9 @@ test "undoing a scrap restarts the countdown from where it was" {
 
 test "rulings are undone latest first, across questions, until none is left" {
   var referee = opened()
-  _ = referee.judge([press(1, 20_000)])
+  referee.judge([press(1, 20_000)])
   for command in [Command.correct, :ask(question), :open] { referee.command(command, 30_000) }
-  _ = referee.judge([press(2, 31_000)])
+  referee.judge([press(2, 31_000)])
   referee.command(:correct, 40_000)
   expect not referee.command(:wrong, 40_000)
 

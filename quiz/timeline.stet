@@ -35,7 +35,9 @@ pub fn Timeline.play_until(edit self, edit referee: Referee, end: Int) {
     // A press really came before its measured time, so it goes ahead of a command at that time.
     play_commands(edit @commands, edit referee, press.at - 1)
     referee.pass_time(press.at)
-    judged += referee.judge(@presses[judged..])
+    settled = referee.judge(@presses[judged..])
+    move_to_front(edit @presses[judged..], settled)
+    judged += settled.size
   }
 
   @presses.remove_range(0, judged)
@@ -48,5 +50,13 @@ fn play_commands(edit commands: Deque<TimedCommand>, edit referee: Referee, end:
     referee.pass_time(next.at)
     referee.command(next.command, next.at)
     commands.pop_front()
+  }
+}
+
+// Keeps the other presses in order.
+fn move_to_front(edit presses: [Press], chosen: [Press]) {
+  for place, press in chosen {
+    distance = presses[place..].find(press) else panic("only waiting presses are judged")
+    for at in reverse place..place + distance { presses.swap(at, at + 1) }
   }
 }

@@ -1,5 +1,5 @@
 import buzzer { microsecond, millisecond, second }
-import ./helpers { leaders, rejections, studio_with_question }
+import ./helpers { leaders, question, rejections, studio_with_question }
 
 const lockout = 250 * millisecond
 
@@ -39,4 +39,24 @@ test "holding the button down from before the opening never wins" {
   studio.press(1, 3 * second)
   studio.advance(4 * second)
   expect leaders(studio.log()) == [1]
+}
+
+test "a press is early for a new question, even inside the tie window of the old one's winner" {
+  var studio = studio_with_question()
+  studio.press(0, 900 * millisecond)
+  studio.press(1, second)
+  studio.command(:scrap, second + 150)
+  studio.command(:ask(question), second + 150)
+  studio.press(0, second + 200)
+  studio.advance(2 * second)
+  expect rejections(studio.log()) == [(0, :early(1_150_000_150)), (0, :early(1_250_000_350))]
+}
+
+test "a locked-out press between two that tie is logged once" {
+  var studio = studio_with_question()
+  studio.press(1, 900 * millisecond)
+  for podium in 0..3 { studio.press(podium, second + 100 * podium) }
+  studio.advance(2 * second)
+  expect leaders(studio.log()) == [0, 2]
+  expect rejections(studio.log()) == [(1, :early(1_150_000_150)), (1, :locked_out(1_150_000_150))]
 }
