@@ -1,5 +1,5 @@
 // Races through the whole package, judged by when the buttons were really pressed.
-import buzzer { Bounce, Settings, Studio, microsecond, millisecond, second }
+import buzzer { Bounce, Question, Settings, Studio, microsecond, millisecond, second }
 import ./helpers { leaders, question, rejections, studio_with_question }
 
 const frame = second / 60
@@ -99,4 +99,31 @@ test "bad input is refused, and leaves no trace" {
   untouched.advance(4 * second)
   studio.advance(4 * second)
   expect studio.log() == untouched.log()
+}
+
+test "a race is judged as finely after 70 years, with a button stuck down all that time" {
+  start = 70 * 365 * 86_400 * second
+  var studio = Studio([500, 4000, 4000])
+  studio.contact(1, 0, true)
+  studio.command(:ask(question), start)
+  studio.command(:open, start)
+  studio.press(0, start + 450)
+  studio.press(2, start)
+  studio.advance(1 << 61)
+  expect leaders(studio.log()) == [2]
+}
+
+test "the longest chain settles a tie of all its podiums within a frame" {
+  var studio = studio_with_question([11_000; 625])
+  for podium in 0..625 { studio.press(podium, 2 * second + podium % 151) }
+  expect studio.advance(2 * second + frame).lamps.all(lamp => lamp == :tied)
+}
+
+test "the longest lockout and countdown can start at the end of time" {
+  end = 1 << 61
+  var studio = Studio([500], Settings { lockout: end })
+  studio.command(:ask(Question { points: 1, time: end }), 0)
+  studio.press(0, end - 2 * second)
+  studio.command(:open, end - second)
+  expect studio.advance(end).lamps == [:locked_out]
 }

@@ -53,6 +53,17 @@ pub fn Chain.has_echoed(self, podium: Podium, ticks: u32) -> Bool {
   2 * @links[podium].delay < Int(ticks) * timing.tick
 }
 
+// The time, from `start` to `end`, before which load pulses would find nothing and change nothing.
+pub fn Chain.quiet_until(self, start: Int, end: Int) -> Int {
+  var until = end
+  for link in @links {
+    if link.latch.is_coming_to_rest() { return start }
+    if link.edges.first() is some(edge) { until = min(until, edge.at - link.delay) }
+  }
+
+  max(start, until)
+}
+
 // Sends a pulse that loads each podium's shift register as it passes.
 pub fn Chain.load(edit self, sent_at: Int) {
   for podium, edit link in @links {

@@ -39,11 +39,13 @@ pub fn Latch.close(edit self, stamp: Stamp, debounce_ms: DebounceMs) {
 
 pub fn Latch.open(edit self) { @is_closed = false }
 
+pub fn Latch.is_coming_to_rest(self) -> Bool { not @is_closed and @scans_to_rest > 0 }
+
 // Hands the register to a scan, and empties it.
 pub fn Latch.unload(edit self) -> u16 {
   claim result == old @register and stamp_in(@register) is none
 
-  if not @is_closed and @scans_to_rest > 0 { @scans_to_rest -= 1 }
+  if @is_coming_to_rest() { @scans_to_rest -= 1 }
   replace(edit @register, 0)
 }
 

@@ -74,6 +74,10 @@ pub fn Scanner.run_until(edit self, edit chain: Chain, now: Nanos, collect: fn(P
   claim @settled_until() >= now - @settle_time() + timing.uncertainty
 
   while @next_scan_at + @readout_time <= now {
+    // Real hardware would run the empty scans too. Skipping them makes a quiet hour cost nothing.
+    quiet_until = chain.quiet_until(@next_scan_at, now - @readout_time)
+    @next_scan_at = quiet_until.round_down(scan_period)
+
     chain.load(@next_scan_at)
     for podium, round_trip in reverse @round_trips {
       stamp = stamp_in(read_register(edit chain)) else continue
