@@ -130,6 +130,12 @@ pub fn Referee.judge(edit self, waiting: [Press]) -> ignorable List<Press> {
     }
   }
 
+  // A lone contender gets to answer, and in a tie nobody does yet.
+  claim if (old self).rejection(waiting[0]) is none {
+    @board.phase is :buzzed(buzz)
+      and buzz.answering == if buzz.contenders.size == 1 { some(waiting[0].podium) } else { none }
+  }
+
   // An early press starts a whole lockout for its podium, and no other press changes any.
   claim @locked_until.size == old @locked_until.size
   claim every podium, until in @locked_until {

@@ -42,6 +42,7 @@ test "running out of time sounds once, and a refused command is shown once" {
   display = studio.advance(7 * second)
   expect display.cues == [:open, :time_up] and display.refused == [:correct]
   expect display.time_left == 0
+  expect "{display}".ends_with("*open* *time_up* (refused: correct)")
   expect studio.advance(7 * second) == Display { ..display, cues: [], refused: [] }
 }
 

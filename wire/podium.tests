@@ -1,3 +1,5 @@
+import bytes
+
 test "a bounce keeps the first contact's stamp, which is handed over once" {
   var latch = Latch()
   latch.close(0, 1)
@@ -25,4 +27,9 @@ test "a button that bounces as it's let go after a long hold isn't pressed again
   latch.open()
   latch.close(8, 20)
   expect stamp_in(latch.unload()) is none
+}
+
+// The measure is rounded up to an allocation's size, so this compares two large arrays.
+test "a podium's latch and debouncer fit in four bytes" {
+  expect bytes.memory_size([Latch(); 1024]) == bytes.memory_size([u32(0); 1024])
 }
