@@ -12,3 +12,12 @@
 4. Undoing a ruling puts back the scores and the remaining time exactly.
 5. Every press is settled, and in the evidence log, within one video frame.
 6. One press counts once, from its first contact, however the button bounces.
+
+## Other rules
+- A press between questions is logged, and brings no lockout. A press during a lockout, after the buzzers have opened, doesn't extend it.
+- A button that's held down through the opening or the end of a lockout has to be pressed again.
+- A break in contact of up to `debounce_ms` is a bounce, and one a millisecond longer is a new press.
+- A tie is measured from the first eligible press, and doesn't chain on through later ones.
+- A podium that answers wrong sits out the rest of the question, which ends once all have.
+- Scrapping a question keeps the penalties that were given in it.
+- An undo drops any buzz or question since its ruling, but never a lockout or a log entry. If the buzzers were open at the ruling, they reopen at once.
