@@ -30,6 +30,7 @@ pub proof fn a_press_within_150_ns_is_never_second(press: RealPress, rival: Real
 
   claim timing.is_tie(measure(rival), measure(press))
 
+  // Each of the two measurements has its own error.
   a_press_is_timed_to_150_ns(press)
   a_press_is_timed_to_150_ns(rival)
 }
@@ -40,6 +41,7 @@ pub proof fn a_lead_of_450_ns_is_never_a_tie(press: RealPress, rival: RealPress)
 
   claim measure(press) < measure(rival) and not timing.is_tie(measure(press), measure(rival))
 
+  // Each of the two measurements has its own error.
   a_press_is_timed_to_150_ns(press)
   a_press_is_timed_to_150_ns(rival)
 }
@@ -103,8 +105,6 @@ pub fn lockout_is_served(edit referee: Referee, early: Press, steps: [Step], nex
 
   referee.judge([early])
   for step in steps {
-    invariant referee.lockout == old referee.lockout
-    invariant early.podium < referee.locked_until.size
     invariant referee.locked_until[early.podium] is some(end) and end >= early.at + referee.lockout
 
     take_step(edit referee, step)
