@@ -1,5 +1,5 @@
 // Laws that span several calls. This file is only here for its proofs.
-import ./quiz/board { Command }
+import ./quiz/board { Board, Command }
 import ./quiz/referee { Referee }
 import ./wire/scanner { Press }
 import ./wire/timing
@@ -60,8 +60,15 @@ fn take_step(edit referee: Referee, step: Step) -> ignorable Bool {
   false
 }
 
-// Whatever follows a ruling, including other rulings that are undone first, its own undo is obeyed,
-// and brings back the scores and the time that was left.
+// Whether two boards differ in nothing but when a running countdown ends.
+fn is_same_but_for_deadline(board: Board, other: Board) -> Bool {
+  are_both_open = board.phase is :open(_) and other.phase is :open(_)
+  board == if are_both_open { Board { ..other, phase: board.phase } } else { other }
+}
+
+// Whatever follows a ruling, including other rulings that are undone first, its own undo is obeyed.
+// It brings back the time that was left and the whole board: the scores, the stakes, and who was
+// answering, tied or already wrong.
 pub fn undo_is_exact(edit referee: Referee, ruling: Command, at: Int, steps: [Step]) -> Bool {
   require ruling is :correct | :wrong | :choose(_) | :scrap
 
@@ -78,9 +85,8 @@ pub fn undo_is_exact(edit referee: Referee, ruling: Command, at: Int, steps: [St
     if step is :command(:undo, now) {
       if later_rulings == 0 {
         return was_obeyed
-          and referee.board.scores == before.scores
+          and is_same_but_for_deadline(referee.board, before)
           and referee.board.time_left(now) == before.time_left(at)
-          and referee.board.answering() == before.answering()
       }
 
       later_rulings -= 1

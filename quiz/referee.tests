@@ -103,3 +103,26 @@ test "rulings are undone latest first, across questions, until none is left" {
   expect referee.board.scores == [0, 0, 0] and referee.board.time_left(50_000) == 40_000
   expect not referee.command(:undo, 50_000)
 }
+
+test "a ruling that's undone from a later question, and given again, has its own stakes" {
+  (ruling, score) = each((Command.correct, 10), (Command.wrong, -5))
+  var referee = opened()
+  referee.judge([press(1, 20_000)])
+  dearer = Question { points: 20, penalty: 7, time: 9000 }
+  for command in [Command.correct, :ask(dearer), :undo, ruling] {
+    expect referee.command(command, 30_000)
+  }
+
+  expect referee.board.scores == [0, score, 0]
+}
+
+test "an undo from a later question brings back who was tied, and who had answered wrong" {
+  var referee = opened()
+  referee.judge([press(0, 20_000), press(1, 20_050), press(2, 20_100)])
+  for command in [Command.choose(1), :wrong, :scrap, :ask(question), :undo] {
+    expect referee.command(command, 30_000)
+  }
+
+  expect referee.board.answered_wrong == [1]
+  expect referee.board.phase == :buzzed(Buzz(20_000, [press(0, 20_000), press(2, 20_100)]))
+}
