@@ -81,6 +81,9 @@ pub fn Board.obey(edit self, command: Command, now: Int) -> Bool {
     }
   }
 
+  // As a tie passes down its podiums, margins are still measured from its first press.
+  claim if @phase is :buzzed(buzz) { old @phase is :buzzed(before) and buzz.at == before.at }
+
   match command {
     :ask(question) => {
       if @phase is not :idle { return false }

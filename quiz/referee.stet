@@ -92,6 +92,11 @@ pub fn Referee.rejection(self, press: Press) -> Rejection? {
       and not @board.answered_wrong.has(press.podium)
       and not @is_locked_out(press.podium, press.at - 150))
 
+  // A margin is from the press that stopped the clock, and is never one that's too close to call.
+  claim if result is some(:beaten(margin)) {
+    @board.phase is :buzzed(buzz) and margin == press.at - buzz.at and margin >= 300
+  }
+
   earliest = press.at - uncertainty
   match @board.phase {
     :idle => :closed
@@ -130,9 +135,10 @@ pub fn Referee.judge(edit self, waiting: [Press]) -> ignorable List<Press> {
     }
   }
 
-  // A lone contender gets to answer, and in a tie nobody does yet.
+  // The first press stops the clock. A lone contender gets to answer, and in a tie nobody does yet.
   claim if (old self).rejection(waiting[0]) is none {
     @board.phase is :buzzed(buzz)
+      and buzz.at == waiting[0].at
       and buzz.answering == if buzz.contenders.size == 1 { some(waiting[0].podium) } else { none }
   }
 

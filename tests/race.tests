@@ -1,5 +1,5 @@
 // Races through the whole package, judged by when the buttons were really pressed.
-import buzzer { Bounce, Question, Settings, Studio, microsecond, millisecond, second }
+import buzzer { Bounce, Command, Question, Settings, Studio, microsecond, millisecond, second }
 import ./helpers { leaders, question, rejections, studio_with_question }
 
 const frame = second / 60
@@ -126,4 +126,14 @@ test "the longest lockout and countdown can start at the end of time" {
   studio.press(0, end - 2 * second)
   studio.command(:open, end - second)
   expect studio.advance(end).lamps == [:locked_out]
+}
+
+test "a margin is from the first press of a tie, even after that podium has answered wrong" {
+  var studio = studio_with_question()
+  studio.press(0, 2 * second)
+  studio.press(1, 2 * second + 100)
+  for command in [Command.choose(0), :wrong] { studio.command(command, 3 * second) }
+  studio.press(2, 4 * second)
+  studio.advance(5 * second)
+  expect rejections(studio.log()) == [(2, :beaten(2 * second))]
 }
