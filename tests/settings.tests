@@ -1,0 +1,35 @@
+// Each setting has to reach the part that it governs, on both sides of its default.
+import buzzer { Bounce, Settings, Studio, microsecond, millisecond, second }
+import ./helpers { question, rejections }
+
+test "at every debounce setting, a break that long is a bounce, and one 1 ms longer isn't" {
+  // The button opens just before a scan reaches it, and then just after.
+  start = each(millisecond - 1, millisecond) + 700 - microsecond
+  extra_ms = each(0, 1)
+  for debounce_ms in 1..=254 {
+    var studio = Studio([700], Settings { debounce_ms: u8(debounce_ms) })
+    bounce = Bounce { closed: microsecond, open: (debounce_ms + extra_ms) * millisecond }
+    studio.press(0, start, [bounce])
+    studio.advance(second)
+    expect rejections(studio.log()).size == 1 + extra_ms
+  }
+}
+
+test "an early press is locked out for as long as the setting says" {
+  lockout = each(0, 1, 249 * millisecond, 251 * millisecond, 3600 * second)
+  var studio = Studio([700], Settings { lockout })
+  studio.command(:ask(question), 0)
+  studio.press(0, second)
+  studio.advance(2 * second)
+  expect rejections(studio.log()) == [(0, :early(second + 150 + lockout))]
+}
+
+test "a chain is accepted at just the frame rates that its settle time fits" {
+  cable: u32 = each(0, 2_000_000, 20_000_000)
+  settle_time = Studio([cable], Settings { frames_per_second: 1 }).settle_time()
+  expect 0 < settle_time - (millisecond + 2 * Int(cable)) < 3 * microsecond
+
+  fastest = u16(second / settle_time)
+  expect Studio([cable], Settings { frames_per_second: fastest }) succeeds
+  expect Studio([cable], Settings { frames_per_second: fastest + 1 }) fails :too_slow
+}
