@@ -1,86 +1,151 @@
-// Compares whole shows with a plain quiz that has no cables, stamps or scans.
+// Compares whole shows with a plain quiz that has no scans, shift registers or debouncers.
 //
-// Every time and delay here is a whole number of ticks. A press is then always measured as 150 ns
-// after it happened, so the two have to agree exactly.
-import buzzer { Command, Entry, Question, Settings, Studio, millisecond, second }
+// It knows the whole script from the start, and works out each press's time by a formula. The two
+// have to agree on every display, and on every entry of the log.
+import buzzer {
+  Command, Cue, Display, Entry, Event, Lamp, Press, Question, Rejection, Settings, Stage, Studio,
+  millisecond, second,
+}
 import random
 
-const podium_count = 3
-const lockout = 40 * millisecond
-
-type Action = press(Int) | command(Command)
+type Action = press(Size) | command(Command)
 data Input { at: Int, action: Action }
+data Show { cables: List<u32>, settings: Settings, inputs: List<Input> }
 
 data Quiz {
   stage: Text = "idle",
   question: Question = Question { points: 0, time: 0 },
   time_left: Int = 0,
-  scores: List<Int> = [0, 0, 0],
+  scores: List<Int>,
   was_wrong: List<Int> = [],
   buzzed: List<Int> = [],
+  buzzed_at: Int = 0,
   chosen: Int? = none,
 }
 
+// `presses` and `commands` are still to come. `cues` and `refused` are for the next display.
 data Model {
-  quiz: Quiz = Quiz {},
+  lockout: Int,
+  presses: List<Press> = [],
+  commands: List<(Int, Command)> = [],
+  now: Int = 0,
+  quiz: Quiz,
   past: List<Quiz> = [],
   last_early: Map<Int, Int> = Map(),
-  outcomes: List<Text> = [],
+  log: List<Entry> = [],
+  cues: List<Cue> = [],
+  refused: List<Command> = [],
 }
 
-fn Input.counts_at(self) -> Int {
-  if @action is :press(_) { @at + 150 } else { @at }
-}
-
-fn Model.play(edit self, inputs: [Input]) {
-  var now = 0, judged = List<Input>()
-  for input in inputs.sorted_by(each => each.counts_at()) {
-    if @quiz.stage == "open" { @quiz.time_left -= input.counts_at() - now }
-    if @quiz.time_left <= -150 { @quiz = Quiz { ..@quiz, stage: "idle", time_left: 0 } }
-    now = input.counts_at()
-
+fn Model.new(show: Show) -> Model {
+  count = show.cables.size
+  delays = List.filled_by(count, podium => show.cables[..podium + 1].sum(cable => Int(cable)))
+  var model = Model { lockout: show.settings.lockout, quiz: Quiz { scores: List.filled(count, 0) } }
+  for podium, delay in delays { model.note(:measured(podium, delay - delay % 50)) }
+  for input in show.inputs {
     match input.action {
-      :command(command) => {
-        outcome = if @obey(command) { "{max(@quiz.time_left, 0)} left" } else { "refused" }
-        @outcomes.push("{now} {command} {outcome}")
-      }
-      :press(_) if judged.has(input) => {}
-      :press(podium) if @quiz.stage == "reading" => {
-        @last_early[podium] = now
-        @outcomes.push("{now} {podium} early")
-      }
-      :press(podium) if @may_buzz(podium, input.at) => judged.append(@race(input, inputs))
-      :press(podium) => @outcomes.push("{now} {podium} lost")
+      :press(podium) => model.presses.push(measure(podium, input.at, delays[podium]))
+      :command(command) => model.commands.push((input.at, command))
+    }
+  }
+
+  model.presses.sort_by(press => (press.at, press.podium))
+  model
+}
+
+// The podium's counter loses part of a tick, and the echo part of half a tick.
+fn measure(podium: Size, at: Int, delay: Int) -> Press {
+  stamp = u16((at - delay).floor_div(100).floor_mod(32_768))
+  Press { podium, at: at + 150 - (at - delay).floor_mod(100) - delay % 50, stamp }
+}
+
+fn Model.note(edit self, take event: Event) { @log.push(Entry { at: @now, event }) }
+
+fn Model.play_until(edit self, end: Int) {
+  loop {
+    press_at = @presses.first()?.at else Int.max_value()
+    command_at = @commands.first().map(next => next.0) else Int.max_value()
+    @wait_until(min(end, min(press_at, command_at)))
+    if press_at == @now {
+      @press(@presses[0])
+    } else if command_at == @now {
+      @command(@commands.remove(0).1)
+    } else {
+      return
     }
   }
 }
 
-fn Model.may_buzz(self, podium: Int, at: Int) -> Bool {
-  if @last_early.get(podium) is some(early) and at - early < lockout { return false }
-  @quiz.stage == "open" and not @quiz.was_wrong.has(podium)
+fn Model.wait_until(edit self, time: Int) {
+  if @quiz.stage == "open" { @quiz.time_left -= time - @now }
+  @now = time
+  if @quiz.time_left <= -150 {
+    @log.push(Entry { at: time + @quiz.time_left + 150, event: :time_up })
+    @cues.push(:time_up)
+    @quiz.stage = "idle"
+    @quiz.time_left = 0
+  }
 }
 
-// Returns the presses that won or tied.
-fn Model.race(edit self, first: Input, inputs: [Input]) -> List<Input> {
-  end = min(first.at + 300, first.counts_at() + @quiz.time_left)
-  var leaders = List<Input>()
-  for input in inputs {
-    :press(podium) = input.action else continue
-    if first.at <= input.at < end and @may_buzz(podium, input.at) {
-      leaders.push(input)
-      @quiz.buzzed.push(podium)
-      @outcomes.push("{input.counts_at()} {podium} led")
-    }
+fn Model.press(edit self, press: Press) {
+  rejection = @rejection(press) else return @race()
+  @presses.remove(0)
+  @note(:rejected(press, rejection))
+  if @quiz.stage == "reading" {
+    @last_early[press.podium] = @now
+    @cues.push(:too_early)
+  }
+}
+
+fn Model.rejection(self, press: Press) -> Rejection? {
+  if @quiz.stage == "idle" { return :closed }
+  if @quiz.stage == "reading" { return :early(press.at + @lockout) }
+  if @quiz.was_wrong.has(press.podium) { return :already_answered }
+  if @lockout_end(press.podium, press.at - 150) is some(end) { return :locked_out(end) }
+  if @quiz.stage == "buzzed" {
+    margin = press.at - @quiz.buzzed_at
+    return if margin < 300 { :closed } else { :beaten(margin) }
   }
 
+  if press.at - 150 >= @now + @quiz.time_left { :closed } else { none }
+}
+
+fn Model.lockout_end(self, podium: Int, at: Int) -> Int? {
+  early = try @last_early.get(podium)
+  if at - early < @lockout { early + @lockout } else { none }
+}
+
+fn Model.race(edit self) {
+  leaders = @presses.filter(press => press.at < @now + 300 and @rejection(press) is none)
+  @presses.retain(press => not leaders.has(press))
+  @note(if leaders.size == 1 { :won(leaders[0]) } else { :tied(leaders) })
+  @cues.push(if leaders.size == 1 { :buzz } else { :tie })
   @quiz.stage = "buzzed"
+  @quiz.buzzed = leaders.map(press => Int(press.podium))
+  @quiz.buzzed_at = @now
   @quiz.time_left = max(@quiz.time_left, 0)
-  leaders
+}
+
+fn Model.command(edit self, command: Command) {
+  scores_before = @quiz.scores
+  if not @obey(command) {
+    @note(:refused(command))
+    @refused.push(command)
+    return
+  }
+
+  @note(:obeyed(command, max(@quiz.time_left, 0)))
+  if command is :open { @cues.push(:open) }
+  if command is :correct { @cues.push(:correct) }
+  if command is :wrong { @cues.push(:wrong) }
+  for podium, before in scores_before {
+    if @quiz.scores[podium] != before { @note(:scored(podium, @quiz.scores[podium])) }
+  }
 }
 
 fn Model.obey(edit self, command: Command) -> Bool {
   before = @quiz
-  answering = if before.buzzed.size == 1 { some(before.buzzed[0]) } else { before.chosen }
+  answering = before.answering()
   match command {
     :ask(question) if before.stage == "idle" => {
       @quiz = Quiz { stage: "reading", question, time_left: question.time, scores: before.scores }
@@ -99,7 +164,7 @@ fn Model.obey(edit self, command: Command) -> Bool {
       @quiz.buzzed.retain(other => other != podium)
       @quiz.chosen = none
       if @quiz.buzzed.is_empty() { @quiz.stage = "open" }
-      if @quiz.was_wrong.size == podium_count { @quiz.end() }
+      if @quiz.was_wrong.size == @quiz.scores.size { @quiz.end() }
     }
     else => return false
   }
@@ -111,24 +176,41 @@ fn Model.obey(edit self, command: Command) -> Bool {
   true
 }
 
-fn Quiz.end(edit self) {
-  self = Quiz { scores: @scores, time_left: max(@time_left, 0) }
+fn Quiz.answering(self) -> Int? {
+  if @buzzed.size == 1 { some(@buzzed[0]) } else { @chosen }
 }
 
-fn outcomes_in(entry: Entry) -> List<Text> {
-  match entry.event {
-    :won(press) => ["{press.at} {press.podium} led"]
-    :tied(presses) => presses.map(press => "{press.at} {press.podium} led")
-    :rejected(press, :early(_)) => ["{press.at} {press.podium} early"]
-    :rejected(press, _) => ["{press.at} {press.podium} lost"]
-    :obeyed(command, left) => ["{entry.at} {command} {left} left"]
-    :refused(command) => ["{entry.at} {command} refused"]
-    :measured(_, _) | :time_up | :scored(_, _) => []
+// A wrong answer's lamp stays lit until the next question.
+fn Quiz.end(edit self) {
+  self = Quiz { scores: @scores, was_wrong: @was_wrong, time_left: max(@time_left, 0) }
+}
+
+fn Model.display(edit self) -> Display {
+  stage_of_buzz: Stage = if @quiz.answering() is none { :tied } else { :answering }
+  Display {
+    stage: Stage.from_name(@quiz.stage) else stage_of_buzz,
+    time_left: max(@quiz.time_left, 0),
+    lamps: List.filled_by(@quiz.scores.size, podium => @lamp(podium)),
+    scores: @quiz.scores,
+    cues: replace(edit @cues, []),
+    refused: replace(edit @refused, []),
   }
 }
 
+fn Model.lamp(self, podium: Int) -> Lamp {
+  if @quiz.was_wrong.has(podium) { return :wrong }
+  if @quiz.buzzed.has(podium) {
+    return if @quiz.answering() == podium { :answering } else { :tied }
+  }
+
+  if @lockout_end(podium, @now) is not none { return :locked_out }
+  if @quiz.stage == "open" { :ready } else { :dark }
+}
+
+const podium_count = 3
+
 // Inputs come in bursts a tick or two apart, and lockouts and countdowns end in later bursts.
-fn random_show(edit rng: random.Rng) -> List<Input> {
+fn random_show(edit rng: random.Rng) -> Show {
   var inputs = List<Input>()
   for burst in 0..40 {
     question = Question { points: 10, penalty: 3, time: rng.below(4) * 20 * millisecond }
@@ -147,19 +229,25 @@ fn random_show(edit rng: random.Rng) -> List<Input> {
     }
   }
 
-  inputs
+  cables = List.filled_by(podium_count, _ => u32(100 * rng.below(20_000)))
+  Show { cables, settings: Settings { lockout: 40 * millisecond, debounce_ms: 5 }, inputs }
+}
+
+fn advance_both(edit studio: Studio, edit model: Model, to: Int) {
+  // A display shows the moment 300 ns before the latest scan that's back.
+  readout_time = studio.settle_time() - millisecond - 450
+  model.play_until((to - readout_time).round_down(millisecond) - 300)
+  expect studio.advance(to) == model.display()
+  expect studio.log() == model.log
 }
 
 test "a show goes as the plain quiz says, on any cables, however it's advanced" (seed: u32) {
-  var rng = random.new(seed), model = Model {}
-  inputs = random_show(edit rng)
-  model.play(inputs)
-
-  cables = List.filled_by(podium_count, _ => u32(100 * rng.below(20_000)))
-  var studio = Studio(cables, Settings { lockout, debounce_ms: 5 })
-  for input in inputs {
+  var rng = random.new(seed)
+  show = random_show(edit rng)
+  var studio = Studio(show.cables, show.settings), model = Model(show)
+  for input in show.inputs {
     if rng.chance(0.3) {
-      studio.advance(studio.now + rng.below(input.at - studio.now + 1))
+      advance_both(edit studio, edit model, studio.now + rng.below(input.at - studio.now + 1))
     }
 
     match input.action {
@@ -168,7 +256,7 @@ test "a show goes as the plain quiz says, on any cables, however it's advanced" 
     }
   }
 
-  expect studio.advance(second).scores == model.quiz.scores
-  expect studio.log().flat_map(outcomes_in).sorted() == model.outcomes.sorted()
+  advance_both(edit studio, edit model, 60 * second)
+  expect model.presses.is_empty() and model.commands.is_empty()
   expect studio.log().map(entry => entry.at).is_sorted()
 }
