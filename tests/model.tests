@@ -3,12 +3,12 @@
 // It knows the whole script from the start, and works out each press's time by a formula. The two
 // have to agree on every display, and on every entry of the log.
 import buzzer {
-  Command, Cue, Display, Entry, Event, Lamp, Press, Question, Rejection, Settings, Stage, Studio,
-  millisecond, second,
+  Bounce, Command, Cue, Display, Entry, Event, Lamp, Press, Question, Rejection, Settings, Stage,
+  Studio, millisecond, second,
 }
 import random
 
-type Action = press(Size) | command(Command)
+type Action = press(Size, List<Bounce>) | command(Command)
 data Input { at: Int, action: Action }
 data Show { cables: List<u32>, settings: Settings, inputs: List<Input> }
 
@@ -44,7 +44,7 @@ fn Model.new(show: Show) -> Model {
   for podium, delay in delays { model.note(:measured(podium, delay - delay % 50)) }
   for input in show.inputs {
     match input.action {
-      :press(podium) => model.presses.push(measure(podium, input.at, delays[podium]))
+      :press(podium, _) => model.presses.push(measure(podium, input.at, delays[podium]))
       :command(command) => model.commands.push((input.at, command))
     }
   }
@@ -207,30 +207,53 @@ fn Model.lamp(self, podium: Int) -> Lamp {
   if @quiz.stage == "open" { :ready } else { :dark }
 }
 
-const podium_count = 3
-
-// Inputs come in bursts a tick or two apart, and lockouts and countdowns end in later bursts.
+// Inputs come in bursts, at most two ticks apart, and lockouts and countdowns end in later bursts.
 fn random_show(edit rng: random.Rng) -> Show {
+  podium_count = [1, 2, 3, 3, 4, 6, 17][rng.below(7)]
+  debounce_ms = [1, 5, 20, 33][rng.below(4)]
+
+  // Times and delays are multiples of this. A coarse one often lands exactly on a boundary.
+  grain = [1, 50, 100][rng.below(3)]
+
+  // Every button has come to rest by the next burst.
+  burst_period = (3 * debounce_ms + 5) * millisecond
+
   var inputs = List<Input>()
-  for burst in 0..40 {
-    question = Question { points: 10, penalty: 3, time: rng.below(4) * 20 * millisecond }
-    var actions: List<Action> = [:press(0), :press(1), :press(2)]
-    for command in [Command.ask(question), :open, :choose(rng.below(podium_count)), :wrong] {
-      actions.push(:command(command))
+  for burst in 0..60 {
+    var at = burst * burst_period + 999_400 + 100 * rng.below(4)
+    var actions = random_commands(edit rng, podium_count, burst_period)
+    for podium in 0..podium_count {
+      actions.push(:press(podium, random_bounces(edit rng, debounce_ms * millisecond)))
     }
 
-    actions.push(:command([Command.correct, :scrap, :undo][rng.below(3)]))
     rng.shuffle(edit actions)
-
-    var at = burst * 20 * millisecond + 999_700
     for action in actions[..rng.below(actions.size)] {
-      at += 100 * rng.below(3)
+      at += grain * rng.below(200 / grain + 1)
       inputs.push(Input { at, action })
     }
   }
 
-  cables = List.filled_by(podium_count, _ => u32(100 * rng.below(20_000)))
-  Show { cables, settings: Settings { lockout: 40 * millisecond, debounce_ms: 5 }, inputs }
+  longest_cable = 6 * millisecond / podium_count
+  cables = List.filled_by(podium_count, _ => u32(grain * rng.below(longest_cable / grain)))
+  settings = Settings { lockout: rng.below(4) * burst_period, debounce_ms: u8(debounce_ms) }
+  Show { cables, settings, inputs }
+}
+
+fn random_commands(edit rng: random.Rng, podium_count: Int, burst_period: Int) -> List<Action> {
+  time = rng.below(4) * burst_period
+  question = Question { points: u32(rng.below(30)), penalty: u32(rng.below(10)), time }
+  ending = [Command.correct, :scrap, :undo][rng.below(3)]
+  commands = [Command.ask(question), :open, :choose(rng.below(podium_count)), :wrong, ending]
+  commands.map(command => Action.command(command))
+}
+
+// Half of the breaks are the longest that's still a bounce.
+fn random_bounces(edit rng: random.Rng, longest_break: Int) -> List<Bounce> {
+  count = rng.below(3)
+  List.filled_by(count, _ => {
+    open = if rng.chance(0.5) { longest_break } else { rng.below(longest_break) }
+    Bounce { closed: rng.below(millisecond), open }
+  })
 }
 
 fn advance_both(edit studio: Studio, edit model: Model, to: Int) {
@@ -244,14 +267,22 @@ fn advance_both(edit studio: Studio, edit model: Model, to: Int) {
 test "a show goes as the plain quiz says, on any cables, however it's advanced" (seed: u32) {
   var rng = random.new(seed)
   show = random_show(edit rng)
-  var studio = Studio(show.cables, show.settings), model = Model(show)
+  var studio = Studio(show.cables, show.settings), model = Model(show), previous_at = 0
   for input in show.inputs {
-    if rng.chance(0.3) {
-      advance_both(edit studio, edit model, studio.now + rng.below(input.at - studio.now + 1))
+    // The first of these stops partway through the burst before.
+    stops = [
+      previous_at + studio.settle_time() - millisecond / 2,
+      input.at - rng.below(input.at - previous_at + 1),
+    ]
+    for stop in stops {
+      if studio.now <= stop <= input.at and rng.chance(0.4) {
+        advance_both(edit studio, edit model, stop)
+      }
     }
 
+    previous_at = input.at
     match input.action {
-      :press(podium) => studio.press(podium, input.at, hold: millisecond)
+      :press(podium, bounces) => studio.press(podium, input.at, bounces, hold: millisecond)
       :command(command) => studio.command(command, input.at)
     }
   }
@@ -259,4 +290,19 @@ test "a show goes as the plain quiz says, on any cables, however it's advanced" 
   advance_both(edit studio, edit model, 60 * second)
   expect model.presses.is_empty() and model.commands.is_empty()
   expect studio.log().map(entry => entry.at).is_sorted()
+}
+
+test "the random shows reach every kind of verdict and ruling" {
+  var rng = random.new(0), lines = ""
+  for _ in 0..20 {
+    var model = Model(random_show(edit rng))
+    model.play_until(60 * second)
+    for entry in model.log { lines.add("{entry}\n") }
+  }
+
+  verdicts = [
+    "first:", "tie,", "beaten by", "closed:", "early,", "still locked", "already answered",
+  ]
+  rulings = ["podium 3, with", "correct, with", "wrong, with", "scrap, with", "undo, with"]
+  for words in verdicts[..] + rulings + ["time is up"] { expect lines.contains(words) }
 }
