@@ -22,9 +22,25 @@ pub type Chain {
   registers: List<u16>,
   bits_left: Size = 0,
 }
+  claim @registers.size == @links.size
+  claim every far in 0..@links.size {
+    every near in 0..=far { 0 <= @links[near].delay <= @links[far].delay }
+  }
+
+// Only proofs can read these, so the desk still has to measure and shift.
+pub spec fn Chain.delay(self, podium: Int) -> Int { @links.get(podium)?.delay else 0 }
+pub spec fn Chain.register(self, podium: Int) -> u16 { @registers.get(podium) else 0 }
+pub spec fn Chain.unread_bits(self) -> Int { @bits_left }
+
+pub spec fn Chain.is_shift_of(self, other: Chain) -> Bool {
+  identical(self, Chain { ..other, bits_left: @bits_left })
+}
 
 // Each cable's delay is from the podium before it, or from the desk.
 pub fn Chain.new(cables: [u32], debounce_ms: DebounceMs) -> Chain {
+  claim result.podium_count() == cables.size
+  claim every podium in 0..cables.size { result.delay(podium) == cables[..podium + 1].sum() }
+
   var links = List<Link>(), delay = 0
   for cable in cables {
     delay += cable

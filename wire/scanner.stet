@@ -30,9 +30,17 @@ pub type Scanner {
   next_scan_at: Int,
 }
 
+// Each echo was timed to the tick, and a scan waits for the furthest podium's bits.
+pub spec fn Scanner.has_measured(self, chain: Chain) -> Bool {
+  @round_trips.size == chain.podium_count() and every podium, round_trip in @round_trips {
+    round_trip == 2 * chain.delay(podium) / 100 and 0 <= 2 * chain.delay(podium) < @readout_time
+  }
+}
+
 // Measures a chain, and refuses it if a press could take more than a frame to settle.
 pub fn Scanner.new(chain: Chain, frame: Nanos) -> Scanner fails BadChain {
   claim if succeeds { result.settle_time() <= frame }
+  claim if succeeds { result.has_measured(chain) }
 
   if chain.podium_count() == 0 { fail :no_podiums }
   if chain.podium_count() > max_podiums { fail :too_many_podiums }
@@ -40,7 +48,17 @@ pub fn Scanner.new(chain: Chain, frame: Nanos) -> Scanner fails BadChain {
   // Every podium answers the same ping, so the echoes come back in the chain's order.
   var round_trips = List<u32>(), ticks: u32 = 0
   for podium in 0..chain.podium_count() {
+    invariant round_trips.size == podium
+    invariant every near in 0..podium {
+      round_trips[near] == 2 * chain.delay(near) / 100 and round_trips[near] <= ticks
+    }
+
+    invariant ticks == (round_trips.last() else 0)
+
     while not chain.has_echoed(podium, ticks + 1) {
+      invariant ticks * 100 <= 2 * chain.delay(podium)
+      invariant ticks >= (round_trips.last() else 0)
+
       if Int(ticks) * tick > frame { fail :too_slow }
       ticks += 1
     }
@@ -90,6 +108,13 @@ pub fn Scanner.run_until(edit self, edit chain: Chain, now: Nanos, collect: fn(P
 }
 
 fn read_register(edit chain: Chain) -> u16 {
+  claim chain.is_shift_of(old chain)
+  claim every podium in 0..chain.podium_count() {
+    if (old chain).unread_bits() == 16 * (podium + 1) {
+      result == chain.register(podium) and chain.unread_bits() == 16 * podium
+    }
+  }
+
   var register: u16 = 0
   for _ in 0..register_bits { register = (register << 1) | chain.shift() }
   register
