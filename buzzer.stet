@@ -10,7 +10,8 @@ import ./quiz/display
 import ./quiz/evidence
 import ./quiz/referee { Referee }
 import ./quiz/timeline { Timeline }
-import ./wire/chain { Chain, Edge }
+import ./wire/button { Edge }
+import ./wire/chain { Chain }
 import ./wire/podium as podiums
 import ./wire/scanner as scanning
 import ./wire/timing
@@ -71,6 +72,7 @@ pub type Studio {
   timeline: Timeline = Timeline(),
   referee: Referee,
 }
+  claim @scanner.is_in_step_with(@chain, @now)
 
 // Wires up a podium for each cable, and measures the chain. A cable's delay is from the podium
 // before it, or for podium 0, from the desk.
@@ -99,12 +101,18 @@ pub fn Studio.press(
 
   var edges = List<Edge>(), time = at
   for bounce in bounces + [Bounce { closed: hold, open: 0 }] {
+    invariant time >= at and every edge in edges { edge.at >= at }
+
     edges.push(Edge { at: time, is_closed: true })
     edges.push(Edge { at: time + bounce.closed, is_closed: false })
     time = Nanos.of(time + bounce.closed + bounce.open) else fail :too_far_ahead
   }
 
-  for edge in edges { @chain.add_edge(podium, edge) }
+  for edge in edges {
+    invariant @scanner.is_in_step_with(@chain, @now)
+
+    @chain.add_edge(podium, edge)
+  }
 }
 
 fn Studio.check_contact(self, podium: Podium, at: Nanos) fails BadInput {

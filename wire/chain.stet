@@ -2,20 +2,15 @@
 //
 // Pulses and bits travel away from the desk, and the last podium sends the bits back. The real
 // delays and press times are private to this module, so the desk can only go by what it measures.
-import ./podium { DebounceMs, Latch, Podium }
+import ./button { Edge }
+import ./link { Link }
+import ./podium { DebounceMs, Podium, scan_period }
 import ./timing
 
 pub const register_bits = 16
 
-// A button's contacts closing or opening.
-pub data Edge { at: Int, is_closed: Bool }
-
-// A podium, its real delay from the desk, and the edges that no scan has reached yet.
-type Link { delay: Int, latch: Latch = Latch(), edges: Deque<Edge> = Deque() }
-
 pub type Chain {
   links: List<Link>,
-  debounce_ms: DebounceMs,
 
   // Moving every bit on every tick would take quadratic time. So the registers stay as they were
   // loaded, and this counts the bits that are still in the chain.
@@ -32,6 +27,11 @@ pub spec fn Chain.delay(self, podium: Int) -> Int { @links.get(podium)?.delay el
 pub spec fn Chain.register(self, podium: Int) -> u16 { @registers.get(podium) else 0 }
 pub spec fn Chain.unread_bits(self) -> Int { @bits_left }
 
+// Whether the next load pulse can be sent at this time, with no press or rest going unseen.
+pub spec fn Chain.is_ready_for(self, sent_at: Int) -> Bool {
+  every link in @links { link.is_ready_for(sent_at + link.delay) }
+}
+
 pub spec fn Chain.is_shift_of(self, other: Chain) -> Bool {
   identical(self, Chain { ..other, bits_left: @bits_left })
 }
@@ -40,28 +40,26 @@ pub spec fn Chain.is_shift_of(self, other: Chain) -> Bool {
 pub fn Chain.new(cables: [u32], debounce_ms: DebounceMs) -> Chain {
   claim result.podium_count() == cables.size
   claim every podium in 0..cables.size { result.delay(podium) == cables[..podium + 1].sum() }
+  claim every sent_at: Int { result.is_ready_for(sent_at) }
 
   var links = List<Link>(), delay = 0
   for cable in cables {
     delay += cable
-    links.push(Link { delay })
+    links.push(Link(delay, debounce_ms))
   }
 
-  Chain { links, debounce_ms, registers: List.filled(cables.size, u16(0)) }
+  Chain { links, registers: List.filled(cables.size, u16(0)) }
 }
 
 pub fn Chain.podium_count(self) -> Size { @links.size }
 
 // Whether an edge at this time would keep a button's edges in order.
-pub fn Chain.is_in_order(self, podium: Podium, at: Int) -> Bool {
-  last = @links[podium].edges.last() else return true
-  last.at <= at
-}
+pub fn Chain.is_in_order(self, podium: Podium, at: Int) -> Bool { @links[podium].is_in_order(at) }
 
 pub fn Chain.add_edge(edit self, podium: Podium, edge: Edge) {
   require @is_in_order(podium, edge.at)
 
-  @links[podium].edges.push_back(edge)
+  @links[podium].add_edge(edge)
 }
 
 // Whether a podium's answer to a ping has reached the desk, this many ticks after it was sent.
@@ -71,10 +69,15 @@ pub fn Chain.has_echoed(self, podium: Podium, ticks: u32) -> Bool {
 
 // The time, from `start` to `end`, before which load pulses would find nothing and change nothing.
 pub fn Chain.quiet_until(self, start: Int, end: Int) -> Int {
+  claim start <= result <= max(start, end)
+  claim if @is_ready_for(start) {
+    every sent_at in start..=result { @is_ready_for(sent_at) }
+  }
+
   var until = end
   for link in @links {
-    if link.latch.is_coming_to_rest() { return start }
-    if link.edges.first() is some(edge) { until = min(until, edge.at - link.delay) }
+    if link.is_coming_to_rest() { return start }
+    if link.next_edge() is some(edge) { until = min(until, edge.at - link.delay) }
   }
 
   max(start, until)
@@ -82,24 +85,16 @@ pub fn Chain.quiet_until(self, start: Int, end: Int) -> Int {
 
 // Sends a pulse that loads each podium's shift register as it passes.
 pub fn Chain.load(edit self, sent_at: Int) {
-  for podium, edit link in @links {
-    link.run_until(sent_at + link.delay, @debounce_ms)
-    @registers[podium] = link.latch.unload()
+  proved require @is_ready_for(sent_at)
+
+  claim @podium_count() == (old self).podium_count() and @unread_bits() == 16 * @podium_count()
+  claim every podium, link in @links {
+    link.is_scan_of((old @links)[podium], sent_at + link.delay, @register(podium))
   }
+
+  for podium, edit link in @links { @registers[podium] = link.scan(sent_at + link.delay) }
 
   @bits_left = @registers.size * register_bits
-}
-
-fn Link.run_until(edit self, end: Int, debounce_ms: DebounceMs) {
-  while @edges.first() is some(edge) and edge.at < end {
-    if edge.is_closed {
-      @latch.close(timing.stamp_at(edge.at, @delay), debounce_ms)
-    } else {
-      @latch.open()
-    }
-
-    @edges.pop_front()
-  }
 }
 
 // Steps the chain by one tick, and returns the bit that leaves its end. The last podium's top bit

@@ -15,11 +15,11 @@ const pressed_flag: u16 = 1 << 15
 pub type DebounceMs = u8 where 1 <= it <= 254
 
 pub type Latch {
-  register: u16 = 0,
-  is_closed: Bool = false,
+  pub readonly register: u16 = 0,
+  pub readonly is_closed: Bool = false,
 
   // How many more scans have to find the button open before a contact is a new press.
-  scans_to_rest: u8 = 0,
+  pub readonly scans_to_rest: u8 = 0,
 }
 
 pub fn Latch.new() -> Latch { Latch {} }

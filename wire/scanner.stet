@@ -37,10 +37,21 @@ pub spec fn Scanner.has_measured(self, chain: Chain) -> Bool {
   }
 }
 
+// The scans so far have missed nothing on this chain, and the latest was back by `now`.
+pub spec fn Scanner.is_in_step_with(self, chain: Chain, now: Int) -> Bool {
+  @has_measured(chain)
+    and chain.is_ready_for(@next_scan_at)
+    and @next_scan_at.floor_mod(scan_period) == 0
+    and @next_scan_at - scan_period + @readout_time <= now
+}
+
 // Measures a chain, and refuses it if a press could take more than a frame to settle.
 pub fn Scanner.new(chain: Chain, frame: Nanos) -> Scanner fails BadChain {
   claim if succeeds { result.settle_time() <= frame }
   claim if succeeds { result.has_measured(chain) }
+  claim if succeeds and every sent_at: Int { chain.is_ready_for(sent_at) } {
+    result.is_in_step_with(chain, 0)
+  }
 
   if chain.podium_count() == 0 { fail :no_podiums }
   if chain.podium_count() > max_podiums { fail :too_many_podiums }
@@ -89,9 +100,14 @@ pub fn Scanner.settled_until(self) -> Int { @next_scan_at - scan_period - timing
 
 // Runs every scan that's back by `now`, and passes on the presses in the order that they arrive.
 pub fn Scanner.run_until(edit self, edit chain: Chain, now: Nanos, collect: fn(Press)) {
+  proved require @is_in_step_with(chain, now)
+
+  claim @is_in_step_with(chain, now)
   claim @settled_until() >= now - @settle_time() + timing.uncertainty
 
   while @next_scan_at + @readout_time <= now {
+    invariant @is_in_step_with(chain, now)
+
     // Real hardware would run the empty scans too. Skipping them makes a quiet hour cost nothing.
     quiet_until = chain.quiet_until(@next_scan_at, now - @readout_time)
     @next_scan_at = quiet_until.round_down(scan_period)

@@ -1,4 +1,4 @@
-import ./chain { Edge }
+import ./button { Edge }
 
 const frame = timing.second / 60
 

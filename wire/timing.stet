@@ -24,6 +24,9 @@ pub const stamp_count = 1 << 15
 
 pub type Stamp = u16 where it < stamp_count
 
+// How many ticks have reached a podium that's `delay` down the chain.
+pub spec fn ticks_at(time: Int, delay: Int) -> Int { (time - delay).floor_div(100) }
+
 // What the counter of a podium that's `delay` down the chain shows at a given time.
 pub fn stamp_at(time: Int, delay: Int) -> Stamp {
   u16((time - delay).floor_div(tick).floor_mod(stamp_count))
