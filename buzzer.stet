@@ -10,11 +10,18 @@ import ./quiz/display
 import ./quiz/evidence
 import ./quiz/referee { Referee }
 import ./quiz/timeline { Timeline }
-import ./wire/button { Edge }
-import ./wire/chain { Chain }
+import ./wire/button
+import ./wire/chain
 import ./wire/podium as podiums
 import ./wire/scanner as scanning
 import ./wire/timing
+import ./wire/link
+
+pub type Link = link.Link
+
+pub type Edge = button.Edge
+
+pub type Chain = chain.Chain
 
 pub type Stamp = timing.Stamp
 
@@ -134,7 +141,7 @@ pub fn Studio.command(edit self, command: Command, at: Nanos) fails BadInput {
 pub fn Studio.advance(edit self, to: Nanos) -> ignorable Display fails BadInput {
   if to < @now { fail :in_the_past }
   @now = to
-  @scanner.run_until(edit @chain, to, press => @timeline.add_press(press))
+  @timeline.add_presses(@scanner.run_until(edit @chain, to))
 
   already_shown = @referee.log.size
   settled_until = @scanner.settled_until()

@@ -12,7 +12,7 @@ pub type Timeline { presses: List<Press>, commands: Deque<TimedCommand> }
 
 pub fn Timeline.new() -> Timeline { Timeline { presses: [], commands: Deque() } }
 
-pub fn Timeline.add_press(edit self, press: Press) { @presses.push(press) }
+pub fn Timeline.add_presses(edit self, presses: [Press]) { @presses.extend(presses) }
 
 // Whether a command at this time would keep the commands in order.
 pub fn Timeline.is_in_order(self, at: Int) -> Bool {

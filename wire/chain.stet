@@ -23,6 +23,7 @@ pub type Chain {
   }
 
 // Only proofs can read these, so the desk still has to measure and shift.
+pub spec fn Chain.all_links(self) -> [Link] { @links }
 pub spec fn Chain.delay(self, podium: Int) -> Int { @links.get(podium)?.delay else 0 }
 pub spec fn Chain.register(self, podium: Int) -> u16 { @registers.get(podium) else 0 }
 pub spec fn Chain.unread_bits(self) -> Int { @bits_left }
@@ -30,6 +31,12 @@ pub spec fn Chain.unread_bits(self) -> Int { @bits_left }
 // Whether the next load pulse can be sent at this time, with no press or rest going unseen.
 pub spec fn Chain.is_ready_for(self, sent_at: Int) -> Bool {
   every link in @links { link.is_ready_for(sent_at + link.delay) }
+}
+
+// Whether two chains were wired and set up alike, and have been given the same edges.
+pub spec fn Chain.has_same_inputs(self, other: Chain) -> Bool {
+  @links.size == other.links.size
+    and every podium, link in @links { link.has_same_inputs(other.links[podium]) }
 }
 
 pub spec fn Chain.is_shift_of(self, other: Chain) -> Bool {

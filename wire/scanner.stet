@@ -9,6 +9,18 @@ pub const max_podiums = scan_period / (register_bits * tick)
 // `at` is the measured time. The real press came before it, by at most the timing uncertainty.
 pub data Press { podium: Podium, at: Int, stamp: Stamp }
 
+// Whether this is how a press at a real time is measured, on a podium with this real delay.
+pub spec fn Press.is_reading_of(self, time: Int, delay: Int) -> Bool {
+  ticks = timing.ticks_at(time, delay)
+  @stamp == ticks.floor_mod(32_768) and @at == ticks * 100 + delay.floor_div(50) * 50 + 150
+}
+
+// How many of the real presses that a chain has caught are measured as this one.
+pub spec fn Press.real_count(self, chain: Chain) -> Int {
+  link = chain.all_links().get(@podium) else return 0
+  link.pressed_at.count(time => @is_reading_of(time, link.delay))
+}
+
 pub type BadChain = no_podiums | too_many_podiums | too_slow
 
 BadChain is Shown {
@@ -98,29 +110,75 @@ pub fn Scanner.settle_time(self) -> Int {
 // Later presses from far podiums may have come in too, ahead of earlier ones from near podiums.
 pub fn Scanner.settled_until(self) -> Int { @next_scan_at - scan_period - timing.tie_window }
 
-// Runs every scan that's back by `now`, and passes on the presses in the order that they arrive.
-pub fn Scanner.run_until(edit self, edit chain: Chain, now: Nanos, collect: fn(Press)) {
+// Runs every scan that's back by `now`, and returns the presses in the order that they arrive.
+pub fn Scanner.run_until(edit self, edit chain: Chain, now: Nanos) -> List<Press> {
   proved require @is_in_step_with(chain, now)
 
-  claim @is_in_step_with(chain, now)
+  claim @is_in_step_with(chain, now) and chain.has_same_inputs(old chain)
+  claim @settle_time() == (old self).settle_time()
   claim @settled_until() >= now - @settle_time() + timing.uncertainty
+  claim @settled_until() >= (old self).settled_until()
 
+  // Each real press arrives once, and none arrives that could have tied with one that's settled.
+  claim every press: Press {
+    result.count_of(press) == press.real_count(chain) - press.real_count(old chain)
+  }
+
+  claim every press in result { press.at > (old self).settled_until() + 300 }
+
+  var presses = List<Press>()
   while @next_scan_at + @readout_time <= now {
-    invariant @is_in_step_with(chain, now)
+    invariant @is_in_step_with(chain, now) and chain.has_same_inputs(old chain)
+    invariant @next_scan_at >= old @next_scan_at
+    invariant every press: Press {
+      presses.count_of(press) == press.real_count(chain) - press.real_count(old chain)
+    }
+
+    invariant every press in presses { press.at > old @next_scan_at - scan_period }
 
     // Real hardware would run the empty scans too. Skipping them makes a quiet hour cost nothing.
     quiet_until = chain.quiet_until(@next_scan_at, now - @readout_time)
     @next_scan_at = quiet_until.round_down(scan_period)
-
-    chain.load(@next_scan_at)
-    for podium, round_trip in reverse @round_trips {
-      stamp = stamp_in(read_register(edit chain)) else continue
-      at = timing.measured_time(stamp, @next_scan_at / tick, round_trip)
-      collect(Press { podium, at, stamp })
-    }
-
+    presses.append(@scan(edit chain))
     @next_scan_at += scan_period
   }
+
+  presses
+}
+
+fn Scanner.scan(self, edit chain: Chain) -> List<Press> {
+  proved require @has_measured(chain), chain.is_ready_for(@next_scan_at)
+  proved require @next_scan_at.floor_mod(scan_period) == 0
+
+  claim chain.is_ready_for(@next_scan_at + scan_period) and chain.has_same_inputs(old chain)
+  claim every press: Press {
+    result.count_of(press) == press.real_count(chain) - press.real_count(old chain)
+  }
+
+  claim every press in result { press.at > @next_scan_at - scan_period }
+
+  chain.load(@next_scan_at)
+  spec loaded = chain
+
+  var presses = List<Press>()
+  for podium, round_trip in reverse @round_trips {
+    invariant chain.is_shift_of(loaded) and chain.unread_bits() == 16 * podium
+    invariant every press in presses { press.at > @next_scan_at - scan_period }
+    invariant every press: Press {
+      presses.count_of(press)
+        == if press.podium < podium {
+          0
+        } else {
+          press.real_count(loaded) - press.real_count(old chain)
+        }
+    }
+
+    stamp = stamp_in(read_register(edit chain)) else continue
+    at = timing.measured_time(stamp, @next_scan_at / tick, round_trip)
+    presses.push(Press { podium, at, stamp })
+  }
+
+  presses
 }
 
 fn read_register(edit chain: Chain) -> u16 {

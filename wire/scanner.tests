@@ -33,23 +33,22 @@ test "a press is collected once, timed to 150 ns, and settled in time" (
 ) {
   podium = Int(pick) % cables.size
   time = Int(scan) * scan_period + Int(offset) % scan_period
-  var chain = chain_of(cables), scanner = Scanner.new(chain, frame), presses = List<Press>()
+  var chain = chain_of(cables), scanner = Scanner.new(chain, frame)
   chain.add_edge(podium, Edge { at: time, is_closed: true })
 
-  scanner.run_until(edit chain, time + scanner.settle_time(), press => presses.push(press))
+  presses = scanner.run_until(edit chain, time + scanner.settle_time())
   expect presses.map(press => press.podium) == [podium]
   expect time < presses[0].at <= time + 150
   expect presses[0].at <= scanner.settled_until()
 
-  scanner.run_until(edit chain, time + 3 * frame, press => presses.push(press))
-  expect presses.size == 1
+  expect scanner.run_until(edit chain, time + 3 * frame).is_empty()
 }
 
 test "a far press that arrives ahead of an earlier near one isn't settled yet" {
-  var chain = Chain.new([0, 5000], 20), scanner = Scanner.new(chain, frame), presses = List<Press>()
+  var chain = Chain.new([0, 5000], 20), scanner = Scanner.new(chain, frame)
   chain.add_edge(0, Edge { at: 1_000_000, is_closed: true })
   chain.add_edge(1, Edge { at: 1_002_000, is_closed: true })
-  scanner.run_until(edit chain, 1_500_000, press => presses.push(press))
+  presses = scanner.run_until(edit chain, 1_500_000)
   expect presses == [Press { podium: 1, at: 1_002_150, stamp: 9970 }]
   expect scanner.settled_until() == 999_700
 }
