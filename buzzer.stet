@@ -81,6 +81,13 @@ pub type Studio {
 }
   claim @scanner.is_in_step_with(@chain, @now)
 
+  // Each real press that a scan has reached is in the log, or else is too recent to be settled.
+  claim every press: Press {
+    evidence.presses_in(@referee.log).count_of(press) + @timeline.presses.count_of(press)
+      == press.real_count(@chain)
+  }
+  claim every press in @timeline.presses { press.at > @scanner.settled_until() }
+
 // Wires up a podium for each cable, and measures the chain. A cable's delay is from the podium
 // before it, or for podium 0, from the desk.
 pub fn Studio.new(cables: [u32], settings: Settings = Settings {}) -> Studio fails BadChain {
@@ -139,6 +146,8 @@ pub fn Studio.command(edit self, command: Command, at: Nanos) fails BadInput {
 // Runs the studio up to a time, and returns its display, which is at most `settle_time` behind.
 // Give it all the input from before that time first.
 pub fn Studio.advance(edit self, to: Nanos) -> ignorable Display fails BadInput {
+  claim (old self).log().is_prefix_of(@log())
+
   if to < @now { fail :in_the_past }
   @now = to
   @timeline.add_presses(@scanner.run_until(edit @chain, to))

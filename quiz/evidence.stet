@@ -24,6 +24,17 @@ pub type Event =
 
 pub data Entry { at: Int, event: Event }
 
+// The presses that an entry gives a verdict on.
+pub spec fn Entry.presses(self) -> [Press] {
+  match @event {
+    :won(press) | :rejected(press, _) => [press]
+    :tied(presses) => presses
+    :measured(_, _) | :time_up | :obeyed(_, _) | :refused(_) | :scored(_, _) => []
+  }
+}
+
+pub spec fn presses_in(log: [Entry]) -> [Press] { log.flat_map(entry => entry.presses()) }
+
 // One line that the crew can read out.
 pub Entry is Shown {
   fn text(self) -> Text { "{in_seconds(@at)}  {describe_event(@event)}" }

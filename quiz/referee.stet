@@ -3,7 +3,7 @@ import ../wire/podium { Podium }
 import ../wire/scanner { Press }
 import ../wire/timing { Nanos, is_tie, uncertainty }
 import ./board { Board, Buzz, Command }
-import ./evidence { Entry, Event, Rejection }
+import ./evidence { Entry, Event, Rejection, presses_in }
 
 // The board as it stood just before a ruling.
 data Checkpoint { board: Board, at: Int }
@@ -31,6 +31,7 @@ pub fn Referee.new(delays: [Int], lockout: Nanos) -> Referee {
 // that was really in time can be measured as that much later.
 pub fn Referee.pass_time(edit self, now: Int) {
   claim @locked_until == old @locked_until
+  claim (old @log).is_prefix_of(@log) and presses_in(@log) == presses_in(old @log)
 
   if @board.phase is :open(deadline) and now >= deadline + uncertainty {
     @record(deadline + uncertainty, :time_up)
@@ -42,6 +43,7 @@ pub fn Referee.pass_time(edit self, now: Int) {
 pub fn Referee.command(edit self, command: Command, now: Int) -> ignorable Bool {
   // Nothing that the host does lifts a lockout.
   claim @locked_until == old @locked_until
+  claim (old @log).is_prefix_of(@log) and presses_in(@log) == presses_in(old @log)
 
   scores_before = @board.scores
   if not @obey(command, now) {
@@ -124,6 +126,7 @@ pub fn Referee.judge(edit self, waiting: [Press]) -> ignorable List<Press> {
   require waiting.size > 0
 
   claim result.has(waiting[0])
+  claim (old @log).is_prefix_of(@log) and presses_in(@log) == presses_in(old @log) + result
 
   // The contenders are exactly the eligible presses that can't be told from the first.
   claim if is_in_time_order(waiting) and (old self).rejection(waiting[0]) is none {

@@ -41,6 +41,8 @@ pub type Scanner {
   readout_time: Int,
   next_scan_at: Int,
 }
+  // These keep the times that are worked out below from overflowing.
+  claim 0 <= @readout_time <= 1 << 40 and @next_scan_at >= -(1 << 41)
 
 // Each echo was timed to the tick, and a scan waits for the furthest podium's bits.
 pub spec fn Scanner.has_measured(self, chain: Chain) -> Bool {
