@@ -80,13 +80,13 @@ pub type Studio {
   referee: Referee,
 }
   claim @scanner.is_in_step_with(@chain, @now)
+  claim @timeline.is_played_until(@referee, @scanner.settled_until())
 
   // Each real press that a scan has reached is in the log, or else is too recent to be settled.
   claim every press: Press {
     evidence.presses_in(@referee.log).count_of(press) + @timeline.presses.count_of(press)
       == press.real_count(@chain)
   }
-  claim every press in @timeline.presses { press.at > @scanner.settled_until() }
 
 // Wires up a podium for each cable, and measures the chain. A cable's delay is from the podium
 // before it, or for podium 0, from the desk.

@@ -31,6 +31,8 @@ pub type Phase =
   | open(Int)  // This holds the time at which the countdown reaches 0.
   | buzzed(Buzz)
 
+pub type TimeLeft = Int where it >= 0
+
 pub data Board {
   scores: List<Int>,
   question: Question = Question { points: 0, time: 0 },
@@ -38,7 +40,7 @@ pub data Board {
   phase: Phase = :idle,
 
   // What the countdown showed when it was last set or stopped.
-  stopped_clock: Int = 0,
+  stopped_clock: TimeLeft = 0,
 }
 
 pub fn Buzz.new(at: Int, take contenders: List<Press>) -> Buzz {

@@ -4,6 +4,7 @@ import ../wire/scanner { Press }
 import ../wire/timing { Nanos, is_tie, uncertainty }
 import ./board { Board, Buzz, Command }
 import ./evidence { Entry, Event, Rejection, presses_in }
+import ./fairness { Turn }
 
 // The board as it stood just before a ruling.
 data Checkpoint { board: Board, at: Int }
@@ -16,10 +17,44 @@ pub type Referee {
   // When each podium's latest lockout ends, if it has had one.
   pub readonly locked_until: List<Int?>,
   checkpoints: List<Checkpoint> = [],
+  pub readonly turns: ProofOnly<List<Turn>> = proof_only([]),
+}
+  claim @turns.size == @log.size and every index, turn in @turns { turn.entry == @log[index] }
+
+// The log is fair, its lockouts still stand, and it hasn't gone past the end of a running
+// countdown.
+pub spec fn Referee.is_fair(self) -> Bool {
+  fairness.is_fair(@turns, @lockout)
+    and (every turn in @turns { turn.has_lockout_in(@locked_until) })
+    and if @board.phase is :open(deadline) { @is_by(deadline + 150) }
+}
+
+// Whether nothing has been logged after this time.
+pub spec fn Referee.is_by(self, time: Int) -> Bool {
+  every turn in @turns { turn.is_by(time) }
+}
+
+// Whether all that's been logged was rightly settled without this press.
+pub spec fn Referee.precedes(self, press: Press) -> Bool {
+  every turn in @turns { turn.precedes(press) }
+}
+
+// Whether a press or a command at this time can be the next to be logged.
+pub spec fn Referee.is_ready_at(self, now: Int) -> Bool {
+  @is_fair() and @is_by(now) and if @board.phase is :open(deadline) { now < deadline + 150 }
+}
+
+// Whether the log is as it was, with nothing added that's later than `now`.
+pub spec fn Referee.continues(self, before: Referee, now: Int) -> Bool {
+  before.log.is_prefix_of(@log) and every time: Int {
+    if time >= now and before.is_by(time) { @is_by(time) }
+  }
 }
 
 // The log begins with each podium's measured delay.
 pub fn Referee.new(delays: [Int], lockout: Nanos) -> Referee {
+  claim result.is_fair() and every turn in result.turns { turn.entry.event is :measured(_, _) }
+
   locked_until = List<Int?>.filled(delays.size, none)
   board = Board { scores: List.filled(delays.size, 0) }
   var referee = Referee { board, lockout, locked_until }
@@ -31,7 +66,11 @@ pub fn Referee.new(delays: [Int], lockout: Nanos) -> Referee {
 // that was really in time can be measured as that much later.
 pub fn Referee.pass_time(edit self, now: Int) {
   claim @locked_until == old @locked_until
-  claim (old @log).is_prefix_of(@log) and presses_in(@log) == presses_in(old @log)
+  claim @continues(old self, now) and presses_in(@log) == presses_in(old @log)
+  claim if (old self).is_fair() and (old self).is_by(now) { @is_ready_at(now) }
+  claim every press: Press {
+    if press.at >= now and (old self).precedes(press) { @precedes(press) }
+  }
 
   if @board.phase is :open(deadline) and now >= deadline + uncertainty {
     @record(deadline + uncertainty, :time_up)
@@ -43,7 +82,11 @@ pub fn Referee.pass_time(edit self, now: Int) {
 pub fn Referee.command(edit self, command: Command, now: Int) -> ignorable Bool {
   // Nothing that the host does lifts a lockout.
   claim @locked_until == old @locked_until
-  claim (old @log).is_prefix_of(@log) and presses_in(@log) == presses_in(old @log)
+  claim @continues(old self, now) and presses_in(@log) == presses_in(old @log)
+  claim if (old self).is_ready_at(now) { @is_fair() }
+  claim every press: Press {
+    if press.at > now and (old self).precedes(press) { @precedes(press) }
+  }
 
   scores_before = @board.scores
   if not @obey(command, now) {
@@ -126,7 +169,20 @@ pub fn Referee.judge(edit self, waiting: [Press]) -> ignorable List<Press> {
   require waiting.size > 0
 
   claim result.has(waiting[0])
-  claim (old @log).is_prefix_of(@log) and presses_in(@log) == presses_in(old @log) + result
+  claim @continues(old self, waiting[0].at) and presses_in(@log) == presses_in(old @log) + result
+
+  // The verdict is fair to the presses that it names, to those left waiting, and to any that are
+  // too late to tie.
+  claim if is_in_time_order(waiting)
+      and (old self).is_ready_at(waiting[0].at)
+      and (every press in waiting { (old self).precedes(press) }) {
+    @is_fair()
+  }
+
+  claim every press: Press {
+    is_left = press.at >= waiting[0].at + 300 or result.count_of(press) < waiting.count_of(press)
+    if is_in_time_order(waiting) and is_left and (old self).precedes(press) { @precedes(press) }
+  }
 
   // The contenders are exactly the eligible presses that can't be told from the first.
   claim if is_in_time_order(waiting) and (old self).rejection(waiting[0]) is none {
@@ -171,4 +227,8 @@ pub fn Referee.judge(edit self, waiting: [Press]) -> ignorable List<Press> {
   contenders
 }
 
-fn Referee.record(edit self, at: Int, take event: Event) { @log.push(Entry { at, event }) }
+fn Referee.record(edit self, at: Int, take event: Event) {
+  entry = Entry { at, event }
+  @turns = proof_only(@turns + [Turn { entry, board: @board, locked_until: @locked_until }])
+  @log.push(entry)
+}

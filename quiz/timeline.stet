@@ -10,6 +10,25 @@ import ./referee { Referee, is_in_time_order }
 data TimedCommand { at: Int, command: Command }
 
 pub type Timeline { pub readonly presses: List<Press>, commands: Deque<TimedCommand> }
+  claim are_in_order(@commands.items())
+
+spec fn are_in_order(commands: [TimedCommand]) -> Bool {
+  every later in 0..commands.size {
+    every earlier in 0..later { commands[earlier].at <= commands[later].at }
+  }
+}
+
+// Whether the referee has fairly dealt with everything up to `end`, and nothing that's waiting, or
+// that's measured 300 ns after that, could have changed a verdict.
+pub spec fn Timeline.is_played_until(self, referee: Referee, end: Int) -> Bool {
+  referee.is_fair()
+    and referee.is_by(end)
+    and (every next in @commands.items() { next.at > end })
+    and (every press in @presses { press.at > end and referee.precedes(press) })
+    and every press: Press {
+      if press.at >= end + 300 { referee.precedes(press) }
+    }
+}
 
 pub fn Timeline.new() -> Timeline { Timeline { presses: [], commands: Deque() } }
 
@@ -29,13 +48,20 @@ pub fn Timeline.add_command(edit self, at: Int, command: Command) {
 
 // Gives the referee everything that happened up to `end`.
 pub fn Timeline.play_until(edit self, edit referee: Referee, end: Int) {
-  // No press is lost or judged twice, and only later ones are left waiting.
+  proved require referee.is_fair(), referee.is_by(end)
+  proved require every next in @commands.items() { referee.is_by(next.at) }
+  proved require every press: Press {
+    if @presses.has(press) or press.at >= end + 300 { referee.precedes(press) }
+  }
+
+  claim @is_played_until(referee, end)
+
+  // No press is lost or judged twice.
   claim every press: Press {
     presses_in(referee.log).count_of(press) + @presses.count_of(press)
       == presses_in(old referee.log).count_of(press) + (old @presses).count_of(press)
   }
 
-  claim every press in @presses { press.at > end }
   claim (old referee.log).is_prefix_of(referee.log)
 
   @presses.sort_by(press => (press.at, press.podium))
@@ -43,6 +69,12 @@ pub fn Timeline.play_until(edit self, edit referee: Referee, end: Int) {
   var judged = 0
   while @presses.get(judged) is some(press) and press.at <= end {
     invariant 0 <= judged <= @presses.size and is_in_time_order(@presses[judged..])
+    invariant referee.is_fair() and referee.is_by(end) and are_in_order(@commands.items())
+    invariant every next in @commands.items() { referee.is_by(next.at) }
+    invariant every each: Press {
+      if @presses[judged..].has(each) or each.at >= end + 300 { referee.precedes(each) }
+    }
+
     invariant (old referee.log).is_prefix_of(referee.log)
     invariant every each: Press {
       presses_in(referee.log).count_of(each) + @presses[judged..].count_of(each)
@@ -52,9 +84,24 @@ pub fn Timeline.play_until(edit self, edit referee: Referee, end: Int) {
     // A press really came before its measured time, so it goes ahead of a command at that time.
     play_commands(edit @commands, edit referee, press.at - 1)
     referee.pass_time(press.at)
+
+    spec waiting = @presses[judged..]
+    prove every each: Press {
+      if waiting.has(each) or each.at >= end + 300 {
+        each.at >= press.at and referee.precedes(each)
+      }
+    }
+
     settled = referee.judge(@presses[judged..])
     move_to_front(edit @presses[judged..], settled)
     judged += settled.size
+    prove every each: Press {
+      settled.count_of(each) + @presses[judged..].count_of(each) == waiting.count_of(each)
+    }
+
+    prove every each in @presses[judged..] {
+      settled.count_of(each) < waiting.count_of(each) and waiting.has(each)
+    }
   }
 
   @presses.remove_range(0, judged)
@@ -63,10 +110,26 @@ pub fn Timeline.play_until(edit self, edit referee: Referee, end: Int) {
 }
 
 fn play_commands(edit commands: Deque<TimedCommand>, edit referee: Referee, end: Int) {
-  claim (old referee.log).is_prefix_of(referee.log)
+  proved require referee.is_fair(), are_in_order(commands.items())
+  proved require every next in commands.items() { referee.is_by(next.at) }
+
+  claim referee.is_fair() and referee.continues(old referee, end) and are_in_order(commands.items())
   claim presses_in(referee.log) == presses_in(old referee.log)
+  claim every next in commands.items() { next.at > end and referee.is_by(next.at) }
+  claim every press: Press {
+    if press.at > end and (old referee).precedes(press) { referee.precedes(press) }
+  }
 
   while commands.first() is some(next) and next.at <= end {
+    invariant referee.is_fair()
+      and referee.continues(old referee, end)
+      and are_in_order(commands.items())
+    invariant presses_in(referee.log) == presses_in(old referee.log)
+    invariant every later in commands.items() { referee.is_by(later.at) }
+    invariant every press: Press {
+      if press.at > end and (old referee).precedes(press) { referee.precedes(press) }
+    }
+
     referee.pass_time(next.at)
     referee.command(next.command, next.at)
     commands.pop_front()
