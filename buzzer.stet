@@ -10,18 +10,11 @@ import ./quiz/display
 import ./quiz/evidence
 import ./quiz/referee { Referee }
 import ./quiz/timeline { Timeline }
-import ./wire/button
-import ./wire/chain
+import ./wire/button { Edge }
+import ./wire/chain { Chain }
 import ./wire/podium as podiums
 import ./wire/scanner as scanning
 import ./wire/timing
-import ./wire/link
-
-pub type Link = link.Link
-
-pub type Edge = button.Edge
-
-pub type Chain = chain.Chain
 
 pub type Stamp = timing.Stamp
 
@@ -85,7 +78,7 @@ pub type Studio {
   // Each real press that a scan has reached is in the log, or else is too recent to be settled.
   claim every press: Press {
     evidence.presses_in(@referee.log).count_of(press) + @timeline.presses.count_of(press)
-      == press.real_count(@chain)
+      == scanning.real_count(press, @chain)
   }
 
 // Wires up a podium for each cable, and measures the chain. A cable's delay is from the podium

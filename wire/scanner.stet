@@ -16,9 +16,9 @@ pub spec fn Press.is_reading_of(self, time: Int, delay: Int) -> Bool {
 }
 
 // How many of the real presses that a chain has caught are measured as this one.
-pub spec fn Press.real_count(self, chain: Chain) -> Int {
-  link = chain.all_links().get(@podium) else return 0
-  link.pressed_at.count(time => @is_reading_of(time, link.delay))
+pub spec fn real_count(press: Press, chain: Chain) -> Int {
+  link = chain.all_links().get(press.podium) else return 0
+  link.pressed_at.count(time => press.is_reading_of(time, link.delay))
 }
 
 pub type BadChain = no_podiums | too_many_podiums | too_slow
@@ -123,7 +123,7 @@ pub fn Scanner.run_until(edit self, edit chain: Chain, now: Nanos) -> List<Press
 
   // Each real press arrives once, and none arrives that could have tied with one that's settled.
   claim every press: Press {
-    result.count_of(press) == press.real_count(chain) - press.real_count(old chain)
+    result.count_of(press) == real_count(press, chain) - real_count(press, old chain)
   }
 
   claim every press in result { press.at > (old self).settled_until() + 300 }
@@ -133,7 +133,7 @@ pub fn Scanner.run_until(edit self, edit chain: Chain, now: Nanos) -> List<Press
     invariant @is_in_step_with(chain, now) and chain.has_same_inputs(old chain)
     invariant @next_scan_at >= old @next_scan_at
     invariant every press: Press {
-      presses.count_of(press) == press.real_count(chain) - press.real_count(old chain)
+      presses.count_of(press) == real_count(press, chain) - real_count(press, old chain)
     }
 
     invariant every press in presses { press.at > old @next_scan_at - scan_period }
@@ -154,7 +154,7 @@ fn Scanner.scan(self, edit chain: Chain) -> List<Press> {
 
   claim chain.is_ready_for(@next_scan_at + scan_period) and chain.has_same_inputs(old chain)
   claim every press: Press {
-    result.count_of(press) == press.real_count(chain) - press.real_count(old chain)
+    result.count_of(press) == real_count(press, chain) - real_count(press, old chain)
   }
 
   claim every press in result { press.at > @next_scan_at - scan_period }
@@ -171,7 +171,7 @@ fn Scanner.scan(self, edit chain: Chain) -> List<Press> {
         == if press.podium < podium {
           0
         } else {
-          press.real_count(loaded) - press.real_count(old chain)
+          real_count(press, loaded) - real_count(press, old chain)
         }
     }
 
