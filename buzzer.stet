@@ -81,9 +81,38 @@ pub type Studio {
       == scanning.real_count(press, @chain)
   }
 
+  // No call changes the settings, or anything that's been logged.
+  claim every pub method {
+    @has_settings_of(old self) and (old self).log().is_prefix_of(@log())
+  }
+  claim every pub method {
+    if fails { identical(self, old self) }
+  }
+
+// Every command that the host has given.
+spec fn Studio.commands(self) -> [board.TimedCommand] { @timeline.all_commands(@referee) }
+
+spec fn Studio.has_settings_of(self, other: Studio) -> Bool {
+  @referee.lockout == other.referee.lockout
+    and @settle_time() == other.settle_time()
+    and @chain.is_wired_as(other.chain)
+}
+
 // Wires up a podium for each cable, and measures the chain. A cable's delay is from the podium
 // before it, or for podium 0, from the desk.
 pub fn Studio.new(cables: [u32], settings: Settings = Settings {}) -> Studio fails BadChain {
+  claim if succeeds {
+    result.referee.lockout == settings.lockout
+      and result.settle_time() <= 1_000_000_000 / settings.frames_per_second
+      and result.commands().size == 0
+      and result.chain.all_links().size == cables.size
+      and every podium, link in result.chain.all_links() {
+        link.delay == cables[..podium + 1].sum()
+          and link.debounce_ms == settings.debounce_ms
+          and link.all_edges().size == 0
+      }
+  }
+
   chain = Chain(cables, settings.debounce_ms)
   scanner = scanning.Scanner(chain, second / Int(settings.frames_per_second))
   referee = Referee(scanner.delays(), settings.lockout)
@@ -92,6 +121,11 @@ pub fn Studio.new(cables: [u32], settings: Settings = Settings {}) -> Studio fai
 
 // Closes or opens one button's contacts. Each button's inputs have to be given in order of time.
 pub fn Studio.contact(edit self, podium: Podium, at: Nanos, is_closed: Bool) fails BadInput {
+  claim @commands() == (old self).commands() and @chain.differs_only_at(podium, old @chain)
+  claim if succeeds {
+    @chain.edges(podium) == (old @chain).edges(podium) + [Edge { at, is_closed }]
+  }
+
   @check_contact(podium, at)
   @chain.add_edge(podium, Edge { at, is_closed })
 }
@@ -104,18 +138,30 @@ pub fn Studio.press(
   bounces: [Bounce] = [],
   hold: Nanos = 30 * millisecond,
 ) fails BadInput {
+  claim @commands() == (old self).commands() and @chain.differs_only_at(podium, old @chain)
+  claim if succeeds {
+    ((old @chain).edges(podium) + [Edge { at, is_closed: true }]).is_prefix_of(@chain.edges(podium))
+  }
+
   @check_contact(podium, at)
 
   var edges = List<Edge>(), time = at
-  for bounce in bounces + [Bounce { closed: hold, open: 0 }] {
+  for index, bounce in bounces + [Bounce { closed: hold, open: 0 }] {
     invariant time >= at and every edge in edges { edge.at >= at }
+    invariant if index == 0 {
+      edges.size == 0 and time == at
+    } else {
+      edges.first() == Edge { at, is_closed: true }
+    }
 
     edges.push(Edge { at: time, is_closed: true })
     edges.push(Edge { at: time + bounce.closed, is_closed: false })
     time = Nanos.of(time + bounce.closed + bounce.open) else fail :too_far_ahead
   }
 
-  for edge in edges {
+  for index, edge in edges {
+    invariant @chain.differs_only_at(podium, old @chain)
+    invariant @chain.edges(podium) == (old @chain).edges(podium) + edges[..index]
     invariant @scanner.is_in_step_with(@chain, @now)
 
     @chain.add_edge(podium, edge)
@@ -131,6 +177,11 @@ fn Studio.check_contact(self, podium: Podium, at: Nanos) fails BadInput {
 // Gives one of the host's commands, in order of time. Whether it makes sense can depend on presses
 // that are still in the cable, so one that doesn't is refused later, when its time is settled.
 pub fn Studio.command(edit self, command: Command, at: Nanos) fails BadInput {
+  claim identical(@chain, old @chain)
+  claim if succeeds {
+    @commands() == (old self).commands() + [board.TimedCommand { at, command }]
+  }
+
   if at < @now { fail :in_the_past }
   if not @timeline.is_in_order(at) { fail :out_of_order }
   @timeline.add_command(at, command)
@@ -139,7 +190,8 @@ pub fn Studio.command(edit self, command: Command, at: Nanos) fails BadInput {
 // Runs the studio up to a time, and returns its display, which is at most `settle_time` behind.
 // Give it all the input from before that time first.
 pub fn Studio.advance(edit self, to: Nanos) -> ignorable Display fails BadInput {
-  claim (old self).log().is_prefix_of(@log())
+  claim if to >= old @now { succeeds and @now == to } else { fails }
+  claim @commands() == (old self).commands() and @chain.has_same_inputs(old @chain)
 
   if to < @now { fail :in_the_past }
   @now = to

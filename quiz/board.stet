@@ -15,6 +15,8 @@ pub type Command =
   | scrap  // The question is thrown out.
   | undo   // The quiz goes back to just before the latest ruling that still stands.
 
+pub data TimedCommand { at: Int, command: Command }
+
 pub fn Command.is_ruling(self) -> Bool {
   match self {
     :choose(_) | :correct | :wrong | :scrap => true

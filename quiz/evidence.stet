@@ -2,7 +2,7 @@
 import ../wire/podium { Podium }
 import ../wire/scanner { Press }
 import ../wire/timing { second, tie_window, uncertainty }
-import ./board { Command }
+import ./board { Command, TimedCommand }
 
 // Why a press didn't win.
 pub type Rejection =
@@ -34,6 +34,16 @@ pub spec fn Entry.presses(self) -> [Press] {
 }
 
 pub spec fn presses_in(log: [Entry]) -> [Press] { log.flat_map(entry => entry.presses()) }
+
+spec fn Entry.commands(self) -> [TimedCommand] {
+  if @event is :obeyed(command, _) | :refused(command) {
+    [TimedCommand { at: @at, command }]
+  } else {
+    []
+  }
+}
+
+pub spec fn commands_in(log: [Entry]) -> [TimedCommand] { log.flat_map(entry => entry.commands()) }
 
 // One line that the crew can read out.
 pub Entry is Shown {

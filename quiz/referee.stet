@@ -2,8 +2,8 @@
 import ../wire/podium { Podium }
 import ../wire/scanner { Press }
 import ../wire/timing { Nanos, is_tie, uncertainty }
-import ./board { Board, Buzz, Command }
-import ./evidence { Entry, Event, Rejection, presses_in }
+import ./board { Board, Buzz, Command, TimedCommand }
+import ./evidence { Entry, Event, Rejection, commands_in, presses_in }
 import ./fairness { Turn }
 
 // The board as it stood just before a ruling.
@@ -67,6 +67,7 @@ pub fn Referee.new(delays: [Int], lockout: Nanos) -> Referee {
 pub fn Referee.pass_time(edit self, now: Int) {
   claim @locked_until == old @locked_until
   claim @continues(old self, now) and presses_in(@log) == presses_in(old @log)
+  claim commands_in(@log) == commands_in(old @log)
   claim if (old self).is_fair() and (old self).is_by(now) { @is_ready_at(now) }
   claim every press: Press {
     if press.at >= now and (old self).precedes(press) { @precedes(press) }
@@ -83,6 +84,7 @@ pub fn Referee.command(edit self, command: Command, now: Int) -> ignorable Bool 
   // Nothing that the host does lifts a lockout.
   claim @locked_until == old @locked_until
   claim @continues(old self, now) and presses_in(@log) == presses_in(old @log)
+  claim commands_in(@log) == commands_in(old @log) + [TimedCommand { at: now, command }]
   claim if (old self).is_ready_at(now) { @is_fair() }
   claim every press: Press {
     if press.at > now and (old self).precedes(press) { @precedes(press) }
@@ -170,6 +172,7 @@ pub fn Referee.judge(edit self, waiting: [Press]) -> ignorable List<Press> {
 
   claim result.has(waiting[0])
   claim @continues(old self, waiting[0].at) and presses_in(@log) == presses_in(old @log) + result
+  claim commands_in(@log) == commands_in(old @log)
 
   // The verdict is fair to the presses that it names, to those left waiting, and to any that are
   // too late to tie.

@@ -3,11 +3,9 @@
 // A command reaches the desk at once, but a press takes a scan or two. So both wait here until
 // nothing earlier can still be on its way.
 import ../wire/scanner { Press }
-import ./board { Command }
-import ./evidence { presses_in }
+import ./board { Command, TimedCommand }
+import ./evidence { commands_in, presses_in }
 import ./referee { Referee, is_in_time_order }
-
-data TimedCommand { at: Int, command: Command }
 
 pub type Timeline { pub readonly presses: List<Press>, commands: Deque<TimedCommand> }
   claim are_in_order(@commands.items())
@@ -28,6 +26,11 @@ pub spec fn Timeline.is_played_until(self, referee: Referee, end: Int) -> Bool {
     and every press: Press {
       if press.at >= end + 300 { referee.precedes(press) }
     }
+}
+
+// Every command that the host has given, whether it's logged or still waiting.
+pub spec fn Timeline.all_commands(self, referee: Referee) -> [TimedCommand] {
+  commands_in(referee.log) + @commands.items()
 }
 
 pub fn Timeline.new() -> Timeline { Timeline { presses: [], commands: Deque() } }
@@ -56,7 +59,8 @@ pub fn Timeline.play_until(edit self, edit referee: Referee, end: Int) {
 
   claim @is_played_until(referee, end)
 
-  // No press is lost or judged twice.
+  // No command or press is lost, or judged twice.
+  claim @all_commands(referee) == (old self).all_commands(old referee)
   claim every press: Press {
     presses_in(referee.log).count_of(press) + @presses.count_of(press)
       == presses_in(old referee.log).count_of(press) + (old @presses).count_of(press)
@@ -75,6 +79,7 @@ pub fn Timeline.play_until(edit self, edit referee: Referee, end: Int) {
       if @presses[judged..].has(each) or each.at >= end + 300 { referee.precedes(each) }
     }
 
+    invariant commands_in(referee.log) + @commands.items() == (old self).all_commands(old referee)
     invariant (old referee.log).is_prefix_of(referee.log)
     invariant every each: Press {
       presses_in(referee.log).count_of(each) + @presses[judged..].count_of(each)
@@ -114,6 +119,8 @@ fn play_commands(edit commands: Deque<TimedCommand>, edit referee: Referee, end:
   proved require every next in commands.items() { referee.is_by(next.at) }
 
   claim referee.is_fair() and referee.continues(old referee, end) and are_in_order(commands.items())
+  claim commands_in(referee.log) + commands.items()
+    == commands_in(old referee.log) + (old commands).items()
   claim presses_in(referee.log) == presses_in(old referee.log)
   claim every next in commands.items() { next.at > end and referee.is_by(next.at) }
   claim every press: Press {
@@ -124,6 +131,8 @@ fn play_commands(edit commands: Deque<TimedCommand>, edit referee: Referee, end:
     invariant referee.is_fair()
       and referee.continues(old referee, end)
       and are_in_order(commands.items())
+    invariant commands_in(referee.log) + commands.items()
+      == commands_in(old referee.log) + (old commands).items()
     invariant presses_in(referee.log) == presses_in(old referee.log)
     invariant every later in commands.items() { referee.is_by(later.at) }
     invariant every press: Press {

@@ -28,15 +28,31 @@ pub spec fn Chain.delay(self, podium: Int) -> Int { @links.get(podium)?.delay el
 pub spec fn Chain.register(self, podium: Int) -> u16 { @registers.get(podium) else 0 }
 pub spec fn Chain.unread_bits(self) -> Int { @bits_left }
 
+// Every edge that a podium's button has been given.
+pub spec fn Chain.edges(self, podium: Int) -> [Edge] {
+  link = @links.get(podium) else return []
+  link.all_edges()
+}
+
 // Whether the next load pulse can be sent at this time, with no press or rest going unseen.
 pub spec fn Chain.is_ready_for(self, sent_at: Int) -> Bool {
   every link in @links { link.is_ready_for(sent_at + link.delay) }
 }
 
-// Whether two chains were wired and set up alike, and have been given the same edges.
+pub spec fn Chain.is_wired_as(self, other: Chain) -> Bool {
+  @links.size == other.links.size and every podium, link in @links {
+    link.delay == other.links[podium].delay and link.debounce_ms == other.links[podium].debounce_ms
+  }
+}
+
 pub spec fn Chain.has_same_inputs(self, other: Chain) -> Bool {
-  @links.size == other.links.size
-    and every podium, link in @links { link.has_same_inputs(other.links[podium]) }
+  @is_wired_as(other) and every podium in 0..@links.size { @edges(podium) == other.edges(podium) }
+}
+
+pub spec fn Chain.differs_only_at(self, changed: Podium, other: Chain) -> Bool {
+  @is_wired_as(other) and every podium in 0..@links.size {
+    podium == changed or @edges(podium) == other.edges(podium)
+  }
 }
 
 pub spec fn Chain.is_shift_of(self, other: Chain) -> Bool {

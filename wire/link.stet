@@ -22,10 +22,6 @@ pub type Link {
 // Every edge that the button has been given.
 pub spec fn Link.all_edges(self) -> [Edge] { @past + @edges.items() }
 
-pub spec fn Link.has_same_inputs(self, other: Link) -> Bool {
-  @delay == other.delay and @debounce_ms == other.debounce_ms and @all_edges() == other.all_edges()
-}
-
 // Whether the link is as it would be if a load pulse had reached it every period before `pulse`.
 pub spec fn Link.is_ready_for(self, pulse: Int) -> Bool {
   @latch.register == 0
@@ -65,7 +61,9 @@ pub fn Link.next_edge(self) -> Edge? { @edges.first() }
 
 // Whether this is `before` after a pulse, which found at most one new press and gave its stamp.
 pub spec fn Link.is_scan_of(self, before: Link, pulse: Int, register: u16) -> Bool {
-  @has_same_inputs(before)
+  @delay == before.delay
+    and @debounce_ms == before.debounce_ms
+    and @all_edges() == before.all_edges()
     and @is_ready_for(pulse + scan_period)
     and @has_caught(before.pressed_at, pulse, register)
 }
