@@ -5,6 +5,8 @@
 
 pub module
 
+part laws
+
 import ./quiz/board
 import ./quiz/display
 import ./quiz/evidence
@@ -73,6 +75,9 @@ pub type Studio {
   referee: Referee,
 }
   claim @scanner.is_in_step_with(@chain, @now)
+  claim if @now > 0 {
+    @scanner.settled_until() >= @now - @scanner.settle_time() + 150
+  }
   claim @timeline.is_played_until(@referee, @scanner.settled_until())
 
   // Each real press that a scan has reached is in the log, or else is too recent to be settled.

@@ -53,3 +53,20 @@ pub spec fn is_debounced(times: [Int], edges: [Edge], debounce_ms: Int) -> Bool 
       every earlier in 0..later { times[earlier] + millisecond < times[later] }
     }
 }
+
+// Later edges add no earlier contact.
+pub proof fn contact_is_in_past(rest: Int, past: [Edge], later: [Edge], time: Int) {
+  require contacts_after(rest, past + later).has(time), every edge in later { edge.at > time }
+
+  claim contacts_after(rest, past).has(time)
+
+  if later.size > 0 {
+    contact_is_in_past(rest, past, later[..later.size - 1], time)
+  }
+}
+
+pub proof fn contacts_are_kept(rest: Int, past: [Edge], later: [Edge]) {
+  claim contacts_after(rest, past).is_prefix_of(contacts_after(rest, past + later))
+
+  if later.size > 0 { contacts_are_kept(rest, past, later[..later.size - 1]) }
+}

@@ -108,3 +108,21 @@ pub fn Link.scan(edit self, pulse: Int) -> u16 {
 
   @latch.unload()
 }
+
+pub proof fn no_press_is_missed(link: Link, pulse: Int, time: Int) {
+  require link.is_ready_for(pulse), time < pulse - scan_period
+  require button.must_count(link.all_edges(), link.debounce_ms).has(time)
+
+  claim link.pressed_at.has(time)
+
+  rest = (link.debounce_ms + 1) * timing.millisecond
+  button.contact_is_in_past(rest, link.past, link.edges.items(), time)
+}
+
+pub proof fn no_press_is_invented(link: Link) {
+  claim every time in link.pressed_at {
+    button.may_count(link.all_edges(), link.debounce_ms).has(time)
+  }
+
+  button.contacts_are_kept(link.debounce_ms * timing.millisecond + 1, link.past, link.edges.items())
+}

@@ -1,0 +1,184 @@
+// The quiz's rules, in terms of when the buttons were really pressed. Each is proved of every
+// Studio, whatever its cables and settings, and whatever calls have been made on it.
+part of buzzer
+
+import ./quiz/evidence { commands_in, presses_in }
+import ./quiz/fairness
+import ./wire/link as links
+
+// The button closed at this time, after a rest that's too long to be a bounce.
+spec fn Studio.was_pressed(self, podium: Podium, time: Int) -> Bool {
+  link = @chain.all_links().get(podium) else return false
+  button.must_count(link.all_edges(), link.debounce_ms).has(time)
+}
+
+// Whether the log's time for a press is within the uncertainty of a real time.
+spec fn is_timed(measured: Int, real: Int) -> Bool { real < measured <= real + 150 }
+
+spec fn is_record_of(press: Press, podium: Podium, time: Int) -> Bool {
+  press.podium == podium and is_timed(press.at, time)
+}
+
+pub proof fn a_press_is_logged_once_within_the_settle_time(
+  studio: Studio,
+  podium: Podium,
+  time: Nanos,
+) {
+  require studio.was_pressed(podium, time), time + studio.settle_time() <= studio.now
+
+  claim presses_in(studio.log()).count(press => is_record_of(press, podium, time)) == 1
+
+  link = studio.chain.all_links()[podium]
+  reading = reading_of(podium, time, link.delay)
+  a_scanned_press_is_counted_once(studio, podium, time)
+  prove presses_in(studio.log()).count_of(reading) == 1
+  prove every press in presses_in(studio.log()) {
+    is_record_of(press, podium, time) == (press == reading)
+  } by {
+    a_logged_press_was_caught(studio, press)
+  }
+
+  count_same(
+    presses_in(studio.log()),
+    press => is_record_of(press, podium, time),
+    press => press == reading,
+  )
+}
+
+pub proof fn a_logged_press_is_real_and_no_bounce(studio: Studio, press: Press) {
+  require presses_in(studio.log()).has(press)
+
+  claim studio.chain.all_links().get(press.podium) is some(link)
+    and any time in button.may_count(link.all_edges(), link.debounce_ms) {
+      is_timed(press.at, time)
+    }
+
+  a_logged_press_was_caught(studio, press)
+  links.no_press_is_invented(studio.chain.all_links()[press.podium])
+}
+
+pub proof fn a_command_is_logged_once_within_the_settle_time(
+  studio: Studio,
+  index: Size,
+  time: Nanos,
+) {
+  require studio.commands().get(index)?.at == time, time + studio.settle_time() <= studio.now
+
+  claim commands_in(studio.log()).is_prefix_of(studio.commands())
+  claim index < commands_in(studio.log()).size
+}
+
+// The log is in order of time, only eligible presses win or tie, and only the others are rejected.
+pub proof fn the_log_is_fair(studio: Studio) {
+  claim studio.referee.turns.map(turn => turn.entry) == studio.log()
+  claim fairness.is_fair(studio.referee.turns, studio.referee.lockout)
+}
+
+// The log's entry `race` is a win or a tie, whose first press really came at `first_time`. An
+// eligible press that came before that, or up to 150 ns after, shares it or had its verdict
+// already.
+pub proof fn nobody_is_beaten_unfairly(
+  studio: Studio,
+  race: Size,
+  first_time: Int,
+  podium: Podium,
+  time: Nanos,
+) {
+  require race < studio.log().size, studio.log()[race].event is :won(_) | :tied(_)
+  require is_timed(studio.log()[race].at, first_time)
+  require studio.was_pressed(podium, time), time <= first_time + 150
+  require every press: Press {
+    if is_record_of(press, podium, time) { studio.referee.turns[race].allows(press) }
+  }
+
+  claim any entry in studio.log()[..race + 1] {
+    entry.presses().any(press => is_record_of(press, podium, time))
+  }
+
+  reading = reading_of(podium, time, studio.chain.all_links()[podium].delay)
+  turn = studio.referee.turns[race]
+  prove is_record_of(reading, podium, time) and not turn.precedes(reading)
+  a_scanned_press_is_counted_once(studio, podium, time)
+  prove presses_in(studio.log()).has(reading)
+  prove any entry in studio.log() { entry.presses().has(reading) }
+  if studio.log().find_where(entry => entry.presses().has(reading)) is some(index) {
+    prove studio.referee.turns[index].entry.presses().has(reading) and index <= race
+  }
+}
+
+pub proof fn a_lead_of_450_ns_is_never_a_tie(
+  studio: Studio,
+  race: Size,
+  press: Press,
+  time: Int,
+  first_time: Int,
+) {
+  require race < studio.log().size, studio.log()[race].presses().has(press)
+  require is_timed(studio.log()[race].at, first_time), is_timed(press.at, time)
+
+  claim time < first_time + 450
+}
+
+// After a press that's logged as early, its podium can't win or tie until the lockout has passed.
+pub proof fn a_lockout_is_served_in_full(
+  studio: Studio,
+  offense: Size,
+  early_time: Int,
+  race: Size,
+  press: Press,
+  time: Int,
+) {
+  require offense < race < studio.log().size
+  require studio.log()[offense].event is :rejected(early, :early(_))
+    and is_record_of(early, press.podium, early_time)
+  require studio.log()[race].event is :won(_) | :tied(_), studio.log()[race].presses().has(press)
+  require is_timed(press.at, time)
+
+  claim time >= early_time + studio.referee.lockout
+
+  prove studio.referee.turns[race].may_follow(studio.referee.turns[offense])
+}
+
+// The rest of this file is steps toward those laws.
+
+spec fn reading_of(podium: Podium, time: Nanos, delay: Int) -> Press {
+  claim result.is_reading_of(time, delay) and is_record_of(result, podium, time)
+
+  ticks = timing.ticks_at(time, delay)
+  Press {
+    podium,
+    at: ticks * 100 + delay.floor_div(50) * 50 + 150,
+    stamp: u16(ticks.floor_mod(32_768)),
+  }
+}
+
+proof fn a_scanned_press_is_counted_once(studio: Studio, podium: Podium, time: Nanos) {
+  require studio.was_pressed(podium, time), time < studio.scanner.settled_until() + 300
+
+  spec link = studio.chain.all_links()[podium]
+
+  claim link.pressed_at.has(time)
+  claim scanning.real_count(reading_of(podium, time, link.delay), studio.chain) == 1
+
+  links.no_press_is_missed(
+    link,
+    studio.scanner.settled_until() + 300 + millisecond + link.delay,
+    time,
+  )
+  reading = reading_of(podium, time, link.delay)
+  prove link.pressed_at.count_of(time) == 1
+  count_same(
+    link.pressed_at,
+    other => reading.is_reading_of(other, link.delay),
+    other => other == time,
+  )
+}
+
+proof fn a_logged_press_was_caught(studio: Studio, press: Press) {
+  require presses_in(studio.log()).has(press)
+
+  claim studio.chain.all_links().get(press.podium) is some(link)
+    and any time in link.pressed_at { press.is_reading_of(time, link.delay) }
+
+  prove scanning.real_count(press, studio.chain) > 0
+}
