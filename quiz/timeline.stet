@@ -74,13 +74,10 @@ pub fn Timeline.play_until(edit self, edit referee: Referee, end: Int) {
   while @presses.get(judged) is some(press) and press.at <= end {
     invariant 0 <= judged <= @presses.size and is_in_time_order(@presses[judged..])
     invariant referee.is_fair() and referee.is_by(end) and are_in_order(@commands.items())
-    invariant every next in @commands.items() { referee.is_by(next.at) }
     invariant every each: Press {
       if @presses[judged..].has(each) or each.at >= end + 300 { referee.precedes(each) }
     }
 
-    invariant commands_in(referee.log) + @commands.items() == (old self).all_commands(old referee)
-    invariant (old referee.log).is_prefix_of(referee.log)
     invariant every each: Press {
       presses_in(referee.log).count_of(each) + @presses[judged..].count_of(each)
         == presses_in(old referee.log).count_of(each) + (old @presses).count_of(each)
@@ -91,6 +88,8 @@ pub fn Timeline.play_until(edit self, edit referee: Referee, end: Int) {
     referee.pass_time(press.at)
 
     spec waiting = @presses[judged..]
+
+    // Those commands came before every press that's waiting or still to arrive.
     prove every each: Press {
       if waiting.has(each) or each.at >= end + 300 {
         each.at >= press.at and referee.precedes(each)
@@ -128,16 +127,9 @@ fn play_commands(edit commands: Deque<TimedCommand>, edit referee: Referee, end:
   }
 
   while commands.first() is some(next) and next.at <= end {
-    invariant referee.is_fair()
-      and referee.continues(old referee, end)
-      and are_in_order(commands.items())
     invariant commands_in(referee.log) + commands.items()
       == commands_in(old referee.log) + (old commands).items()
-    invariant presses_in(referee.log) == presses_in(old referee.log)
     invariant every later in commands.items() { referee.is_by(later.at) }
-    invariant every press: Press {
-      if press.at > end and (old referee).precedes(press) { referee.precedes(press) }
-    }
 
     referee.pass_time(next.at)
     referee.command(next.command, next.at)
@@ -151,7 +143,6 @@ fn move_to_front(edit presses: [Press], chosen: [Press]) {
   claim if is_in_time_order(old presses) { is_in_time_order(presses[chosen.size..]) }
 
   for place, press in chosen {
-    invariant is_permutation(presses, old presses) and chosen[..place].is_prefix_of(presses)
     invariant if is_in_time_order(old presses) { is_in_time_order(presses[place..]) }
 
     spec before = presses

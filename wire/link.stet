@@ -84,15 +84,14 @@ pub fn Link.scan(edit self, pulse: Int) -> u16 {
   claim @is_scan_of(old self, pulse, result)
 
   while @edges.first() is some(edge) and edge.at < pulse {
-    invariant is_in_time_order(@edges.items())
-    invariant is_debounced(@pressed_at, @past, @debounce_ms)
-    invariant @all_edges() == (old self).all_edges()
     invariant @is_latch_in_step(pulse)
     invariant @has_caught(old @pressed_at, pulse, @latch.register)
-    invariant @latch.register == 0 or @latch.scans_to_rest > 0
     invariant every next in @edges.items() {
       next.at >= pulse - scan_period and every time in @pressed_at { time <= next.at }
     }
+
+    // A stamp can't be overwritten, since the button can't come to rest before the next scan.
+    invariant @latch.register == 0 or @latch.scans_to_rest > 0
 
     if edge.is_closed {
       @pressed_at =

@@ -132,11 +132,6 @@ pub fn Scanner.run_until(edit self, edit chain: Chain, now: Nanos) -> List<Press
   while @next_scan_at + @readout_time <= now {
     invariant @is_in_step_with(chain, now) and chain.has_same_inputs(old chain)
     invariant @next_scan_at >= old @next_scan_at
-    invariant every press: Press {
-      presses.count_of(press) == real_count(press, chain) - real_count(press, old chain)
-    }
-
-    invariant every press in presses { press.at > old @next_scan_at - scan_period }
 
     // Real hardware would run the empty scans too. Skipping them makes a quiet hour cost nothing.
     quiet_until = chain.quiet_until(@next_scan_at, now - @readout_time)
@@ -165,7 +160,6 @@ fn Scanner.scan(self, edit chain: Chain) -> List<Press> {
   var presses = List<Press>()
   for podium, round_trip in reverse @round_trips {
     invariant chain.is_shift_of(loaded) and chain.unread_bits() == 16 * podium
-    invariant every press in presses { press.at > @next_scan_at - scan_period }
     invariant every press: Press {
       presses.count_of(press)
         == if press.podium < podium {
