@@ -74,6 +74,7 @@ pub type Studio {
   timeline: Timeline = Timeline(),
   referee: Referee,
 }
+  // The scans have missed nothing and aren't behind, and all that they've settled has been judged.
   claim @scanner.is_in_step_with(@chain, @now)
   claim if @now > 0 {
     @scanner.settled_until() >= @now - @scanner.settle_time() + 150
@@ -129,6 +130,10 @@ pub fn Studio.contact(edit self, podium: Podium, at: Nanos, is_closed: Bool) fai
   claim @commands() == (old self).commands() and @chain.differs_only_at(podium, old @chain)
   claim if succeeds {
     @chain.edges(podium) == (old @chain).edges(podium) + [Edge { at, is_closed }]
+  }
+
+  claim if podium < @chain.podium_count() and at >= @now {
+    succeeds or any edge in @chain.edges(podium) { edge.at > at }
   }
 
   @check_contact(podium, at)
@@ -187,6 +192,10 @@ pub fn Studio.command(edit self, command: Command, at: Nanos) fails BadInput {
     @commands() == (old self).commands() + [board.TimedCommand { at, command }]
   }
 
+  claim if at >= @now {
+    succeeds or any given in @commands() { given.at > at }
+  }
+
   if at < @now { fail :in_the_past }
   if not @timeline.is_in_order(at) { fail :out_of_order }
   @timeline.add_command(at, command)
@@ -197,6 +206,18 @@ pub fn Studio.command(edit self, command: Command, at: Nanos) fails BadInput {
 pub fn Studio.advance(edit self, to: Nanos) -> ignorable Display fails BadInput {
   claim if to >= old @now { succeeds and @now == to } else { fails }
   claim @commands() == (old self).commands() and @chain.has_same_inputs(old @chain)
+
+  // The display has the referee's scores, and lights up whoever it says is answering or tied.
+  claim if succeeds {
+    result.scores == @referee.board.scores
+      and result.lamps.size == result.scores.size
+      and every podium, lamp in result.lamps {
+        is_contender = @referee.board.phase is :buzzed(buzz)
+          and buzz.contenders.any(press => press.podium == podium)
+        (lamp is :answering) == (@referee.board.answering() == podium)
+          and (lamp is :tied) == (is_contender and lamp is not :answering)
+      }
+  }
 
   if to < @now { fail :in_the_past }
   @now = to
