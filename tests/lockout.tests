@@ -60,3 +60,15 @@ test "a locked-out press between two that tie is logged once" {
   expect leaders(studio.log()) == [0, 2]
   expect rejections(studio.log()) == [(1, :early(1_150_000_150)), (1, :locked_out(1_150_000_150))]
 }
+
+test "a button that's held past the end of its lockout has to be let go and pressed again" {
+  var studio = studio_with_question()
+  studio.contact(0, 900 * millisecond, true)
+  studio.contact(0, 2 * second, true)
+  studio.contact(0, 3 * second, false)
+  expect studio.advance(4 * second).stage == :open
+
+  studio.contact(0, 4 * second, true)
+  studio.advance(5 * second)
+  expect leaders(studio.log()) == [0] and rejections(studio.log()).size == 1
+}

@@ -137,3 +137,13 @@ test "a margin is from the first press of a tie, even after that podium has answ
   studio.advance(5 * second)
   expect rejections(studio.log()) == [(2, :beaten(2 * second))]
 }
+
+test "a whole press is let go after its bounces and its hold, and only then comes to rest" {
+  hold = each(0, 5 * millisecond, second)
+  gap_ms = each(20, 21)
+  var studio = Studio([700])
+  studio.press(0, 0, [Bounce { closed: 2 * millisecond, open: 3 * millisecond }; 2], hold)
+  studio.press(0, (10 + gap_ms) * millisecond + hold)
+  studio.advance(2 * second)
+  expect rejections(studio.log()).size == if gap_ms == 20 { 1 } else { 2 }
+}
