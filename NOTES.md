@@ -18,6 +18,7 @@
 - A button that's held down through the opening or the end of a lockout has to be pressed again.
 - A break in contact of up to `debounce_ms` is a bounce, and one a millisecond longer is a new press.
 - A tie is measured from the first eligible press, and doesn't chain on through later ones.
-- A podium that answers wrong sits out the rest of the question, which ends once all have.
+- A beaten press's margin is from the first press of the win or tie, even after that podium has answered wrong.
+- A podium that answers wrong sits out the rest of the question, which ends once all have. Its lamp shows `wrong` until the next question is asked.
 - Scrapping a question keeps the penalties that were given in it.
 - An undo drops any buzz or question since its ruling, but never a lockout or a log entry. If the buzzers were open at the ruling, they reopen at once.

@@ -64,17 +64,31 @@ A scan has room for 625 podiums. A chain that couldn't settle a press within a f
 
 ## What's proved
 
-- A press is timed to within 150 ns, whatever its delay and wherever the counter wraps, given a correct echo and a scan before the counter comes round again. So presses within 150 ns are measured as a tie, and a lead of 450 ns never is. Between those it's a tie or the true order.
-- Given presses in order of time, the referee picks exactly the first eligible one and the eligible ones that tie with it. One alone gets to answer, and in a tie nobody does yet.
-- After a press that's judged early, that podium isn't eligible for the whole lockout, whatever the host or anyone else does.
-- Whatever follows a ruling, its undo brings back the scores, the countdown's reading and who was answering.
+These hold for every studio, whatever its cables and settings, and however it's given input and advanced. Their times are the real ones that you gave it. They're in laws.stet, and on `Studio` in buzzer.stet.
+
+- **The earliest press wins.** An eligible press is never beaten by one that came after it, or up to 150 ns before it. A press that's 450 ns behind the first never ties with it.
+- **Only eligible presses win or tie, and only the others are rejected.** A press is eligible if the buzzers are open with time left, and its podium isn't locked out and hasn't answered wrong. That goes by its measured time, and NOTES.md says who gets the doubt at a boundary.
+- **A lockout is served in full.** A press that's measured during the reading is early. That podium can't win or tie for the whole `lockout` that you set, whatever the host or anyone else does.
+- **Every press is in the log exactly once,** timed to within 150 ns of its first contact, once the studio has advanced `settle_time()` past it. That's never more than a frame. Each command is logged once by then too.
+- **No bounce is logged, and no press is made up.** A contact never counts after a break of up to your `debounce_ms`, and always does after one that's a millisecond longer.
+- The log is in order of time, and no entry is ever changed or removed.
+- The display has the referee's scores, and its `answering` and `tied` lamps are lit for just the podiums that the referee picked.
+- A contact on a real podium, or a command, is accepted if it's in order and isn't in the past. A call that fails changes nothing.
+
+These are proved of the referee that the studio runs, in proved.stet and quiz/:
+
+- **An undo is exact.** Whatever follows a ruling, its undo brings back the scores, the countdown's reading, the question's stakes, and who was answering, tied or already wrong.
+- A lone winner gets to answer, and in a tie nobody does yet.
+- A beaten press's margin is measured from the press that stopped the clock, even once that podium has answered wrong.
 - Apart from undo, a command changes only the answering podium's score, and by exactly the question's points or penalty.
+
+The proofs are about the emulated chain, which has one clock and no line noise. They cover calls that return: indexes and sums that the compiler doesn't prove safe are checked at run time.
 
 ## What's only tested
 
-- The echo, the shifting and the debouncing of whole presses. The shifting is compared with a row of flip-flops.
-- Putting presses and commands in order for the referee. Generated races are checked against the real press times, and generated shows against a plain quiz with no cables.
-- That every press is settled within `settle_time()`. That this fits in a frame is checked whenever a studio is made.
-- The countdown, the lamps, the cues and the log.
+- Which commands are obeyed at each stage, where they lead, and what the countdown reads, apart from undo.
+- The rest of the display: its stage, countdown, other lamps, cues and refused commands.
+- Which reason a rejected press is given, unless it's early. The log's entries for delays and scores, and all of its wording.
+- The contacts that `press` makes after its first one, and which whole presses and chains are refused.
 
-Indexes and sums that the compiler doesn't prove safe are checked at run time.
+tests/model.tests compares generated shows with a plain quiz that has no scans or debouncers, on every display and every entry of the log. The shows have 1 to 17 podiums, bounces, times to the nanosecond, and varied stakes and settings.
