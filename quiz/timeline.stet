@@ -148,7 +148,6 @@ fn move_to_front(edit presses: [Press], chosen: [Press]) {
     spec before = presses
     distance = presses[place..].find(press) else panic("only waiting presses are judged")
     for at in reverse place..place + distance {
-      invariant is_permutation(presses, old presses)
       invariant every index in 0..presses.size {
         presses[index]
           == if index == at {
