@@ -82,7 +82,7 @@ These are proved of the referee that the studio runs, in proved.stet and quiz/:
 - A beaten press's margin is measured from the press that stopped the clock, even once that podium has answered wrong.
 - Apart from undo, a command changes only the answering podium's score, and by exactly the question's points or penalty.
 
-The proofs are about the emulated chain, which has one clock and no line noise. They cover calls that return: indexes and sums that the compiler doesn't prove safe are checked at run time.
+The proofs are about the emulated chain, which has one clock and no line noise. They cover calls that return: indexes and sums that the compiler doesn't prove safe are checked at run time. Your own `stet prove` repeats the proofs that the package's inner calls require, which takes a few seconds the first time.
 
 ## What's only tested
 
