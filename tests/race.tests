@@ -147,3 +147,13 @@ test "a whole press is let go after its bounces and its hold, and only then come
   studio.advance(2 * second)
   expect rejections(studio.log()).size == if gap_ms == 20 { 1 } else { 2 }
 }
+
+test "a podium that has won or tied isn't logged as beaten when it presses again" {
+  var studio = studio_with_question()
+  studio.press(2, 2 * second)
+  if each(false, true) { studio.press(1, 2 * second) }
+  studio.press(2, 2120 * millisecond)
+  studio.advance(3 * second)
+  expect leaders(studio.log()).has(2)
+  expect rejections(studio.log()) is [(2, reason)] and reason is not :beaten(_)
+}
