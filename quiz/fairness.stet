@@ -1,7 +1,7 @@
 // What makes a log fair. Only proofs use this, and it shares no logic with the referee.
 import ../wire/scanner { Press }
 import ./board { Board }
-import ./evidence { Entry }
+import ./evidence { Entry, Rejection }
 
 // An entry of the log, and how things stood as it was written.
 pub spec data Turn { entry: Entry, board: Board, locked_until: List<Int?> }
@@ -15,6 +15,26 @@ pub spec fn Turn.allows(self, press: Press) -> Bool {
     and not is_locked_out
 }
 
+// Whether the reason that a press was given is true of it.
+spec fn Turn.bears_out(self, reason: Rejection, press: Press, lockout: Int) -> Bool {
+  match reason {
+    :closed => match @board.phase {
+      :idle | :reading => true
+      :open(deadline) => press.at - 150 >= deadline
+      :buzzed(buzz) => press.at < buzz.at + 300
+    }
+    :early(end) => end == press.at + lockout
+    :locked_out(end) =>
+      @locked_until.get(press.podium) is some(some(until)) and until == end and press.at - 150 < end
+    :already_answered => @board.answered_wrong.has(press.podium)
+    // Only other podiums can beat a press, and only by a margin that isn't too close to call.
+    :beaten(margin) => @board.phase is :buzzed(buzz)
+      and margin == press.at - buzz.at
+      and margin >= 300
+      and every leader in buzz.contenders { leader.podium != press.podium }
+  }
+}
+
 // Whether this entry's verdict follows from how things stood.
 pub spec fn Turn.is_just(self, lockout: Int) -> Bool {
   at = @entry.at
@@ -23,9 +43,10 @@ pub spec fn Turn.is_just(self, lockout: Int) -> Bool {
     :tied(presses) => presses.size >= 2
       and (any press in presses { press.at == at })
       and every press in presses { at <= press.at < at + 300 and @allows(press) }
-    :rejected(press, :early(end)) =>
-      press.at == at and @board.phase is :reading and end == at + lockout
-    :rejected(press, _) => press.at == at and @board.phase is not :reading and not @allows(press)
+    :rejected(press, reason) => press.at == at
+      and not @allows(press)
+      and (reason is :early(_)) == (@board.phase is :reading)
+      and @bears_out(reason, press, lockout)
     :time_up => @board.phase is :open(deadline) and at == deadline + 150
     :measured(_, _) | :obeyed(_, _) | :refused(_) | :scored(_, _) => true
   }
