@@ -19,6 +19,7 @@
 - A break in contact of up to `debounce_ms` is a bounce, and one a millisecond longer is a new press.
 - A tie is measured from the first eligible press, and doesn't chain on through later ones.
 - A beaten press's margin is from the first press of the win or tie, even after that podium has answered wrong.
+- A podium that presses again while it's answering or tied is logged as `:already_buzzed`, and never as beaten.
 - A podium that answers wrong sits out the rest of the question, which ends once all have. Its lamp shows `wrong` until the next question is asked.
 - Scrapping a question keeps the penalties that were given in it.
 - An undo drops any buzz or question since its ruling, but never a lockout or a log entry. If the buzzers were open at the ruling, they reopen at once.

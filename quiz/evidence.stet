@@ -10,7 +10,8 @@ pub type Rejection =
   | early(Int)       // The buzzers weren't open yet, so the podium is locked out until this time.
   | locked_out(Int)  // The podium was serving a lockout that ends at this time.
   | already_answered
-  | beaten(Int)  // It came this long after the first eligible press.
+  | already_buzzed  // The podium had won or tied, and was answering or waiting to.
+  | beaten(Int)     // It came this long after the first eligible press.
 
 pub type Event =
   | measured(Podium, Int)  // The number is the podium's delay from the desk.
@@ -75,6 +76,7 @@ fn describe_rejection(rejection: Rejection) -> Text {
     :early(until) => "early, so locked out until {in_seconds(until)}"
     :locked_out(until) => "still locked out until {in_seconds(until)}"
     :already_answered => "already answered"
+    :already_buzzed => "already buzzed in"
     :beaten(margin) => "beaten by {margin} ns"
   }
 }

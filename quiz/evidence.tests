@@ -13,6 +13,7 @@ test describe_event {
   :rejected(press, :beaten(450))      => "beaten by 450 ns: {pressed}"
   :rejected(press, :closed)           => "buzzers closed: {pressed}"
   :rejected(press, :already_answered) => "already answered: {pressed}"
+  :rejected(press, :already_buzzed)   => "already buzzed in: {pressed}"
   :refused(:choose(7))                => "host: choose podium 7, refused as out of turn"
 }
 

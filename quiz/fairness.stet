@@ -27,6 +27,8 @@ spec fn Turn.bears_out(self, reason: Rejection, press: Press, lockout: Int) -> B
     :locked_out(end) =>
       @locked_until.get(press.podium) is some(some(until)) and until == end and press.at - 150 < end
     :already_answered => @board.answered_wrong.has(press.podium)
+    :already_buzzed => @board.phase is :buzzed(buzz)
+      and any leader in buzz.contenders { leader.podium == press.podium }
     // Only other podiums can beat a press, and only by a margin that isn't too close to call.
     :beaten(margin) => @board.phase is :buzzed(buzz)
       and margin == press.at - buzz.at

@@ -150,6 +150,7 @@ pub fn Referee.rejection(self, press: Press) -> Rejection? {
     :reading => :early(press.at + @lockout)
     _ if @board.answered_wrong.has(press.podium) => :already_answered
     _ if @locked_until[press.podium] is some(until) and earliest < until => :locked_out(until)
+    :buzzed(buzz) if buzz.has(press.podium) => :already_buzzed
     // A press this close would have tied, if the clock hadn't run out between the two.
     :buzzed(buzz) if is_tie(buzz.at, press.at) => :closed
     :buzzed(buzz) => :beaten(press.at - buzz.at)

@@ -102,6 +102,7 @@ fn Model.rejection(self, press: Press) -> Rejection? {
   if @quiz.stage == "reading" { return :early(press.at + @lockout) }
   if @quiz.was_wrong.has(press.podium) { return :already_answered }
   if @lockout_end(press.podium, press.at - 150) is some(end) { return :locked_out(end) }
+  if @quiz.buzzed.has(press.podium) { return :already_buzzed }
   if @quiz.stage == "buzzed" {
     margin = press.at - @quiz.buzzed_at
     return if margin < 300 { :closed } else { :beaten(margin) }
@@ -302,6 +303,7 @@ test "the random shows reach every kind of verdict and ruling" {
 
   verdicts = [
     "first:", "tie,", "beaten by", "closed:", "early,", "still locked", "already answered",
+    "already buzzed",
   ]
   rulings = ["podium 3, with", "correct, with", "wrong, with", "scrap, with", "undo, with"]
   for words in verdicts[..] + rulings + ["time is up"] { expect lines.contains(words) }

@@ -155,5 +155,5 @@ test "a podium that has won or tied isn't logged as beaten when it presses again
   studio.press(2, 2120 * millisecond)
   studio.advance(3 * second)
   expect leaders(studio.log()).has(2)
-  expect rejections(studio.log()) is [(2, reason)] and reason is not :beaten(_)
+  expect rejections(studio.log()) == [(2, :already_buzzed)]
 }
