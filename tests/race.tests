@@ -157,3 +157,13 @@ test "a podium that has won or tied isn't logged as beaten when it presses again
   expect leaders(studio.log()).has(2)
   expect rejections(studio.log()) == [(2, :already_buzzed)]
 }
+
+test "nobody can buzz in when a wrong answer leaves no time on the clock" {
+  var studio = studio_with_question()
+  studio.press(0, 6 * second - 1)
+  studio.command(:wrong, 7 * second)
+  studio.press(1, 7 * second - 50)
+  display = studio.advance(8 * second)
+  expect leaders(studio.log()) == [0] and rejections(studio.log()) == [(1, :closed)]
+  expect display.stage == :idle and display.cues.last() == :time_up
+}
