@@ -257,6 +257,13 @@ fn random_bounces(edit rng: random.Rng, longest_break: Int) -> List<Bounce> {
   })
 }
 
+fn give(edit studio: Studio, input: Input) {
+  match input.action {
+    :press(podium, bounces) => studio.press(podium, input.at, bounces, hold: millisecond)
+    :command(command) => studio.command(command, input.at)
+  }
+}
+
 fn advance_both(edit studio: Studio, edit model: Model, to: Int) {
   // A display shows the moment 300 ns before the latest scan that's back.
   readout_time = studio.settle_time() - millisecond - 450
@@ -282,15 +289,39 @@ test "a show goes as the plain quiz says, on any cables, however it's advanced" 
     }
 
     previous_at = input.at
-    match input.action {
-      :press(podium, bounces) => studio.press(podium, input.at, bounces, hold: millisecond)
-      :command(command) => studio.command(command, input.at)
-    }
+    give(edit studio, input)
   }
 
   advance_both(edit studio, edit model, 60 * second)
   expect model.presses.is_empty() and model.commands.is_empty()
   expect studio.log().map(entry => entry.at).is_sorted()
+}
+
+// This reads only the log, as the crew would, so it shares no rule with the model.
+test "every press that wins or ties may really have come while the clock was running" (seed: u32) {
+  var rng = random.new(seed)
+  show = random_show(edit rng)
+  var studio = Studio(show.cables, show.settings)
+  for input in show.inputs { give(edit studio, input) }
+  studio.advance(60 * second)
+
+  var started_at = 0, deadline = 0
+  for entry in studio.log() {
+    if entry.event is :obeyed(_, time_left) {
+      started_at = entry.at
+      deadline = entry.at + time_left
+    }
+
+    leaders: List<Press> = match entry.event {
+      :won(press) => [press]
+      :tied(presses) => presses
+      else => []
+    }
+
+    for press in leaders {
+      expect max(press.at - 150, started_at) < min(press.at, deadline)
+    }
+  }
 }
 
 test "the random shows reach every kind of verdict and ruling" {
