@@ -21,5 +21,6 @@
 - A beaten press's margin is from the first press of the win or tie, even after that podium has answered wrong.
 - A podium that presses again while it's answering or tied is logged as `:already_buzzed`, and never as beaten.
 - A podium that answers wrong sits out the rest of the question, which ends once all have. Its lamp shows `wrong` until the next question is asked.
+- If the buzzers open or reopen with no time left, no press counts, and time is up.
 - Scrapping a question keeps the penalties that were given in it.
 - An undo drops any buzz or question since its ruling, but never a lockout or a log entry. If the buzzers were open at the ruling, they reopen at once.

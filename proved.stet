@@ -19,7 +19,7 @@ fn take_step(edit referee: Referee, step: Step) -> ignorable Bool {
 
 // Whether two boards differ in nothing but when a running countdown ends.
 fn is_same_but_for_deadline(board: Board, other: Board) -> Bool {
-  are_both_open = board.phase is :open(_) and other.phase is :open(_)
+  are_both_open = board.phase is :open(_, _) and other.phase is :open(_, _)
   board == if are_both_open { Board { ..other, phase: board.phase } } else { other }
 }
 

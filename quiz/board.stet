@@ -30,7 +30,7 @@ pub data Buzz { at: Int, contenders: List<Press>, answering: Podium? }
 pub type Phase =
   | idle
   | reading
-  | open(Int)  // This holds the time at which the countdown reaches 0.
+  | open(Int, Int)  // These are when the buzzers last opened, and when the countdown reaches 0.
   | buzzed(Buzz)
 
 pub type TimeLeft = Int where it >= 0
@@ -57,7 +57,7 @@ pub fn Board.answering(self) -> Podium? {
 }
 
 pub fn Board.time_left(self, now: Int) -> Int {
-  if @phase is :open(deadline) { max(deadline - now, 0) } else { @stopped_clock }
+  if @phase is :open(_, deadline) { max(deadline - now, 0) } else { @stopped_clock }
 }
 
 // Stops the countdown if it's running, and moves on to another phase.
@@ -68,7 +68,7 @@ pub fn Board.stop_clock(edit self, now: Int, take next: Phase) {
 
 // Carries on as if no time had passed between `paused_at` and `now`.
 pub fn Board.resume(edit self, paused_at: Int, now: Int) {
-  if @phase is :open(_) { @phase = :open(now + @time_left(paused_at)) }
+  if @phase is :open(_, _) { @phase = :open(now, now + @time_left(paused_at)) }
 }
 
 // Returns false if the command makes no sense in this phase.
@@ -95,7 +95,7 @@ pub fn Board.obey(edit self, command: Command, now: Int) -> Bool {
     }
     :open => {
       if @phase is not :reading { return false }
-      @phase = :open(now + @stopped_clock)
+      @phase = :open(now, now + @stopped_clock)
     }
     :choose(podium) => {
       :buzzed(buzz) = @phase else return false
@@ -128,5 +128,5 @@ pub fn Board.obey(edit self, command: Command, now: Int) -> Bool {
 fn Board.phase_after_wrong_answer(self, buzz: Buzz, now: Int) -> Phase {
   others = buzz.contenders.filter(press => press.podium != buzz.answering)
   if not others.is_empty() { return :buzzed(Buzz(buzz.at, others)) }
-  if @answered_wrong.size == @scores.size { :idle } else { :open(now + @stopped_clock) }
+  if @answered_wrong.size == @scores.size { :idle } else { :open(now, now + @stopped_clock) }
 }

@@ -45,7 +45,7 @@ fn stage_of(phase: Phase) -> Stage {
   match phase {
     :idle => :idle
     :reading => :reading
-    :open(_) => :open
+    :open(_, _) => :open
     :buzzed(buzz) => if buzz.answering is none { :tied } else { :answering }
   }
 }
@@ -58,7 +58,7 @@ fn lamp_of(referee: Referee, podium: Podium, now: Int) -> Lamp {
   if board.phase is :buzzed(buzz) and buzz.has(podium) { return :tied }
   if board.answered_wrong.has(podium) { return :wrong }
   if referee.is_locked_out(podium, now) { return :locked_out }
-  if board.phase is :open(_) { :ready } else { :dark }
+  if board.phase is :open(_, _) { :ready } else { :dark }
 }
 
 fn cue_for(event: Event) -> Cue? {

@@ -9,7 +9,8 @@ pub spec data Turn { entry: Entry, board: Board, locked_until: List<Int?> }
 // Whether a press was eligible at this turn. It really came up to 150 ns before its measured time.
 pub spec fn Turn.allows(self, press: Press) -> Bool {
   is_locked_out = @locked_until.get(press.podium) is some(some(end)) and press.at - 150 < end
-  @board.phase is :open(deadline)
+  @board.phase is :open(opened_at, deadline)
+    and opened_at < deadline
     and press.at - 150 < deadline
     and not @board.answered_wrong.has(press.podium)
     and not is_locked_out
@@ -20,7 +21,7 @@ spec fn Turn.bears_out(self, reason: Rejection, press: Press, lockout: Int) -> B
   match reason {
     :closed => match @board.phase {
       :idle | :reading => true
-      :open(deadline) => press.at - 150 >= deadline
+      :open(opened_at, deadline) => opened_at >= deadline or press.at - 150 >= deadline
       :buzzed(buzz) => press.at < buzz.at + 300
     }
     :early(end) => end == press.at + lockout
@@ -49,7 +50,7 @@ pub spec fn Turn.is_just(self, lockout: Int) -> Bool {
       and not @allows(press)
       and (reason is :early(_)) == (@board.phase is :reading)
       and @bears_out(reason, press, lockout)
-    :time_up => @board.phase is :open(deadline) and at == deadline + 150
+    :time_up => @board.phase is :open(_, deadline) and at == deadline + 150
     :measured(_, _) | :obeyed(_, _) | :refused(_) | :scored(_, _) => true
   }
 }

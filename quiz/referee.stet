@@ -26,7 +26,7 @@ pub type Referee {
 pub spec fn Referee.is_fair(self) -> Bool {
   fairness.is_fair(@turns, @lockout)
     and (every turn in @turns { turn.has_lockout_in(@locked_until) })
-    and if @board.phase is :open(deadline) { @is_by(deadline + 150) }
+    and if @board.phase is :open(_, deadline) { @is_by(deadline + 150) }
 }
 
 // Whether nothing has been logged after this time.
@@ -41,7 +41,7 @@ pub spec fn Referee.precedes(self, press: Press) -> Bool {
 
 // Whether a press or a command at this time can be the next to be logged.
 pub spec fn Referee.is_ready_at(self, now: Int) -> Bool {
-  @is_fair() and @is_by(now) and if @board.phase is :open(deadline) { now < deadline + 150 }
+  @is_fair() and @is_by(now) and if @board.phase is :open(_, deadline) { now < deadline + 150 }
 }
 
 // Whether the log is as it was, with nothing added that's later than `now`.
@@ -73,7 +73,7 @@ pub fn Referee.pass_time(edit self, now: Int) {
     if press.at >= now and (old self).precedes(press) { @precedes(press) }
   }
 
-  if @board.phase is :open(deadline) and now >= deadline + uncertainty {
+  if @board.phase is :open(_, deadline) and now >= deadline + uncertainty {
     @record(deadline + uncertainty, :time_up)
     @board.stop_clock(now, :idle)
   }
@@ -134,7 +134,8 @@ pub fn Referee.is_locked_out(self, podium: Podium, time: Int) -> Bool {
 // Why a press can't win, or none if it's eligible.
 pub fn Referee.rejection(self, press: Press) -> Rejection? {
   claim (result is none)
-    == (@board.phase is :open(deadline)
+    == (@board.phase is :open(opened_at, deadline)
+      and opened_at < deadline
       and press.at - 150 < deadline
       and not @board.answered_wrong.has(press.podium)
       and not @is_locked_out(press.podium, press.at - 150))
@@ -154,8 +155,8 @@ pub fn Referee.rejection(self, press: Press) -> Rejection? {
     // A press this close would have tied, if the clock hadn't run out between the two.
     :buzzed(buzz) if is_tie(buzz.at, press.at) => :closed
     :buzzed(buzz) => :beaten(press.at - buzz.at)
-    :open(deadline) if earliest >= deadline => :closed
-    :open(_) => none
+    :open(opened_at, deadline) if max(earliest, opened_at) >= deadline => :closed
+    :open(_, _) => none
   }
 }
 

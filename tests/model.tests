@@ -29,6 +29,7 @@ data Model {
   presses: List<Press> = [],
   commands: List<(Int, Command)> = [],
   now: Int = 0,
+  time_left_at_command: Int = 0,
   quiz: Quiz,
   past: List<Quiz> = [],
   last_early: Map<Int, Int> = Map(),
@@ -108,6 +109,7 @@ fn Model.rejection(self, press: Press) -> Rejection? {
     return if margin < 300 { :closed } else { :beaten(margin) }
   }
 
+  if @time_left_at_command == 0 { return :closed }
   if press.at - 150 >= @now + @quiz.time_left { :closed } else { none }
 }
 
@@ -135,7 +137,8 @@ fn Model.command(edit self, command: Command) {
     return
   }
 
-  @note(:obeyed(command, max(@quiz.time_left, 0)))
+  @time_left_at_command = max(@quiz.time_left, 0)
+  @note(:obeyed(command, @time_left_at_command))
   if command is :open { @cues.push(:open) }
   if command is :correct { @cues.push(:correct) }
   if command is :wrong { @cues.push(:wrong) }
