@@ -75,16 +75,6 @@ pub fn Board.resume(edit self, paused_at: Int, now: Int) {
 pub fn Board.obey(edit self, command: Command, now: Int) -> Bool {
   claim result or self == old self
 
-  // Only the podium that's answering gains or loses, and only by the question's stakes.
-  claim @scores.size == old @scores.size
-  claim every podium, score in @scores {
-    score - (old @scores)[podium] == match command {
-      :correct if (old self).answering() == podium => Int(old @question.points)
-      :wrong if (old self).answering() == podium => -Int(old @question.penalty)
-      else => 0
-    }
-  }
-
   // As a tie passes down its podiums, margins are still measured from its first press.
   claim if @phase is :buzzed(buzz) { old @phase is :buzzed(before) and buzz.at == before.at }
 

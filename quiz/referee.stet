@@ -21,6 +21,13 @@ pub type Referee {
 }
   claim @turns.size == @log.size and every index, turn in @turns { turn.entry == @log[index] }
 
+  // Only the host changes the scores, the stakes or who has answered wrong.
+  claim every pub method except [command] {
+    @board.scores == old @board.scores
+      and @board.question == old @board.question
+      and @board.answered_wrong == old @board.answered_wrong
+  }
+
 // The log is fair, its lockouts still stand, and it hasn't gone past the end of a running
 // countdown.
 pub spec fn Referee.is_fair(self) -> Bool {
@@ -55,6 +62,10 @@ pub spec fn Referee.continues(self, before: Referee, now: Int) -> Bool {
 pub fn Referee.new(delays: [Int], lockout: Nanos) -> Referee {
   claim result.is_fair() and every turn in result.turns { turn.entry.event is :measured(_, _) }
 
+  // Everyone starts level, with no score and no lockout.
+  claim result.board.scores.size == delays.size and result.board.scores.all(score => score == 0)
+  claim result.locked_until.all(until => until is none)
+
   locked_until = List<Int?>.filled(delays.size, none)
   board = Board { scores: List.filled(delays.size, 0) }
   var referee = Referee { board, lockout, locked_until }
@@ -88,6 +99,28 @@ pub fn Referee.command(edit self, command: Command, now: Int) -> ignorable Bool 
   claim if (old self).is_ready_at(now) { @is_fair() }
   claim every press: Press {
     if press.at > now and (old self).precedes(press) { @precedes(press) }
+  }
+
+  // Only the podium that's answering gains or loses, and only by the question's stakes.
+  claim if command is not :undo {
+    @board.scores.size == old @board.scores.size and every podium, score in @board.scores {
+      score - (old @board.scores)[podium] == match command {
+        :correct if (old @board).answering() == podium => Int(old @board.question.points)
+        :wrong if (old @board).answering() == podium => -Int(old @board.question.penalty)
+        else => 0
+      }
+    }
+  }
+
+  // A question's stakes, and its wrong answers, stand until the next is asked.
+  claim if result and command is :ask(question) {
+    @board.question == question and @board.answered_wrong.is_empty()
+  } else if command is not :undo {
+    @board.question == old @board.question and every podium: Podium {
+      is_ruled_wrong = command is :wrong and (old @board).answering() == podium
+      @board.answered_wrong.has(podium)
+        == ((old @board.answered_wrong).has(podium) or is_ruled_wrong)
+    }
   }
 
   scores_before = @board.scores
