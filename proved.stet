@@ -1,7 +1,9 @@
-// The referee's laws that span several calls. This file is only here for its proofs.
+// The referee's laws about commands, the countdown, undo and lockouts. This file is only here for
+// its proofs.
 import ./quiz/board { Board, Command }
 import ./quiz/referee { Referee }
 import ./wire/scanner { Press }
+import ./wire/timing { Nanos }
 
 // Everything that can be done to a referee.
 pub type Step = command(Command, Int) | judge(List<Press>) | pass_time(Int)
@@ -17,8 +19,64 @@ fn take_step(edit referee: Referee, step: Step) -> ignorable Bool {
   false
 }
 
-// Whether two boards differ in nothing but when a running countdown ends.
-fn is_same_but_for_deadline(board: Board, other: Board) -> Bool {
+// Each command is obeyed at just its own stage, and leads on to the next. Undo has its own law.
+pub fn commands_take_turns(edit referee: Referee, command: Command, now: Int) -> Bool {
+  spec before = old referee.board
+
+  claim result == match command {
+    :ask(_) => before.phase is :idle
+    :open => before.phase is :reading
+    :choose(podium) => before.phase is :buzzed(buzz)
+      and buzz.answering is none
+      and any press in buzz.contenders { press.podium == podium }
+    :correct | :wrong => before.answering() is not none
+    :scrap => before.phase is not :idle
+    :undo => result
+  }
+
+  claim result or referee.board == before
+  claim if result {
+    match command {
+      :ask(_) => referee.board.phase is :reading
+      :open => referee.board.phase is :open(opened_at, _) and opened_at == now
+      :choose(podium) => referee.board.answering() == podium
+      :correct | :scrap => referee.board.phase is :idle
+      :wrong => referee.board.answering() != before.answering()
+      :undo => true
+    }
+  }
+
+  referee.command(command, now)
+}
+
+// The countdown runs in real time to the deadline while the buzzers are open, and otherwise stands.
+pub proof fn the_countdown_runs_only_while_open(board: Board, now: Nanos, later: Nanos) {
+  require now <= later
+
+  claim if board.phase is :open(_, deadline) {
+    board.time_left(later) == max(board.time_left(now) - (later - now), 0)
+      and (board.time_left(now) > 0) == (now < deadline)
+  } else {
+    board.time_left(later) == board.time_left(now)
+  }
+}
+
+// A question starts with its whole time, and nothing else but an undo moves the countdown.
+pub fn no_time_is_gained_or_lost(edit referee: Referee, step: Step) -> Bool {
+  spec before = old referee.board
+
+  claim match step {
+    :command(:ask(question), now) if result => referee.board.time_left(now) == question.time
+    :command(:undo, _) => true
+    :command(_, now) | :pass_time(now) => referee.board.time_left(now) == before.time_left(now)
+    :judge(waiting) => referee.board.time_left(waiting[0].at) == before.time_left(waiting[0].at)
+  }
+
+  take_step(edit referee, step)
+}
+
+// Whether two boards differ in nothing but when a running countdown started and ends.
+fn is_same_but_for_countdown(board: Board, other: Board) -> Bool {
   are_both_open = board.phase is :open(_, _) and other.phase is :open(_, _)
   board == if are_both_open { Board { ..other, phase: board.phase } } else { other }
 }
@@ -42,7 +100,7 @@ pub fn undo_is_exact(edit referee: Referee, ruling: Command, at: Int, steps: [St
     if step is :command(:undo, now) {
       if later_rulings == 0 {
         return was_obeyed
-          and is_same_but_for_deadline(referee.board, before)
+          and is_same_but_for_countdown(referee.board, before)
           and referee.board.time_left(now) == before.time_left(at)
       }
 
