@@ -148,9 +148,17 @@ pub fn Studio.press(
   bounces: [Bounce] = [],
   hold: Nanos = 30 * millisecond,
 ) fails BadInput {
+  spec touches = bounces + [Bounce { closed: hold, open: 0 }]
+
   claim @commands() == (old self).commands() and @chain.differs_only_at(podium, old @chain)
   claim if succeeds {
-    ((old @chain).edges(podium) + [Edge { at, is_closed: true }]).is_prefix_of(@chain.edges(podium))
+    earlier = (old @chain).edges(podium)
+    earlier.is_prefix_of(@chain.edges(podium))
+      and are_edges_of(@chain.edges(podium)[earlier.size..], touches, at)
+  }
+
+  claim if podium < @chain.podium_count() and at >= @now and end_of(touches, at) <= 1 << 61 {
+    succeeds or any edge in @chain.edges(podium) { edge.at > at }
   }
 
   @check_contact(podium, at)
@@ -158,11 +166,7 @@ pub fn Studio.press(
   var edges = List<Edge>(), time = at
   for index, bounce in bounces + [Bounce { closed: hold, open: 0 }] {
     invariant time >= at and every edge in edges { edge.at >= at }
-    invariant if index == 0 {
-      edges.size == 0 and time == at
-    } else {
-      edges.first() == Edge { at, is_closed: true }
-    }
+    invariant time == end_of(touches[..index], at) and are_edges_of(edges, touches[..index], at)
 
     edges.push(Edge { at: time, is_closed: true })
     edges.push(Edge { at: time + bounce.closed, is_closed: false })
@@ -175,6 +179,22 @@ pub fn Studio.press(
     invariant @scanner.is_in_step_with(@chain, @now)
 
     @chain.add_edge(podium, edge)
+  }
+}
+
+spec fn end_of(touches: [Bounce], start: Int) -> Int {
+  start + touches.sum(touch => touch.closed + touch.open)
+}
+
+// Whether the edges are just a closing and an opening for each touch, one touch after another.
+spec fn are_edges_of(edges: [Edge], touches: [Bounce], start: Int) -> Bool {
+  edges.size == 2 * touches.size and every index, touch in touches {
+    closing = edges[2 * index]
+    opening = edges[2 * index + 1]
+    closing.is_closed
+      and closing.at == end_of(touches[..index], start)
+      and not opening.is_closed
+      and opening.at == closing.at + touch.closed
   }
 }
 
