@@ -119,6 +119,13 @@ pub fn Studio.new(cables: [u32], settings: Settings = Settings {}) -> Studio fai
       }
   }
 
+  // A chain is accepted if a scan, its bits, the round trip and a margin fit in a frame.
+  spec needed = 1_000_000 + 1600 * cables.size + 2 * cables.sum() + 550
+
+  claim if 1 <= cables.size <= 625 and needed <= 1_000_000_000 / settings.frames_per_second {
+    succeeds
+  }
+
   chain = Chain(cables, settings.debounce_ms)
   scanner = scanning.Scanner(chain, second / Int(settings.frames_per_second))
   referee = Referee(scanner.delays(), settings.lockout)

@@ -67,6 +67,12 @@ pub fn Scanner.new(chain: Chain, frame: Nanos) -> Scanner fails BadChain {
     result.is_in_step_with(chain, 0)
   }
 
+  spec count = chain.podium_count()
+
+  claim if 1 <= count <= 625 and 1_000_550 + 1600 * count + 2 * chain.delay(count - 1) <= frame {
+    succeeds
+  }
+
   if chain.podium_count() == 0 { fail :no_podiums }
   if chain.podium_count() > max_podiums { fail :too_many_podiums }
 
