@@ -1,5 +1,4 @@
-// The referee's laws about commands, the countdown, undo and lockouts. This file is only here for
-// its proofs.
+// The referee's laws of commands, time, undo and lockouts. This file is only here for its proofs.
 import ./quiz/board { Board, Command }
 import ./quiz/referee { Referee }
 import ./wire/scanner { Press }
@@ -38,13 +37,15 @@ pub fn commands_take_turns(edit referee: Referee, command: Command, now: Int) ->
   claim if result {
     match command {
       :ask(_) => referee.board.phase is :reading
-      :open => referee.board.phase is :open(opened_at, _) and opened_at == now
+      :open => referee.board.phase is :open(_, _)
       :choose(podium) => referee.board.answering() == podium
       :correct | :scrap => referee.board.phase is :idle
       :wrong => referee.board.answering() != before.answering()
       :undo => true
     }
   }
+
+  claim if result and referee.board.phase is :open(opened_at, _) { opened_at == now }
 
   referee.command(command, now)
 }
