@@ -62,20 +62,6 @@ pub proof fn the_countdown_runs_only_while_open(board: Board, now: Nanos, later:
   }
 }
 
-// A question starts with its whole time, and nothing else but an undo moves the countdown.
-pub fn no_time_is_gained_or_lost(edit referee: Referee, step: Step) -> Bool {
-  spec before = old referee.board
-
-  claim match step {
-    :command(:ask(question), now) if result => referee.board.time_left(now) == question.time
-    :command(:undo, _) => true
-    :command(_, now) | :pass_time(now) => referee.board.time_left(now) == before.time_left(now)
-    :judge(waiting) => referee.board.time_left(waiting[0].at) == before.time_left(waiting[0].at)
-  }
-
-  take_step(edit referee, step)
-}
-
 // Whether two boards differ in nothing but when a running countdown started and ends.
 fn is_same_but_for_countdown(board: Board, other: Board) -> Bool {
   are_both_open = board.phase is :open(_, _) and other.phase is :open(_, _)

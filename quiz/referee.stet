@@ -84,6 +84,10 @@ pub fn Referee.pass_time(edit self, now: Int) {
     if press.at >= now and (old self).precedes(press) { @precedes(press) }
   }
 
+  // Only a countdown runs out, so waiting never costs a podium its turn.
+  claim @board == old @board or (old @board.phase is :open(_, deadline) and now >= deadline + 150)
+  claim @board.time_left(now) == (old @board).time_left(now)
+
   if @board.phase is :open(_, deadline) and now >= deadline + uncertainty {
     @record(deadline + uncertainty, :time_up)
     @board.stop_clock(now, :idle)
@@ -121,6 +125,13 @@ pub fn Referee.command(edit self, command: Command, now: Int) -> ignorable Bool 
       @board.answered_wrong.has(podium)
         == ((old @board.answered_wrong).has(podium) or is_ruled_wrong)
     }
+  }
+
+  // A question starts with its whole time, and nothing else but an undo moves the countdown.
+  claim if result and command is :ask(question) {
+    @board.time_left(now) == question.time
+  } else if command is not :undo {
+    @board.time_left(now) == (old @board).time_left(now)
   }
 
   scores_before = @board.scores
@@ -250,6 +261,7 @@ pub fn Referee.judge(edit self, waiting: [Press]) -> ignorable List<Press> {
   }
 
   claim if (old self).rejection(waiting[0]) is not none { @board == old @board }
+  claim @board.time_left(waiting[0].at) == (old @board).time_left(waiting[0].at)
 
   first = waiting[0]
   if @rejection(first) is some(rejection) {
