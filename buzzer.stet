@@ -48,6 +48,9 @@ pub data Settings {
   frames_per_second: FrameRate = 60,
   debounce_ms: DebounceMs = 20,
   lockout: Nanos = 250 * millisecond,
+
+  // For this long after a win or a tie, a press has only lost the race. From then on, it's early.
+  grace: Nanos = second,
 }
 
 // A button's contacts touch for `closed`, and then fly apart for `open`.
@@ -100,6 +103,7 @@ spec fn Studio.commands(self) -> [board.TimedCommand] { @timeline.all_commands(@
 
 spec fn Studio.has_settings_of(self, other: Studio) -> Bool {
   @referee.lockout == other.referee.lockout
+    and @referee.grace == other.referee.grace
     and @settle_time() == other.settle_time()
     and @chain.is_wired_as(other.chain)
 }
@@ -109,6 +113,7 @@ spec fn Studio.has_settings_of(self, other: Studio) -> Bool {
 pub fn Studio.new(cables: [u32], settings: Settings = Settings {}) -> Studio fails BadChain {
   claim if succeeds {
     result.referee.lockout == settings.lockout
+      and result.referee.grace == settings.grace
       and result.settle_time() <= 1_000_000_000 / settings.frames_per_second
       and result.commands().size == 0
       and result.chain.all_links().size == cables.size
@@ -128,7 +133,7 @@ pub fn Studio.new(cables: [u32], settings: Settings = Settings {}) -> Studio fai
 
   chain = Chain(cables, settings.debounce_ms)
   scanner = scanning.Scanner(chain, second / Int(settings.frames_per_second))
-  referee = Referee(scanner.delays(), settings.lockout)
+  referee = Referee(scanner.delays(), settings.lockout, settings.grace)
   Studio { chain, scanner, referee }
 }
 

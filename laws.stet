@@ -64,7 +64,7 @@ pub proof fn a_command_is_logged_once_within_the_settle_time(
 // The log is in order of time, only eligible presses win or tie, and only the others are rejected.
 pub proof fn the_log_is_fair(studio: Studio) {
   claim studio.referee.turns.map(turn => turn.entry) == studio.log()
-  claim fairness.is_fair(studio.referee.turns, studio.referee.lockout)
+  claim fairness.is_fair(studio.referee.turns, studio.referee.lockout, studio.referee.grace)
 }
 
 // The log's entry `race` is a win or a tie, whose first press really came at `first_time`. An

@@ -1,5 +1,6 @@
 // The referee's laws of commands, time, undo and lockouts. This file is only here for its proofs.
 import ./quiz/board { Board, Command }
+import ./quiz/fairness
 import ./quiz/referee { Referee }
 import ./wire/scanner { Press }
 import ./wire/timing { Nanos }
@@ -103,7 +104,7 @@ pub fn undo_is_exact(edit referee: Referee, ruling: Command, at: Int, steps: [St
 // Whatever follows an early press, its podium isn't eligible until the whole lockout has passed,
 // even if the next press is measured 150 ns late.
 pub fn lockout_is_served(edit referee: Referee, early: Press, steps: [Step], next: Press) -> Bool {
-  require referee.board.phase is :reading
+  proved require fairness.is_early(early, referee.board, referee.grace)
   require next.podium == early.podium, next.at - 150 < early.at + referee.lockout
   require every step in steps {
     if step is :judge(waiting) { waiting.size > 0 and waiting[0].at >= early.at }
@@ -119,4 +120,17 @@ pub fn lockout_is_served(edit referee: Referee, early: Press, steps: [Step], nex
   }
 
   referee.rejection(next) is not none
+}
+
+// A press that only lost the race, within the grace, leaves the board and every lockout alone.
+pub fn losing_a_race_costs_nothing(edit referee: Referee, race: [Press], loser: Press) -> Bool {
+  require race.size > 0, referee.rejection(race[0]) is none
+  require loser.at < race[0].at + referee.grace
+
+  claim result
+
+  referee.judge(race)
+  before = referee
+  referee.judge([loser])
+  referee.board == before.board and referee.locked_until == before.locked_until
 }

@@ -16,6 +16,17 @@ pub spec fn Turn.allows(self, press: Press) -> Bool {
     and not is_locked_out
 }
 
+// Whether a press jumped the gun on an opening or a reopening that its podium could have won.
+pub spec fn is_early(press: Press, board: Board, grace: Int) -> Bool {
+  match board.phase {
+    :reading => true
+    :buzzed(buzz) => press.at >= buzz.at + grace
+      and not board.answered_wrong.has(press.podium)
+      and every leader in buzz.contenders { leader.podium != press.podium }
+    :idle | :open(_, _) => false
+  }
+}
+
 // Whether the reason that a press was given is true of it.
 spec fn Turn.bears_out(self, reason: Rejection, press: Press, lockout: Int) -> Bool {
   match reason {
@@ -39,7 +50,7 @@ spec fn Turn.bears_out(self, reason: Rejection, press: Press, lockout: Int) -> B
 }
 
 // Whether this entry's verdict follows from how things stood.
-pub spec fn Turn.is_just(self, lockout: Int) -> Bool {
+pub spec fn Turn.is_just(self, lockout: Int, grace: Int) -> Bool {
   at = @entry.at
   match @entry.event {
     :won(press) => press.at == at and @allows(press)
@@ -48,7 +59,7 @@ pub spec fn Turn.is_just(self, lockout: Int) -> Bool {
       and every press in presses { at <= press.at < at + 300 and @allows(press) }
     :rejected(press, reason) => press.at == at
       and not @allows(press)
-      and (reason is :early(_)) == (@board.phase is :reading)
+      and (reason is :early(_)) == is_early(press, @board, grace)
       and @bears_out(reason, press, lockout)
     :time_up => @board.phase is :open(_, deadline) and at == deadline + 150
     :measured(_, _) | :obeyed(_, _) | :refused(_) | :scored(_, _) => true
@@ -82,8 +93,8 @@ pub spec fn Turn.may_follow(self, earlier: Turn) -> Bool {
     and every press in @entry.presses() { earlier.precedes(press) }
 }
 
-pub spec fn is_fair(turns: [Turn], lockout: Int) -> Bool {
+pub spec fn is_fair(turns: [Turn], lockout: Int, grace: Int) -> Bool {
   every later, turn in turns {
-    turn.is_just(lockout) and every earlier in 0..later { turn.may_follow(turns[earlier]) }
+    turn.is_just(lockout, grace) and every earlier in 0..later { turn.may_follow(turns[earlier]) }
   }
 }

@@ -13,6 +13,7 @@ pub type Referee {
   pub readonly board: Board,
   pub readonly log: List<Entry> = [],
   pub readonly lockout: Nanos,
+  pub readonly grace: Nanos,
 
   // When each podium's latest lockout ends, if it has had one.
   pub readonly locked_until: List<Int?>,
@@ -31,7 +32,7 @@ pub type Referee {
 // The log is fair, its lockouts still stand, and it hasn't gone past the end of a running
 // countdown.
 pub spec fn Referee.is_fair(self) -> Bool {
-  fairness.is_fair(@turns, @lockout)
+  fairness.is_fair(@turns, @lockout, @grace)
     and (every turn in @turns { turn.has_lockout_in(@locked_until) })
     and if @board.phase is :open(_, deadline) { @is_by(deadline + 150) }
 }
@@ -59,7 +60,7 @@ pub spec fn Referee.continues(self, before: Referee, now: Int) -> Bool {
 }
 
 // The log begins with each podium's measured delay.
-pub fn Referee.new(delays: [Int], lockout: Nanos) -> Referee {
+pub fn Referee.new(delays: [Int], lockout: Nanos, grace: Nanos) -> Referee {
   claim result.is_fair() and every turn in result.turns { turn.entry.event is :measured(_, _) }
 
   // Everyone starts level, with no score and no lockout.
@@ -68,7 +69,7 @@ pub fn Referee.new(delays: [Int], lockout: Nanos) -> Referee {
 
   locked_until = List<Int?>.filled(delays.size, none)
   board = Board { scores: List.filled(delays.size, 0) }
-  var referee = Referee { board, lockout, locked_until }
+  var referee = Referee { board, lockout, grace, locked_until }
   for podium, delay in delays { referee.record(0, :measured(podium, delay)) }
   referee
 }
@@ -253,7 +254,7 @@ pub fn Referee.judge(edit self, waiting: [Press]) -> ignorable List<Press> {
   // An early press starts a whole lockout for its podium, and no other press changes any.
   claim @locked_until.size == old @locked_until.size
   claim every podium, until in @locked_until {
-    if old @board.phase is :reading and podium == waiting[0].podium {
+    if fairness.is_early(waiting[0], old @board, @grace) and podium == waiting[0].podium {
       until is some(end) and end == waiting[0].at + @lockout
     } else {
       until == (old @locked_until)[podium]

@@ -5,7 +5,7 @@ const question = Question { points: 10, penalty: 5, time: 50_000 }
 fn press(podium: Size, at: Int) -> Press { Press { podium, at, stamp: 0 } }
 
 fn reading() -> Referee {
-  var referee = Referee([0, 0, 0], 5000)
+  var referee = Referee([0, 0, 0], lockout: 5000, grace: 2000)
   referee.command(:ask(question), 0)
   referee
 }
