@@ -2,7 +2,6 @@
 
 ## Open questions
 - **What is "the full lockout"?** Here it's a set time, 250 ms by default, that runs from the early press. Opening the buzzers doesn't shorten it, and another early press starts it again. So a press more than 250 ms before the opening costs nothing. It could also run from the opening, or mean sitting out the whole question.
-- **Is it early to press just before the buzzers reopen?** Here it isn't, since honest losers of the race press during the answer too. So someone who hammers their button through a wrong answer will usually win the reopening. Such presses could bring a lockout, after a short grace.
 - **Should a reopening sound the `open` cue?** Here only the host's `:open` does. An undo of a scrap restarts the clock with no sound, and only the lamps show it.
 - **Who gets the doubt at a boundary?** A press is only timed to within 150 ns. One that may have come after the buzzers opened, or before the clock ran out, counts. One that may have come inside a lockout doesn't, so that no lockout is ever short. So of two presses that are both under 150 ns early, or late, the seats can decide that one wins and the other is rejected. A press up to 300 ns after its lockout can be rejected too. The host could be asked to rule on these.
 - **How wide is a tie?** Presses up to 150 ns apart always tie. To be sure of that, so do any that are measured under 300 ns apart. So a real lead of 151 to 399 ns may win or tie, depending on the seats. A faster clock would narrow that.
@@ -11,13 +10,16 @@
 ## Rules that must always hold
 1. If I pressed first and was allowed to, nobody beats me, wherever my podium is on the chain.
 2. If two of us pressed within the timing uncertainty of each other, it's a tie.
-3. If I press early, I serve the whole lockout.
+3. If I press early, whether before the opening or a reopening, I serve the whole lockout.
 4. Undoing a ruling puts back the scores and the remaining time exactly.
 5. Every press is settled, and in the evidence log, within one video frame.
 6. One press counts once, from its first contact, however the button bounces.
+7. If I only lost the race, and pressed within the grace, that press costs me nothing.
 
 ## Other rules
-- A press between questions is logged, and brings no lockout. A press during a lockout, after the buzzers have opened, doesn't extend it.
+- A press between questions is logged, and brings no lockout, even if an undo then reopens the buzzers.
+- Each early press starts the lockout again. No other press extends it.
+- Choosing a podium, passing down a tie and undoing don't start the grace again. A new win or tie has its own, which an undo drops along with it.
 - A button that's held down through the opening or the end of a lockout has to be pressed again.
 - A break in contact of up to `debounce_ms` is a bounce, and one a millisecond longer is a new press.
 - A tie is measured from the first eligible press, and doesn't chain on through later ones.

@@ -34,7 +34,7 @@ The log ends with:
 
 | Call | What it does |
 |-|-|
-| `Studio(cables, settings)` | Measures the chain. By default, `Settings` has 60 `frames_per_second`, a `debounce_ms` of 20 and a `lockout` of 250 ms. |
+| `Studio(cables, settings)` | Measures the chain. By default, `Settings` has 60 `frames_per_second`, a `debounce_ms` of 20, a `lockout` of 250 ms and a `grace` of 1 s. |
 | `press(podium, at, bounces, hold)` | Gives a whole press. By default it has no bounces, and is held for 30 ms. |
 | `contact(podium, at, is_closed)` | Gives one raw closing or opening of a button. |
 | `command(command, at)` | Gives one of the host's commands. |
@@ -55,6 +55,8 @@ A display is up to `settle_time()` behind. So if you advance once a frame, a pre
 | `:wrong` | During an answer | Takes the penalty. The rest of a tie answer next, and then the buzzers reopen for the others, with the time that was left. |
 | `:scrap` | During a question | Ends it. |
 | `:undo` | After a ruling | Goes back to just before the latest `:choose`, `:correct`, `:wrong` or `:scrap` that still stands. |
+
+A press during an answer or a tie is early too, if it's measured `grace` or more after the first press of that win or tie. Any sooner, it has only lost the race, and costs nothing. A podium that's answering, waiting in the tie or already wrong is never early in this way.
 
 ## How it decides
 

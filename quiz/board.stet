@@ -75,7 +75,7 @@ pub fn Board.resume(edit self, paused_at: Int, now: Int) {
 pub fn Board.obey(edit self, command: Command, now: Int) -> Bool {
   claim result or self == old self
 
-  // As a tie passes down its podiums, margins are still measured from its first press.
+  // As a tie passes down its podiums, margins and the grace still run from its first press.
   claim if @phase is :buzzed(buzz) { old @phase is :buzzed(before) and buzz.at == before.at }
 
   match command {

@@ -7,7 +7,7 @@ import ./board { Command, TimedCommand }
 // Why a press didn't win.
 pub type Rejection =
   | closed           // No question was open.
-  | early(Int)       // The buzzers weren't open yet, so the podium is locked out until this time.
+  | early(Int)       // The buzzers had yet to open or reopen. The lockout ends at this time.
   | locked_out(Int)  // The podium was serving a lockout that ends at this time.
   | already_answered
   | already_buzzed  // The podium had won or tied, and was answering or waiting to.

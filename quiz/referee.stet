@@ -195,6 +195,9 @@ pub fn Referee.rejection(self, press: Press) -> Rejection? {
     :idle => :closed
     :reading => :early(press.at + @lockout)
     _ if @board.answered_wrong.has(press.podium) => :already_answered
+    // This comes before the lockout, since an early press starts that again.
+    :buzzed(buzz) if press.at - buzz.at >= @grace and not buzz.has(press.podium) =>
+      :early(press.at + @lockout)
     _ if @locked_until[press.podium] is some(until) and earliest < until => :locked_out(until)
     :buzzed(buzz) if buzz.has(press.podium) => :already_buzzed
     // A press this close would have tied, if the clock hadn't run out between the two.

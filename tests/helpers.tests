@@ -1,10 +1,13 @@
-import buzzer { Entry, Event, Podium, Question, Rejection, Studio, second }
+import buzzer { Entry, Event, Podium, Question, Rejection, Settings, Studio, second }
 
 pub const question = Question { points: 10, penalty: 5, time: 5 * second }
 
 // The host starts to read at 0, and opens the buzzers at 1 s.
-pub fn studio_with_question(cables: [u32] = [500, 4000, 4000]) -> Studio {
-  var studio = Studio(cables)
+pub fn studio_with_question(
+  cables: [u32] = [500, 4000, 4000],
+  settings: Settings = Settings {},
+) -> Studio {
+  var studio = Studio(cables, settings)
   studio.command(:ask(question), 0)
   studio.command(:open, second)
   studio

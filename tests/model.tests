@@ -26,6 +26,7 @@ data Quiz {
 // `presses` and `commands` are still to come. `cues` and `refused` are for the next display.
 data Model {
   lockout: Int,
+  grace: Int,
   presses: List<Press> = [],
   commands: List<(Int, Command)> = [],
   now: Int = 0,
@@ -41,7 +42,8 @@ data Model {
 fn Model.new(show: Show) -> Model {
   count = show.cables.size
   delays = List.filled_by(count, podium => show.cables[..podium + 1].sum(cable => Int(cable)))
-  var model = Model { lockout: show.settings.lockout, quiz: Quiz { scores: List.filled(count, 0) } }
+  quiz = Quiz { scores: List.filled(count, 0) }
+  var model = Model { lockout: show.settings.lockout, grace: show.settings.grace, quiz }
   for podium, delay in delays { model.note(:measured(podium, delay - delay % 50)) }
   for input in show.inputs {
     match input.action {
@@ -92,7 +94,7 @@ fn Model.press(edit self, press: Press) {
   rejection = @rejection(press) else return @race()
   @presses.remove(0)
   @note(:rejected(press, rejection))
-  if @quiz.stage == "reading" {
+  if rejection is :early(_) {
     @last_early[press.podium] = @now
     @cues.push(:too_early)
   }
@@ -102,6 +104,8 @@ fn Model.rejection(self, press: Press) -> Rejection? {
   if @quiz.stage == "idle" { return :closed }
   if @quiz.stage == "reading" { return :early(press.at + @lockout) }
   if @quiz.was_wrong.has(press.podium) { return :already_answered }
+  is_onlooker = @quiz.stage == "buzzed" and not @quiz.buzzed.has(press.podium)
+  if is_onlooker and press.at >= @quiz.buzzed_at + @grace { return :early(press.at + @lockout) }
   if @lockout_end(press.podium, press.at - 150) is some(end) { return :locked_out(end) }
   if @quiz.buzzed.has(press.podium) { return :already_buzzed }
   if @quiz.stage == "buzzed" {
@@ -239,7 +243,10 @@ fn random_show(edit rng: random.Rng) -> Show {
 
   longest_cable = 6 * millisecond / podium_count
   cables = List.filled_by(podium_count, _ => u32(grain * rng.below(longest_cable / grain)))
-  settings = Settings { lockout: rng.below(4) * burst_period, debounce_ms: u8(debounce_ms) }
+
+  // A grace ends within the race's own burst, or in a later one.
+  grace = rng.below(3) * burst_period + 100 * rng.below(5)
+  settings = Settings { lockout: rng.below(4) * burst_period, debounce_ms: u8(debounce_ms), grace }
   Show { cables, settings, inputs }
 }
 

@@ -129,7 +129,7 @@ test "the longest lockout and countdown can start at the end of time" {
 }
 
 test "a margin is from the first press of a tie, even after that podium has answered wrong" {
-  var studio = studio_with_question()
+  var studio = studio_with_question(settings: Settings { grace: 3 * second })
   studio.press(0, 2 * second)
   studio.press(1, 2 * second + 100)
   for command in [Command.choose(0), :wrong] { studio.command(command, 3 * second) }

@@ -19,6 +19,99 @@ test "hammering through an answer brings a lockout, and an honest reaction wins 
   expect leaders(studio.log()) == [0, 2]
 }
 
+test "a press within a longer grace is only beaten, and its podium can win the reopening" {
+  var studio = studio_with_question(settings: Settings { grace: 3 * second })
+  hammer_through_an_answer(edit studio)
+  studio.advance(6 * second)
+  expect rejections(studio.log()) == [(1, :beaten(2_950_000_000)), (2, :beaten(110_000_000))]
+  expect leaders(studio.log()) == [0, 1]
+}
+
+test "a press just inside the grace costs nothing, and one at its end is early" {
+  var studio = studio_with_question()
+  studio.press(0, 2 * second)
+  studio.press(1, 3 * second - 100)
+  studio.press(2, 3 * second)
+  display = studio.advance(3100 * millisecond)
+  expect display.lamps == [:answering, :dark, :locked_out]
+  expect display.cues == [:open, :buzz, :too_early]
+
+  studio.command(:wrong, 3100 * millisecond)
+  studio.press(2, 3150 * millisecond)
+  studio.press(1, 3200 * millisecond)
+  studio.advance(4 * second)
+  expect rejections(studio.log())
+    == [(1, :beaten(999_999_900)), (2, :early(3_250_000_150)), (2, :locked_out(3_250_000_150))]
+  expect leaders(studio.log()) == [0, 1]
+}
+
+test "a second early press during an answer starts the lockout again" {
+  var studio = studio_with_question()
+  studio.press(0, 2 * second)
+  for at_ms in [4800, 4950, 5100, 5210] { studio.press(1, at_ms * millisecond) }
+  studio.command(:wrong, 5 * second)
+  studio.advance(6 * second)
+  expect rejections(studio.log())
+    == [(1, :early(5_050_000_150)), (1, :early(5_200_000_150)), (1, :locked_out(5_200_000_150))]
+  expect leaders(studio.log()) == [0, 1]
+}
+
+test "a podium that's tied or already wrong is never early" {
+  var studio = studio_with_question()
+  for podium in 0..2 { studio.press(podium, 2 * second) }
+  for podium in 0..3 { studio.press(podium, 4 * second) }
+  studio.command(:choose(0), 5 * second)
+  studio.command(:wrong, 6 * second)
+  studio.press(0, 6500 * millisecond)
+  studio.command(:wrong, 7 * second)
+  studio.advance(8 * second)
+  expect rejections(studio.log()) == [
+    (0, :already_buzzed),
+    (1, :already_buzzed),
+    (2, :early(4_250_000_150)),
+    (0, :already_answered),
+  ]
+}
+
+test "choosing a podium and passing down a tie don't start the grace again" {
+  var studio = studio_with_question()
+  for podium in 0..2 { studio.press(podium, 2 * second) }
+  studio.command(:choose(0), 5 * second)
+  studio.command(:wrong, 6 * second)
+  for at_ms in [5100, 6100] { studio.press(2, at_ms * millisecond) }
+  studio.advance(7 * second)
+  expect rejections(studio.log()) == [(2, :early(5_350_000_150)), (2, :early(6_350_000_150))]
+}
+
+test "an undo doesn't start the grace again" {
+  var studio = studio_with_question()
+  studio.press(0, 2 * second)
+  studio.command(:correct, 5 * second)
+  studio.command(:undo, 6 * second)
+  studio.press(1, 6100 * millisecond)
+  expect studio.advance(7 * second).cues == [:open, :buzz, :correct, :too_early]
+  expect rejections(studio.log()) == [(1, :early(6_350_000_150))]
+}
+
+test "the race at a reopening has its own grace" {
+  var studio = studio_with_question()
+  studio.press(0, 2 * second)
+  studio.command(:wrong, 5 * second)
+  studio.press(1, 5200 * millisecond)
+  for at_ms in [6100, 6200] { studio.press(2, at_ms * millisecond) }
+  studio.advance(7 * second)
+  expect rejections(studio.log()) == [(2, :beaten(900_000_000)), (2, :early(6_450_000_150))]
+}
+
+test "a press between questions brings no lockout, even if an undo then reopens the buzzers" {
+  var studio = studio_with_question()
+  studio.command(:scrap, 2 * second)
+  studio.command(:undo, 3 * second)
+  for at_ms in [2900, 3050] { studio.press(1, at_ms * millisecond) }
+  studio.advance(4 * second)
+  expect rejections(studio.log()) == [(1, :closed)] and leaders(studio.log()) == [1]
+}
+
 // This knows no rule about who's early. It only compares the two ways for buzzers to open at 5 s.
 test "any run of presses fares the same around a reopening as around a first opening" (
   rests_ms: [u8; 12],

@@ -1,6 +1,6 @@
 // Each setting has to reach the part that it governs, on both sides of its default.
 import buzzer { Bounce, Settings, Studio, microsecond, millisecond, second }
-import ./helpers { question, rejections }
+import ./helpers { question, rejections, studio_with_question }
 
 test "at every debounce setting, a break that long is a bounce, and one 1 ms longer isn't" {
   // The button opens just before a scan reaches it, and then just after.
@@ -22,6 +22,17 @@ test "an early press is locked out for as long as the setting says" {
   studio.press(0, second)
   studio.advance(2 * second)
   expect rejections(studio.log()) == [(0, :early(second + 150 + lockout))]
+}
+
+test "a press is beaten for as long as the grace that's set, and early from then on" {
+  grace = each(0, 1000, 1001, second, 3600 * second, 1 << 61)
+  lag = each(1000, second, 3600 * second)
+  var studio = studio_with_question(settings: Settings { grace })
+  studio.press(0, 2 * second)
+  studio.press(1, 2 * second + lag)
+  studio.advance(3 * second + lag)
+  expect rejections(studio.log())
+    == [(1, if lag < grace { :beaten(lag) } else { :early(2_250_000_150 + lag) })]
 }
 
 test "a chain is accepted at just the frame rates that its settle time fits" {
