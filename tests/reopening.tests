@@ -1,5 +1,5 @@
 // A reopening has to be as fair as the first opening.
-import buzzer { Settings, Studio, millisecond, second }
+import buzzer { Command, Settings, Studio, millisecond, second }
 import ./helpers { leaders, question, rejections, studio_with_question }
 
 // Podium 1 presses on both sides of podium 0's wrong answer, and podium 2 reacts to it in 200 ms.
@@ -14,7 +14,7 @@ fn hammer_through_an_answer(edit studio: Studio) {
 test "hammering through an answer brings a lockout, and an honest reaction wins the reopening" {
   var studio = studio_with_question()
   hammer_through_an_answer(edit studio)
-  studio.advance(6 * second)
+  expect studio.advance(6 * second).cues == [:open, :buzz, :too_early, :wrong, :open, :buzz]
   expect rejections(studio.log()) == [(1, :early(5_200_000_150)), (1, :locked_out(5_200_000_150))]
   expect leaders(studio.log()) == [0, 2]
 }
@@ -22,7 +22,7 @@ test "hammering through an answer brings a lockout, and an honest reaction wins 
 test "a press within a longer grace is only beaten, and its podium can win the reopening" {
   var studio = studio_with_question(settings: Settings { grace: 3 * second })
   hammer_through_an_answer(edit studio)
-  studio.advance(6 * second)
+  expect studio.advance(6 * second).cues == [:open, :buzz, :wrong, :open, :buzz]
   expect rejections(studio.log()) == [(1, :beaten(2_950_000_000)), (2, :beaten(110_000_000))]
   expect leaders(studio.log()) == [0, 1]
 }
@@ -56,15 +56,17 @@ test "a second early press during an answer starts the lockout again" {
   expect leaders(studio.log()) == [0, 1]
 }
 
-test "a podium that's tied or already wrong is never early" {
+test "a tied or wrong podium is never early, and only a tie's last wrong answer sounds open" {
   var studio = studio_with_question()
   for podium in 0..2 { studio.press(podium, 2 * second) }
   for podium in 0..3 { studio.press(podium, 4 * second) }
   studio.command(:choose(0), 5 * second)
   studio.command(:wrong, 6 * second)
   studio.press(0, 6500 * millisecond)
+  expect studio.advance(7 * second).cues == [:open, :tie, :too_early, :wrong]
+
   studio.command(:wrong, 7 * second)
-  studio.advance(8 * second)
+  expect studio.advance(8 * second).cues == [:wrong, :open]
   expect rejections(studio.log()) == [
     (0, :already_buzzed),
     (1, :already_buzzed),
@@ -108,8 +110,41 @@ test "a press between questions brings no lockout, even if an undo then reopens 
   studio.command(:scrap, 2 * second)
   studio.command(:undo, 3 * second)
   for at_ms in [2900, 3050] { studio.press(1, at_ms * millisecond) }
-  studio.advance(4 * second)
+  expect studio.advance(4 * second).cues == [:open, :open, :buzz]
+  expect studio.log()
+    .any(entry => "{entry}" == "3.000000000 s  host: undo, with 4.000000000 s left")
   expect rejections(studio.log()) == [(1, :closed)] and leaders(studio.log()) == [1]
+}
+
+test "an undo that swaps one running countdown for another sounds open" {
+  var studio = studio_with_question()
+  for command in [Command.scrap, :ask(question), :open] { studio.command(command, 2 * second) }
+  expect studio.advance(3 * second).stage == :open
+
+  studio.command(:undo, 3 * second)
+  expect studio.advance(4 * second).cues == [:open]
+}
+
+test "a wrong answer doesn't sound open if no time is left" {
+  var studio = studio_with_question()
+  studio.press(0, 6 * second - 1)
+  studio.command(:wrong, 8 * second)
+  expect studio.advance(9 * second).cues == [:open, :buzz, :wrong, :time_up]
+}
+
+test "an undo sounds open with a nanosecond left, and not with none" {
+  left = each(0, 1)
+  var studio = studio_with_question()
+  studio.command(:scrap, 6 * second - left)
+  studio.command(:undo, 8 * second)
+  expect studio.advance(9 * second).cues.count(cue => cue is :open) == 1 + left
+}
+
+test "a wrong answer doesn't sound open if it ends the question" {
+  var studio = studio_with_question([500])
+  studio.press(0, 2 * second)
+  studio.command(:wrong, 3 * second)
+  expect studio.advance(9 * second).cues == [:open, :buzz, :wrong]
 }
 
 // This knows no rule about who's early. It only compares the two ways for buzzers to open at 5 s.
