@@ -252,6 +252,12 @@ pub fn Studio.advance(edit self, to: Nanos) -> ignorable Display fails BadInput 
       }
   }
 
+  // The `open` cue sounds once for each opening or reopening, and at no other time.
+  claim if succeeds {
+    result.cues.count_of(:open)
+      == @referee.turns[old @referee.log.size..].count(turn => turn.is_opening())
+  }
+
   if to < @now { fail :in_the_past }
   @now = to
   @timeline.add_presses(@scanner.run_until(edit @chain, to))

@@ -66,6 +66,12 @@ pub spec fn Turn.is_just(self, lockout: Int, grace: Int) -> Bool {
   }
 }
 
+// Whether the host opened the buzzers at this turn, or set the countdown running by any command.
+pub spec fn Turn.is_opening(self) -> Bool {
+  :obeyed(command, _) = @entry.event else return false
+  command is :open or (@board.phase is :open(_, deadline) and @entry.at < deadline)
+}
+
 // Whether this turn came no later than a time. The chain is measured before the show starts.
 pub spec fn Turn.is_by(self, time: Int) -> Bool {
   @entry.event is :measured(_, _) or @entry.at <= time

@@ -29,6 +29,13 @@ pub type Referee {
       and @board.answered_wrong == old @board.answered_wrong
   }
 
+  // A countdown only ever starts at an opening, which a display has to sound.
+  claim every pub method {
+    if @board.phase != old @board.phase and @board.phase is :open(start, end) and start < end {
+      @turns.get(old @log.size) is some(turn) and turn.is_opening()
+    }
+  }
+
 // The log is fair, its lockouts still stand, and it hasn't gone past the end of a running
 // countdown.
 pub spec fn Referee.is_fair(self) -> Bool {
