@@ -2,7 +2,6 @@
 
 ## Open questions
 - **What is "the full lockout"?** Here it's a set time, 250 ms by default, that runs from the early press. Opening the buzzers doesn't shorten it, and another early press starts it again. So a press more than 250 ms before the opening costs nothing. It could also run from the opening, or mean sitting out the whole question.
-- **Should a reopening sound the `open` cue?** Here only the host's `:open` does. An undo of a scrap restarts the clock with no sound, and only the lamps show it.
 - **Who gets the doubt at a boundary?** A press is only timed to within 150 ns. One that may have come after the buzzers opened, or before the clock ran out, counts. One that may have come inside a lockout doesn't, so that no lockout is ever short. So of two presses that are both under 150 ns early, or late, the seats can decide that one wins and the other is rejected. A press up to 300 ns after its lockout can be rejected too. The host could be asked to rule on these.
 - **How wide is a tie?** Presses up to 150 ns apart always tie. To be sure of that, so do any that are measured under 300 ns apart. So a real lead of 151 to 399 ns may win or tie, depending on the seats. A faster clock would narrow that.
 - **What follows a tie?** The spec only declares one. Here the clock stops, and the host chooses which of the tied podiums answers, by whatever tie-break the show uses.
@@ -15,6 +14,7 @@
 5. Every press is settled, and in the evidence log, within one video frame.
 6. One press counts once, from its first contact, however the button bounces.
 7. If I only lost the race, and pressed within the grace, that press costs me nothing.
+8. The countdown never starts running without the `open` cue.
 
 ## Other rules
 - A press between questions is logged, and brings no lockout, even if an undo then reopens the buzzers.

@@ -58,6 +58,8 @@ A display is up to `settle_time()` behind. So if you advance once a frame, a pre
 
 A press during an answer or a tie is early too, if it's measured `grace` or more after the first press of that win or tie. Any sooner, it has only lost the race, and costs nothing. A podium that's answering, waiting in the tie or already wrong is never early in this way.
 
+The `open` cue sounds at `:open`. It also sounds once, after any `wrong` cue, whenever a wrong answer or an undo leaves the buzzers open with time left.
+
 ## How it decides
 
 Each podium counts the desk's 100 ns ticks in 15 bits, which wrap every 3.3 ms, and latches the count at a button's first contact. Once a millisecond, the desk shifts every podium's register out of the chain, a bit at a time. It unwraps each stamp, and adds the delay that it measured by echo. It judges a press or a command only when nothing earlier can still be in the cable. That's wire/, and the quiz's rules are in quiz/.

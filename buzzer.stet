@@ -265,7 +265,7 @@ pub fn Studio.advance(edit self, to: Nanos) -> ignorable Display fails BadInput 
   already_shown = @referee.log.size
   settled_until = @scanner.settled_until()
   @timeline.play_until(edit @referee, settled_until)
-  display.display_at(@referee, settled_until, @referee.log[already_shown..])
+  display.display_at(@referee, settled_until, already_shown)
 }
 
 // The longest that a press or a command waits to be settled. It's never more than a video frame.

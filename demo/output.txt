@@ -3,7 +3,7 @@ frame 118  reading   5.0 s  [dark         0] [locked_out   0] [dark         0] *
 frame 121  open      5.0 s  [ready        0] [locked_out   0] [ready        0] *open*
 frame 133  open      4.8 s  [ready        0] [ready        0] [ready        0]
 frame 145  answering 4.6 s  [dark         0] [dark         0] [answering    0] *buzz*
-frame 241  open      4.6 s  [ready        0] [ready        0] [wrong       -5] *wrong*
+frame 241  open      4.6 s  [ready        0] [ready        0] [wrong       -5] *wrong* *open*
 frame 361  answering 4.6 s  [dark         0] [dark         0] [answering    0]
 frame 421  idle      4.6 s  [dark         0] [dark         0] [dark        10] *correct*
 frame 481  reading   5.0 s  [dark         0] [dark         0] [dark        10]

@@ -60,6 +60,10 @@ pub fn Board.time_left(self, now: Int) -> Int {
   if @phase is :open(_, deadline) { max(deadline - now, 0) } else { @stopped_clock }
 }
 
+pub fn Board.is_counting_down(self, now: Int) -> Bool {
+  @phase is :open(_, deadline) and now < deadline
+}
+
 // Stops the countdown if it's running, and moves on to another phase.
 pub fn Board.stop_clock(edit self, now: Int, take next: Phase) {
   @stopped_clock = @time_left(now)

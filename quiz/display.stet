@@ -2,7 +2,7 @@
 import ../wire/podium { Podium }
 import ../wire/timing { second }
 import ./board { Command, Phase }
-import ./evidence { Entry, Event }
+import ./evidence { Event }
 import ./referee { Referee }
 
 pub type Stage = idle | reading | open | tied | answering
@@ -28,16 +28,16 @@ pub data Display {
   refused: List<Command>,
 }
 
-// `news` is the part of the log that no display has shown yet.
-pub fn display_at(referee: Referee, now: Int, news: [Entry]) -> Display {
+// Earlier displays have shown the log's first `already_shown` entries.
+pub fn display_at(referee: Referee, now: Int, already_shown: Size) -> Display {
   board = referee.board
   Display {
     stage: stage_of(board.phase),
     time_left: board.time_left(now),
     lamps: List.filled_by(board.scores.size, podium => lamp_of(referee, podium, now)),
     scores: board.scores,
-    cues: news.filter_map(entry => cue_for(entry.event)),
-    refused: news.filter_map(entry => refused_command(entry.event)),
+    cues: cues_since(referee, already_shown),
+    refused: referee.log[already_shown..].filter_map(entry => refused_command(entry.event)),
   }
 }
 
@@ -61,13 +61,26 @@ fn lamp_of(referee: Referee, podium: Podium, now: Int) -> Lamp {
   if board.phase is :open(_, _) { :ready } else { :dark }
 }
 
+fn cues_since(referee: Referee, first: Size) -> List<Cue> {
+  require first <= referee.log.size
+
+  var cues = List<Cue>()
+  for index in first..referee.log.size {
+    invariant cues.count_of(:open) == referee.turns[first..index].count(turn => turn.is_opening())
+
+    if cue_for(referee.log[index].event) is some(cue) { cues.push(cue) }
+    if referee.openings.has(index) { cues.push(:open) }
+  }
+
+  cues
+}
+
 fn cue_for(event: Event) -> Cue? {
   match event {
     :won(_) => :buzz
     :tied(_) => :tie
     :rejected(_, :early(_)) => :too_early
     :time_up => :time_up
-    :obeyed(:open, _) => :open
     :obeyed(:correct, _) => :correct
     :obeyed(:wrong, _) => :wrong
     :measured(_, _) | :rejected(_, _) | :obeyed(_, _) | :refused(_) | :scored(_, _) => none

@@ -17,10 +17,16 @@ pub type Referee {
 
   // When each podium's latest lockout ends, if it has had one.
   pub readonly locked_until: List<Int?>,
+
+  // Where in the log the buzzers opened, or reopened with time left.
+  pub readonly openings: Set<Size> = Set(),
   checkpoints: List<Checkpoint> = [],
   pub readonly turns: ProofOnly<List<Turn>> = proof_only([]),
 }
   claim @turns.size == @log.size and every index, turn in @turns { turn.entry == @log[index] }
+  claim every index: Size {
+    @openings.has(index) == (@turns.get(index) is some(turn) and turn.is_opening())
+  }
 
   // Only the host changes the scores, the stakes or who has answered wrong.
   claim every pub method except [command] {
@@ -289,6 +295,10 @@ pub fn Referee.judge(edit self, waiting: [Press]) -> ignorable List<Press> {
 }
 
 fn Referee.record(edit self, at: Int, take event: Event) {
+  if event is :obeyed(command, _) and (command is :open or @board.is_counting_down(at)) {
+    @openings.add(@log.size)
+  }
+
   entry = Entry { at, event }
   @turns = proof_only(@turns + [Turn { entry, board: @board, locked_until: @locked_until }])
   @log.push(entry)

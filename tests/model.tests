@@ -146,6 +146,10 @@ fn Model.command(edit self, command: Command) {
   if command is :open { @cues.push(:open) }
   if command is :correct { @cues.push(:correct) }
   if command is :wrong { @cues.push(:wrong) }
+  if command is :wrong | :undo and @quiz.stage == "open" and @quiz.time_left > 0 {
+    @cues.push(:open)
+  }
+
   for podium, before in scores_before {
     if @quiz.scores[podium] != before { @note(:scored(podium, @quiz.scores[podium])) }
   }
