@@ -1,28 +1,28 @@
 # Notes
 
 ## Open questions
-- **What is "the full lockout"?** Here it's a set time, 250 ms by default, that runs from the early press. Opening the buzzers doesn't shorten it, and another early press starts it again. So a press more than 250 ms before the opening costs nothing. It could also run from the opening, or mean sitting out the whole question.
-- **Who gets the doubt at a boundary?** A press is only timed to within 150 ns. One that may have come after the buzzers opened, or before the clock ran out, counts. One that may have come inside a lockout doesn't, so that no lockout is ever short. So of two presses that are both under 150 ns early, or late, the seats can decide that one wins and the other is rejected. A press up to 300 ns after its lockout can be rejected too. The host could be asked to rule on these.
-- **How wide is a tie?** Presses up to 150 ns apart always tie. To be sure of that, so do any that are measured under 300 ns apart. So a real lead of 151 to 399 ns may win or tie, depending on the seats. A faster clock would narrow that.
-- **What follows a tie?** The spec only declares one. Here the clock stops, and the host chooses which of the tied podiums answers, by whatever tie-break the show uses.
+None.
 
 ## Rules that must always hold
 1. If I pressed first and was allowed to, nobody beats me, wherever my podium is on the chain.
 2. If two of us pressed within the timing uncertainty of each other, it's a tie.
 3. If I press early, whether before the opening or a reopening, I serve the whole lockout.
 4. Undoing a ruling puts back the scores and the remaining time exactly.
-5. Every press is settled, and in the evidence log, within one video frame.
+5. Every press is settled, and in the evidence log, within one video frame. It needn't be on screen yet.
 6. One press counts once, from its first contact, however the button bounces.
 7. If I only lost the race, and pressed within the grace, that press costs me nothing.
 8. The countdown never starts running without the `open` cue.
 
 ## Other rules
 - A press between questions is logged, and brings no lockout, even if an undo then reopens the buzzers.
+- A lockout runs from the early press, and opening the buzzers doesn't change it. So a press that's more than a lockout before an opening costs nothing.
 - Each early press starts the lockout again. No other press extends it.
 - Choosing a podium, passing down a tie and undoing don't start the grace again. A new win or tie has its own, which an undo drops along with it.
 - A button that's held down through the opening or the end of a lockout has to be pressed again.
 - A break in contact of up to `debounce_ms` is a bounce, and one a millisecond longer is a new press.
-- A tie is measured from the first eligible press, and doesn't chain on through later ones.
+- A press that may have come after the buzzers opened, or before the clock ran out, counts. One that may have come inside a lockout doesn't, so that no lockout is ever short.
+- Presses that are measured under 300 ns apart tie. That's from the first eligible press, and doesn't chain on through later ones.
+- The host breaks a tie. The clock stops, and the host chooses which of the tied podiums answers.
 - A beaten press's margin is from the first press of the win or tie, even after that podium has answered wrong.
 - A podium that presses again while it's answering or tied is logged as `:already_buzzed`, and never as beaten.
 - A podium that answers wrong sits out the rest of the question, which ends once all have. Its lamp shows `wrong` until the next question is asked.

@@ -44,7 +44,7 @@ The log ends with:
 
 Give each input before you advance past its time. Each button's inputs have to be in order, and so do the host's. A call that breaks this fails, and changes nothing.
 
-A display is up to `settle_time()` behind. So if you advance once a frame, a press late in one frame first shows at the end of the next.
+Within one frame, a press is settled and in the log, but may not be on screen yet. A display is up to `settle_time()` behind. So if you advance once a frame, a press late in one frame first shows at the end of the next.
 
 | Command | When | What it does |
 |-|-|-|
@@ -58,11 +58,18 @@ A display is up to `settle_time()` behind. So if you advance once a frame, a pre
 
 A press during an answer or a tie is early too, if it's measured `grace` or more after the first press of that win or tie. Any sooner, it has only lost the race, and costs nothing. A podium that's answering, waiting in the tie or already wrong is never early in this way.
 
+A lockout runs from the early press. The default blunts hammering but doesn't stop it, and a show can set a longer one. Against an honest 200 ms reaction, seven blind presses a second win about two in five openings or reopenings at 250 ms, and none at 500 ms. A wrong answer that's ruled within the grace comes before any press can be early.
+
 The `open` cue sounds at `:open`. It also sounds once, after any `wrong` cue, whenever a wrong answer or an undo leaves the buzzers open with time left.
 
 ## How it decides
 
 Each podium counts the desk's 100 ns ticks in 15 bits, which wrap every 3.3 ms, and latches the count at a button's first contact. Once a millisecond, the desk shifts every podium's register out of the chain, a bit at a time. It unwraps each stamp, and adds the delay that it measured by echo. It judges a press or a command only when nothing earlier can still be in the cable. That's wire/, and the quiz's rules are in quiz/.
+
+That clock has two limits:
+
+- **The doubt at a boundary.** A press is only timed to within 150 ns. If it's less than that before an opening or after the deadline, its seat can decide whether it counts. A press up to 300 ns after its lockout can still be rejected.
+- **The width of a tie.** Presses up to 150 ns apart always tie. A real lead of 151 to 399 ns may win or tie, depending on the seats.
 
 A podium sends 2 bytes a scan, and needs 8 of state: 2 for its counter, 2 for its shift register and 4 for its latch and debouncer. The desk also keeps its delay, score and lockout. The log and the undo history grow with the show.
 

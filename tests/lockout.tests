@@ -1,4 +1,4 @@
-import buzzer { microsecond, millisecond, second }
+import buzzer { Settings, Studio, microsecond, millisecond, second }
 import ./helpers { leaders, question, rejections, studio_with_question }
 
 const lockout = 250 * millisecond
@@ -71,4 +71,27 @@ test "a button that's held past the end of its lockout has to be let go and pres
   studio.contact(0, 4 * second, true)
   studio.advance(5 * second)
   expect leaders(studio.log()) == [0] and rejections(studio.log()).size == 1
+}
+
+// Podium 1 presses blindly, seven times a second. Podium 2 reacts in 200 ms to an opening at 5 s.
+fn does_hammering_win(lockout_ms: Int, is_reopening: Bool, start: Int) -> Bool {
+  var studio = Studio([500, 4000, 4000], Settings { lockout: lockout_ms * millisecond })
+  studio.command(:ask(question), 0)
+  if is_reopening {
+    studio.command(:open, second)
+    studio.press(0, 2 * second)
+  }
+
+  studio.command(if is_reopening { :wrong } else { :open }, 5 * second)
+  for count in 0..21 { studio.press(1, start + count * second / 7) }
+  studio.press(2, 5200 * millisecond)
+  studio.advance(6 * second).lamps[1] == :answering
+}
+
+test "the default lockout blunts hammering, and one of 500 ms stops it" {
+  // In one of the wins, a press lands on the opening itself.
+  (lockout_ms, wins) = each((250, 120), (500, 0))
+  is_reopening = each(false, true)
+  starts = List.filled_by(300, step => 3 * second + step * (second / 7) / 300)
+  expect starts.count(start => does_hammering_win(lockout_ms, is_reopening, start)) == wins
 }
