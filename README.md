@@ -82,19 +82,21 @@ These hold for every studio, whatever its cables and settings, and however it's 
 - **The earliest press wins.** An eligible press is never beaten by one that came after it, or up to 150 ns before it. A press that's 450 ns behind the first never ties with it.
 - **Only eligible presses win or tie, and only the others are rejected.** A press is eligible if the buzzers are open with time left, and its podium isn't locked out and hasn't answered wrong. That goes by its measured time, and NOTES.md says who gets the doubt at a boundary.
 - **A rejection's reason is true.** No podium is logged as beaten while it's answering or tied.
-- **A lockout is served in full.** A press that's measured during the reading is early. That podium can't win or tie for the whole `lockout` that you set, whatever the host or anyone else does.
+- **A lockout is served in full.** A press is early just when it's measured during the reading, or during an answer or a tie once the grace is over, as above. That podium can't win or tie for the whole `lockout` that you set, whatever the host or anyone else does.
 - **Every press is in the log exactly once,** timed to within 150 ns of its first contact, once the studio has advanced `settle_time()` past it. That's never more than a frame. Each command is logged once by then too.
 - **No bounce is logged, and no press is made up.** A contact never counts after a break of up to your `debounce_ms`, and always does after one that's a millisecond longer.
 - The log is in order of time, and no entry is ever changed or removed.
 - The display has the referee's scores and countdown, and its `answering` and `tied` lamps are lit for just the podiums that the referee picked.
+- **The countdown never starts without the `open` cue.** A display has that cue once for each newly settled command that was an obeyed `:open` or set the countdown running, and for nothing else.
 - A chain of 1 to 625 podiums is accepted if a frame has room for its round trip, and 2.1 ms more.
 - A press or a contact on a real podium, or a command, is accepted if it's in order, isn't in the past and ends within the studio's 73 years. A call that fails changes nothing.
 
 These are proved of the referee that the studio runs, in proved.stet and quiz/:
 
 - **An undo is exact.** Whatever follows a ruling, its undo brings back the scores, the countdown's reading, the question's stakes, and who was answering, tied or already wrong.
+- **Losing the race costs nothing.** A press within the grace changes no lockout, score or turn.
 - A lone winner gets to answer, and in a tie nobody does yet.
-- A beaten press's margin is measured from the press that stopped the clock, even once that podium has answered wrong.
+- The grace and a beaten press's margin are measured from the press that stopped the clock, even once that podium has answered wrong.
 - Everyone starts with no score and no lockout, and only an early press brings a lockout.
 
 So are these, apart from undo:
@@ -109,7 +111,7 @@ The proofs are about the emulated chain, which has one clock and no line noise. 
 
 - What follows a wrong answer: the rest of a tie, reopened buzzers or the end of the question.
 - That an undo is refused when no ruling stands.
-- The rest of the display: its stage, other lamps, cues and refused commands.
+- The rest of the display: its stage, other lamps, other cues, the order of its cues, and refused commands.
 - Which reason a rejected press is given, when several are true.
 - What the log says of delays, scores, the time left and whether a command was obeyed, and all of its wording.
 
