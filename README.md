@@ -94,7 +94,7 @@ These hold for every studio, whatever its cables and settings, and however it's 
 These are proved of the referee that the studio runs, in proved.stet and quiz/:
 
 - **An undo is exact.** Whatever follows a ruling, its undo brings back the scores, the countdown's reading, the question's stakes, and who was answering, tied or already wrong.
-- **Losing the race costs nothing.** A press within the grace changes no lockout, score or turn.
+- **Losing the race costs nothing.** A press that's beaten within the grace changes no lockout, score or turn.
 - A lone winner gets to answer, and in a tie nobody does yet.
 - The grace and a beaten press's margin are measured from the press that stopped the clock, even once that podium has answered wrong.
 - Everyone starts with no score and no lockout, and only an early press brings a lockout.

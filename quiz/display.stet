@@ -75,6 +75,7 @@ fn cues_since(referee: Referee, first: Size) -> List<Cue> {
   cues
 }
 
+// This leaves out `open`, since an event doesn't say whether it started the countdown.
 fn cue_for(event: Event) -> Cue? {
   match event {
     :won(_) => :buzz
