@@ -12,6 +12,9 @@ None.
 6. One press counts once, from its first contact, however the button bounces.
 7. If I only lost the race, and pressed within the grace, that press costs me nothing.
 8. The countdown never starts running without the `open` cue.
+9. My score is always the sum of my gains in all the questions' records.
+10. An appeal changes no other question's gains, no verdict on a press, no lockout and no countdown.
+11. Undoing an appeal puts back every score, and every question's gains, exactly.
 
 ## Other rules
 - A press between questions is logged, and brings no lockout, even if an undo then reopens the buzzers.
@@ -25,7 +28,13 @@ None.
 - The host breaks a tie. The clock stops, and the host chooses which of the tied podiums answers.
 - A beaten press's margin is from the first press of the win or tie, even after that podium has answered wrong.
 - A podium that presses again while it's answering or tied is logged as `:already_buzzed`, and never as beaten.
-- A podium that answers wrong sits out the rest of the question, which ends once all have. Its lamp shows `wrong` until the next question is asked.
+- A podium that answers wrong sits out the rest of the question, which ends once all have. Its lamp shows `wrong` until the next question is asked. After an appeal on the current question, just the wrong answers that count are lit.
 - If the buzzers open or reopen with no time left, no press counts, and time is up.
-- Scrapping a question keeps the penalties that were given in it.
+- Scrapping a question keeps the penalties that were given in it, and its record says standing. Striking it gives them back.
 - An undo drops any buzz or question since its ruling, but never a lockout or a log entry. If the buzzers were open at the ruling, they reopen at once.
+- Each obeyed ask takes the next number, from 1, and none is reused. The current question is the latest that no undo has dropped, or 0.
+- A question's answers count in the order they were ruled, up to the first that's now correct, at that question's stakes. Later ones can still be appealed.
+- An appeal during a question is refused as out of turn. Between questions, it's refused as not open to appeal if the question was never asked, is dropped or struck, or has no such answer.
+- An obeyed appeal is a ruling, even if it changes no score. It sounds only `appeal`, and its undo sounds nothing.
+- An obeyed appeal, its undo and their scores are in the record of the question appealed. Any other entry, even a refused appeal, is in that of the question that's current just after it.
+- After 10,000 questions, a ruling, an appeal or an undo still takes well under a frame, and memory has grown only in step with the show.
