@@ -37,6 +37,9 @@ pub type TimeLeft = Int where it >= 0
 
 pub data Board {
   scores: List<Int>,
+
+  // The current question's number, or 0 before the first. The referee gives the numbers out.
+  number: Size = 0,
   question: Question = Question { points: 0, time: 0 },
   answered_wrong: List<Podium> = [],
   phase: Phase = :idle,

@@ -20,6 +20,7 @@ pub type Cue = open | buzz | tie | too_early | correct | wrong | time_up
 // `lamps` and `scores` have an item for each podium. `cues` and `refused` have only what's new
 // since the display before.
 pub data Display {
+  question: Size,  // This is the current question's number, or 0 before the first.
   stage: Stage,
   time_left: Int,
   lamps: List<Lamp>,
@@ -32,6 +33,7 @@ pub data Display {
 pub fn display_at(referee: Referee, now: Int, already_shown: Size) -> Display {
   board = referee.board
   Display {
+    question: board.number,
     stage: stage_of(board.phase),
     time_left: board.time_left(now),
     lamps: List.filled_by(board.scores.size, podium => lamp_of(referee, podium, now)),
@@ -97,7 +99,7 @@ pub Display is Shown {
   fn text(self) -> Text {
     // This rounds up, so that the clock never shows 0.0 while there's time to press.
     tenths = @time_left.ceil_div(second / 10)
-    var line = "{@stage.name.pad_end(9)} {tenths / 10}.{tenths % 10} s "
+    var line = "Q{@question} {@stage.name.pad_end(9)} {tenths / 10}.{tenths % 10} s "
     for podium, lamp in @lamps {
       line.add(" [{lamp.name.pad_end(10)} {"{@scores[podium]}".pad_start(3)}]")
     }

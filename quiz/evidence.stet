@@ -2,7 +2,7 @@
 import ../wire/podium { Podium }
 import ../wire/scanner { Press }
 import ../wire/timing { second, tie_window, uncertainty }
-import ./board { Command, TimedCommand }
+import ./board { Command, Question, TimedCommand }
 
 // Why a press didn't win.
 pub type Rejection =
@@ -23,7 +23,8 @@ pub type Event =
   | refused(Command)
   | scored(Podium, Int)  // The number is the podium's new score.
 
-pub data Entry { at: Int, event: Event }
+// `question` is the number of the question that the entry belongs to, or 0 before the first.
+pub data Entry { at: Int, question: Size, event: Event }
 
 // The presses that an entry gives a verdict on.
 pub spec fn Entry.presses(self) -> [Press] {
@@ -48,16 +49,18 @@ pub spec fn commands_in(log: [Entry]) -> [TimedCommand] { log.flat_map(entry => 
 
 // One line that the crew can read out.
 pub Entry is Shown {
-  fn text(self) -> Text { "{in_seconds(@at)}  {describe_event(@event)}" }
+  fn text(self) -> Text { "{in_seconds(@at)}  {describe_event(@event, @question)}" }
 }
 
-fn describe_event(event: Event) -> Text {
+fn describe_event(event: Event, number: Size) -> Text {
   match event {
     :measured(podium, delay) => "podium {podium} is {delay} ns down the chain"
     :won(press) => "first: {describe_press(press)}"
     :tied(presses) => "tie, under {tie_window} ns apart: {presses.map(describe_press).join("; ")}"
     :rejected(press, rejection) => "{describe_rejection(rejection)}: {describe_press(press)}"
     :time_up => "time is up"
+    :obeyed(:ask(question), left) =>
+      "host: ask question {number} for {describe_stakes(question)}, with {in_seconds(left)} left"
     :obeyed(command, left) => "host: {describe_command(command)}, with {in_seconds(left)} left"
     :refused(command) => "host: {describe_command(command)}, refused as out of turn"
     :scored(podium, score) => "podium {podium} now has {score}"
@@ -83,11 +86,13 @@ fn describe_rejection(rejection: Rejection) -> Text {
 
 fn describe_command(command: Command) -> Text {
   match command {
-    :ask(question) => "ask for +{question.points}/-{question.penalty}"
+    :ask(question) => "ask for {describe_stakes(question)}"
     :choose(podium) => "choose podium {podium}"
     :open | :correct | :wrong | :scrap | :undo => "{command}"
   }
 }
+
+fn describe_stakes(question: Question) -> Text { "+{question.points}/-{question.penalty}" }
 
 // The span of a press at the studio's very start can be centered before 0.
 fn in_seconds(time: Int) -> Text {

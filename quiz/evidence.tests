@@ -7,7 +7,9 @@ test in_seconds {
   61_000_000_007 => "61.000000007 s"
 }
 
-test describe_event {
+fn line_for(event: Event) -> Text { describe_event(event, 1) }
+
+test line_for {
   :won(press)                         => "first: {pressed}"
   :tied([press, press])               => "tie, under 300 ns apart: {pressed}; {pressed}"
   :rejected(press, :beaten(450))      => "beaten by 450 ns: {pressed}"
@@ -17,4 +19,4 @@ test describe_event {
   :refused(:choose(7))                => "host: choose podium 7, refused as out of turn"
 }
 
-expect "{Entry { at: 5, event: :time_up }}" == "0.000000005 s  time is up"
+expect "{Entry { at: 5, question: 1, event: :time_up }}" == "0.000000005 s  time is up"

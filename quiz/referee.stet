@@ -20,6 +20,7 @@ pub type Referee {
 
   // Where in the log the buzzers opened, or reopened with time left.
   pub readonly openings: Set<Size> = Set(),
+  questions_asked: Size = 0,
   checkpoints: List<Checkpoint> = [],
   pub readonly turns: ProofOnly<List<Turn>> = proof_only([]),
 }
@@ -173,6 +174,11 @@ fn Referee.obey(edit self, command: Command, now: Int) -> Bool {
 
   checkpoint = Checkpoint { board: @board, at: now }
   if not @board.obey(command, now) { return false }
+  if command is :ask(_) {
+    @questions_asked += 1
+    @board.number = @questions_asked
+  }
+
   if command.is_ruling() { @checkpoints.push(checkpoint) }
   true
 }
@@ -299,7 +305,7 @@ fn Referee.record(edit self, at: Int, take event: Event) {
     @openings.add(@log.size)
   }
 
-  entry = Entry { at, event }
+  entry = Entry { at, question: @board.number, event }
   @turns = proof_only(@turns + [Turn { entry, board: @board, locked_until: @locked_until }])
   @log.push(entry)
 }

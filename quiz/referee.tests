@@ -47,7 +47,7 @@ test "a press that may have beaten the clock wins, and one that can't have doesn
 test "the question ends when nobody presses in time" {
   var referee = opened()
   referee.pass_time(each(60_150, 999_999))
-  expect referee.log.last() == Entry { at: 60_150, event: :time_up }
+  expect referee.log.last() == Entry { at: 60_150, question: 1, event: :time_up }
   expect referee.board.phase == :idle and referee.board.time_left(999_999) == 0
 }
 

@@ -1,10 +1,11 @@
-import buzzer { Display, millisecond, second }
-import ./helpers { studio_with_question }
+import buzzer { Command, Display, Studio, millisecond, second }
+import ./helpers { question, studio_with_question }
 
 test "the lamps, the clock and the cues follow a question" {
   var studio = studio_with_question([0, 0, 0])
   studio.press(0, 900 * millisecond)
   expect studio.advance(950 * millisecond) == Display {
+    question: 1,
     stage: :reading,
     time_left: 5 * second,
     lamps: [:locked_out, :dark, :dark],
@@ -29,7 +30,7 @@ test "the lamps, the clock and the cues follow a question" {
 
   studio.command(:wrong, 4 * second)
   expect "{studio.advance(5 * second)}"
-    == "answering 4.0 s  [dark         0] [answering    0] [wrong       -5] *wrong*"
+    == "Q1 answering 4.0 s  [dark         0] [answering    0] [wrong       -5] *wrong*"
 
   studio.command(:correct, 5 * second)
   ended = studio.advance(6 * second)
@@ -57,4 +58,30 @@ test "undoing a ruling brings back the whole display" (moment: u32) {
   studio.advance(7 * second)
   studio.command(:undo, 7 * second)
   expect studio.advance(8 * second) == Display { ..before, cues: [] }
+}
+
+test "each obeyed ask takes the next number, and a dropped question's isn't used again" {
+  var studio = Studio([0])
+  expect "{studio.advance(second)}".starts_with("Q0 idle ")
+
+  script = [
+    (Command.ask(question), 1),
+    (:ask(question), 1),
+    (:scrap, 1),
+    (:ask(question), 2),
+    (:undo, 1),
+    (:scrap, 1),
+    (:ask(question), 3),
+  ]
+  for (command, number) in script {
+    studio.command(command, studio.now)
+    expect studio.advance(studio.now + second).question == number
+  }
+
+  expect studio.log().map(entry => "{entry}").filter(line => line.contains("ask")) == [
+    "1.000000000 s  host: ask question 1 for +10/-5, with 5.000000000 s left",
+    "2.000000000 s  host: ask for +10/-5, refused as out of turn",
+    "4.000000000 s  host: ask question 2 for +10/-5, with 5.000000000 s left",
+    "7.000000000 s  host: ask question 3 for +10/-5, with 5.000000000 s left",
+  ]
 }

@@ -13,6 +13,7 @@ data Input { at: Int, action: Action }
 data Show { cables: List<u32>, settings: Settings, inputs: List<Input> }
 
 data Quiz {
+  number: Size = 0,
   stage: Text = "idle",
   question: Question = Question { points: 0, time: 0 },
   time_left: Int = 0,
@@ -31,6 +32,7 @@ data Model {
   commands: List<(Int, Command)> = [],
   now: Int = 0,
   time_left_at_command: Int = 0,
+  asked: Size = 0,
   quiz: Quiz,
   past: List<Quiz> = [],
   last_early: Map<Int, Int> = Map(),
@@ -62,7 +64,9 @@ fn measure(podium: Size, at: Int, delay: Int) -> Press {
   Press { podium, at: at + 150 - (at - delay).floor_mod(100) - delay % 50, stamp }
 }
 
-fn Model.note(edit self, take event: Event) { @log.push(Entry { at: @now, event }) }
+fn Model.note(edit self, take event: Event) {
+  @log.push(Entry { at: @now, question: @quiz.number, event })
+}
 
 fn Model.play_until(edit self, end: Int) {
   loop {
@@ -83,7 +87,7 @@ fn Model.wait_until(edit self, time: Int) {
   if @quiz.stage == "open" { @quiz.time_left -= time - @now }
   @now = time
   if @quiz.time_left <= -150 {
-    @log.push(Entry { at: time + @quiz.time_left + 150, event: :time_up })
+    @log.push(Entry { at: time + @quiz.time_left + 150, question: @quiz.number, event: :time_up })
     @cues.push(:time_up)
     @quiz.stage = "idle"
     @quiz.time_left = 0
@@ -161,6 +165,8 @@ fn Model.obey(edit self, command: Command) -> Bool {
   match command {
     :ask(question) if before.stage == "idle" => {
       @quiz = Quiz { stage: "reading", question, time_left: question.time, scores: before.scores }
+      @asked += 1
+      @quiz.number = @asked
     }
     :open if before.stage == "reading" => @quiz.stage = "open"
     :undo => @quiz = @past.pop() else return false
@@ -194,12 +200,18 @@ fn Quiz.answering(self) -> Int? {
 
 // A wrong answer's lamp stays lit until the next question.
 fn Quiz.end(edit self) {
-  self = Quiz { scores: @scores, was_wrong: @was_wrong, time_left: max(@time_left, 0) }
+  self = Quiz {
+    number: @number,
+    scores: @scores,
+    was_wrong: @was_wrong,
+    time_left: max(@time_left, 0),
+  }
 }
 
 fn Model.display(edit self) -> Display {
   stage_of_buzz: Stage = if @quiz.answering() is none { :tied } else { :answering }
   Display {
+    question: @quiz.number,
     stage: Stage.from_name(@quiz.stage) else stage_of_buzz,
     time_left: max(@quiz.time_left, 0),
     lamps: List.filled_by(@quiz.scores.size, podium => @lamp(podium)),
