@@ -10,7 +10,9 @@ part laws
 import ./quiz/board
 import ./quiz/display
 import ./quiz/evidence
+import ./quiz/record as records
 import ./quiz/referee { Referee }
+import ./quiz/sheet as sheets
 import ./quiz/timeline { Timeline }
 import ./wire/button { Edge }
 import ./wire/chain { Chain }
@@ -41,6 +43,8 @@ pub type Cue = display.Cue
 pub type Entry = evidence.Entry
 pub type Event = evidence.Event
 pub type Rejection = evidence.Rejection
+pub type Record = records.Record
+pub type Status = sheets.Status
 
 pub type FrameRate = u16 where it >= 1
 
@@ -273,3 +277,6 @@ pub fn Studio.settle_time(self) -> Int { @scanner.settle_time() }
 
 // All that has been settled so far, in order of time. Entries are never changed or removed.
 pub fn Studio.log(self) -> [Entry] { @referee.log }
+
+// A question's record as settled so far, or none if no question has had that number.
+pub fn Studio.record(self, number: Int) -> Record? { records.record_of(@referee, number) }

@@ -5,9 +5,10 @@ import ../wire/timing { Nanos, is_tie, uncertainty }
 import ./board { Board, Buzz, Command, TimedCommand }
 import ./evidence { Entry, Event, Rejection, commands_in, presses_in }
 import ./fairness { Turn }
+import ./sheet { Answer, Sheet }
 
-// The board as it stood just before a ruling.
-data Checkpoint { board: Board, at: Int }
+// The board just before a ruling, and the number and sheet of the question that it was on.
+data Checkpoint { board: Board, at: Int, number: Size, sheet: Sheet }
 
 pub type Referee {
   pub readonly board: Board,
@@ -20,7 +21,10 @@ pub type Referee {
 
   // Where in the log the buzzers opened, or reopened with time left.
   pub readonly openings: Set<Size> = Set(),
-  questions_asked: Size = 0,
+
+  // Each question's sheet, and where its entries are in the log. Question 1's come first.
+  pub readonly sheets: List<Sheet> = [],
+  pub readonly entry_indexes: List<List<Size>> = [],
   checkpoints: List<Checkpoint> = [],
   pub readonly turns: ProofOnly<List<Turn>> = proof_only([]),
 }
@@ -167,19 +171,30 @@ pub fn Referee.command(edit self, command: Command, now: Int) -> ignorable Bool 
 fn Referee.obey(edit self, command: Command, now: Int) -> Bool {
   if command is :undo {
     checkpoint = @checkpoints.pop() else return false
+    for index in checkpoint.board.number..@board.number { @sheets[index].status = :dropped }
+    @sheets[checkpoint.number - 1] = checkpoint.sheet
     @board = checkpoint.board
     @board.resume(checkpoint.at, now)
     return true
   }
 
-  checkpoint = Checkpoint { board: @board, at: now }
+  before = @board
   if not @board.obey(command, now) { return false }
-  if command is :ask(_) {
-    @questions_asked += 1
-    @board.number = @questions_asked
+  if command is :ask(question) {
+    @sheets.push(Sheet { question })
+    @entry_indexes.push([])
+    @board.number = @sheets.size
   }
 
-  if command.is_ruling() { @checkpoints.push(checkpoint) }
+  if not command.is_ruling() { return true }
+
+  number = @board.number
+  sheet = @sheets[number - 1]
+  if command is :correct | :wrong and before.answering() is some(podium) {
+    @sheets[number - 1].answers.push(Answer { podium, is_correct: command is :correct })
+  }
+
+  @checkpoints.push(Checkpoint { board: before, at: now, number, sheet })
   true
 }
 
@@ -304,6 +319,8 @@ fn Referee.record(edit self, at: Int, take event: Event) {
   if event is :obeyed(command, _) and (command is :open or @board.is_counting_down(at)) {
     @openings.add(@log.size)
   }
+
+  if @board.number > 0 { @entry_indexes[@board.number - 1].push(@log.size) }
 
   entry = Entry { at, question: @board.number, event }
   @turns = proof_only(@turns + [Turn { entry, board: @board, locked_until: @locked_until }])

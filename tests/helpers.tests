@@ -1,4 +1,4 @@
-import buzzer { Entry, Event, Podium, Question, Rejection, Settings, Studio, second }
+import buzzer { Entry, Event, Podium, Question, Record, Rejection, Settings, Studio, second }
 
 pub const question = Question { points: 10, penalty: 5, time: 5 * second }
 
@@ -11,6 +11,30 @@ pub fn studio_with_question(
   studio.command(:ask(question), 0)
   studio.command(:open, second)
   studio
+}
+
+// Podium 0 is wrong on question 1, podium 2 is wrong on question 2, and podium 1 then gets each.
+// The studio has advanced to 19 s, and the scores are -5, 30 and -10.
+pub fn two_questions(stray_press_at: Int? = none) -> Studio {
+  var studio = studio_with_question()
+  studio.press(0, 2 * second)
+  studio.command(:wrong, 3 * second)
+  studio.press(1, 4 * second)
+  studio.command(:correct, 5 * second)
+  if stray_press_at is some(at) { studio.press(2, at) }
+
+  studio.command(:ask(Question { points: 20, penalty: 10, time: 5 * second }), 10 * second)
+  studio.command(:open, 11 * second)
+  studio.press(2, 12 * second)
+  studio.command(:wrong, 13 * second)
+  studio.press(1, 14 * second)
+  studio.command(:correct, 15 * second)
+  studio.advance(19 * second)
+  studio
+}
+
+pub fn record(studio: Studio, number: Int) -> Record {
+  studio.record(number) else panic("question {number} has no record")
 }
 
 // The podiums that won or tied, in order of position.

@@ -1,10 +1,10 @@
 // Compares whole shows with a plain quiz that has no scans, shift registers or debouncers.
 //
 // It knows the whole script from the start, and works out each press's time by a formula. The two
-// have to agree on every display, and on every entry of the log.
+// have to agree on every display, every entry of the log and every question's record.
 import buzzer {
-  Bounce, Command, Cue, Display, Entry, Event, Lamp, Press, Question, Rejection, Settings, Stage,
-  Studio, millisecond, second,
+  Bounce, Command, Cue, Display, Entry, Event, Lamp, Press, Question, Record, Rejection, Settings,
+  Stage, Studio, millisecond, second,
 }
 import random
 
@@ -12,8 +12,12 @@ type Action = press(Size, List<Bounce>) | command(Command)
 data Input { at: Int, action: Action }
 data Show { cables: List<u32>, settings: Settings, inputs: List<Input> }
 
+// A question that no undo has dropped. Each answer is a podium, and whether it's now correct.
+data Round { question: Question, answers: List<(Int, Bool)> = [] }
+
 data Quiz {
   number: Size = 0,
+  rounds: Map<Int, Round> = Map(),
   stage: Text = "idle",
   question: Question = Question { points: 0, time: 0 },
   time_left: Int = 0,
@@ -167,6 +171,8 @@ fn Model.obey(edit self, command: Command) -> Bool {
       @quiz = Quiz { stage: "reading", question, time_left: question.time, scores: before.scores }
       @asked += 1
       @quiz.number = @asked
+      @quiz.rounds = before.rounds
+      @quiz.rounds[@asked] = Round { question }
     }
     :open if before.stage == "reading" => @quiz.stage = "open"
     :undo => @quiz = @past.pop() else return false
@@ -174,10 +180,12 @@ fn Model.obey(edit self, command: Command) -> Bool {
     :scrap if before.stage != "idle" => @quiz.end()
     :correct if answering is some(podium) => {
       @quiz.scores[podium] += before.question.points
+      @quiz.add_answer(podium, true)
       @quiz.end()
     }
     :wrong if answering is some(podium) => {
       @quiz.scores[podium] -= before.question.penalty
+      @quiz.add_answer(podium, false)
       @quiz.was_wrong.push(podium)
       @quiz.buzzed.retain(other => other != podium)
       @quiz.chosen = none
@@ -194,6 +202,33 @@ fn Model.obey(edit self, command: Command) -> Bool {
   true
 }
 
+fn Quiz.add_answer(edit self, podium: Int, is_correct: Bool) {
+  edit round = @rounds.get(@number) else panic("an answer has a question")
+  round.answers.push((podium, is_correct))
+}
+
+fn Round.gain(self, podium: Int) -> Int {
+  for (answerer, is_correct) in @answers {
+    if is_correct {
+      return if answerer == podium { @question.points } else { 0 }
+    }
+
+    if answerer == podium { return -Int(@question.penalty) }
+  }
+
+  0
+}
+
+fn Model.record(self, number: Int) -> Record? {
+  if number < 1 or number > @asked { return none }
+  entries = @log.filter(entry => entry.question == number)
+  round = @quiz.rounds.get(number)
+    else return Record { status: :dropped, gains: @quiz.scores.map(_ => 0), entries }
+
+  gains = List.filled_by(@quiz.scores.size, podium => round.gain(podium))
+  Record { status: :standing, gains, entries }
+}
+
 fn Quiz.answering(self) -> Int? {
   if @buzzed.size == 1 { some(@buzzed[0]) } else { @chosen }
 }
@@ -202,6 +237,7 @@ fn Quiz.answering(self) -> Int? {
 fn Quiz.end(edit self) {
   self = Quiz {
     number: @number,
+    rounds: @rounds,
     scores: @scores,
     was_wrong: @was_wrong,
     time_left: max(@time_left, 0),
@@ -296,6 +332,7 @@ fn advance_both(edit studio: Studio, edit model: Model, to: Int) {
   model.play_until((to - readout_time).round_down(millisecond) - 300)
   expect studio.advance(to) == model.display()
   expect studio.log() == model.log
+  for number in 0..=model.asked + 1 { expect studio.record(number) == model.record(number) }
 }
 
 test "a show goes as the plain quiz says, on any cables, however it's advanced" (seed: u32) {
