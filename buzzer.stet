@@ -43,6 +43,7 @@ pub type Cue = display.Cue
 pub type Entry = evidence.Entry
 pub type Event = evidence.Event
 pub type Rejection = evidence.Rejection
+pub type Refusal = evidence.Refusal
 pub type Record = records.Record
 pub type Status = sheets.Status
 

@@ -2,6 +2,7 @@
 import ./quiz/board { Board, Command }
 import ./quiz/fairness
 import ./quiz/referee { Referee }
+import ./quiz/sheet { Sheet }
 import ./wire/scanner { Press }
 import ./wire/timing { Nanos }
 
@@ -19,6 +20,12 @@ fn take_step(edit referee: Referee, step: Step) -> ignorable Bool {
   false
 }
 
+// The sheet of a question that was asked, and is neither dropped nor struck.
+spec fn appealable(referee: Referee, number: Int) -> Sheet? {
+  sheet = try referee.sheets.get(number - 1)
+  if sheet.status is :standing { sheet } else { none }
+}
+
 // Each command is obeyed at just its own stage, and leads on to the next. Undo has its own law.
 pub fn commands_take_turns(edit referee: Referee, command: Command, now: Int) -> Bool {
   spec before = old referee.board
@@ -31,6 +38,7 @@ pub fn commands_take_turns(edit referee: Referee, command: Command, now: Int) ->
       and any press in buzz.contenders { press.podium == podium }
     :correct | :wrong => before.answering() is not none
     :scrap => before.phase is not :idle
+    :strike(number) => before.phase is :idle and appealable(old referee, number) is not none
     :undo => result
   }
 
@@ -40,7 +48,7 @@ pub fn commands_take_turns(edit referee: Referee, command: Command, now: Int) ->
       :ask(_) => referee.board.phase is :reading
       :open => referee.board.phase is :open(_, _)
       :choose(podium) => referee.board.answering() == podium
-      :correct | :scrap => referee.board.phase is :idle
+      :correct | :scrap | :strike(_) => referee.board.phase is :idle
       :wrong => referee.board.answering() != before.answering()
       :undo => true
     }
@@ -73,7 +81,7 @@ fn is_same_but_for_countdown(board: Board, other: Board) -> Bool {
 // It brings back the time that was left and the whole board: the scores, the stakes, and who was
 // answering, tied or already wrong.
 pub fn undo_is_exact(edit referee: Referee, ruling: Command, at: Int, steps: [Step]) -> Bool {
-  require ruling is :correct | :wrong | :choose(_) | :scrap
+  require ruling is :correct | :wrong | :choose(_) | :scrap | :strike(_)
 
   claim result
 
@@ -93,7 +101,8 @@ pub fn undo_is_exact(edit referee: Referee, ruling: Command, at: Int, steps: [St
       }
 
       later_rulings -= 1
-    } else if was_obeyed and step is :command(:correct | :wrong | :choose(_) | :scrap, _) {
+    } else if was_obeyed
+        and step is :command(:correct | :wrong | :choose(_) | :scrap | :strike(_), _) {
       later_rulings += 1
     }
   }

@@ -12,15 +12,24 @@ pub type Command =
   | choose(Podium)  // This one of the tied podiums answers.
   | correct
   | wrong
-  | scrap  // The question is thrown out.
-  | undo   // The quiz goes back to just before the latest ruling that still stands.
+  | scrap        // The question is thrown out.
+  | undo         // The quiz goes back to just before the latest ruling that still stands.
+  | strike(Int)  // None of this question's answers count.
 
 pub data TimedCommand { at: Int, command: Command }
 
 pub fn Command.is_ruling(self) -> Bool {
   match self {
-    :choose(_) | :correct | :wrong | :scrap => true
+    :choose(_) | :correct | :wrong | :scrap | :strike(_) => true
     :ask(_) | :open | :undo => false
+  }
+}
+
+// The number of the question that an appeal is on, or none for any other command.
+pub fn Command.appealed(self) -> Int? {
+  match self {
+    :strike(number) => number
+    :ask(_) | :open | :choose(_) | :correct | :wrong | :scrap | :undo => none
   }
 }
 
@@ -115,6 +124,8 @@ pub fn Board.obey(edit self, command: Command, now: Int) -> Bool {
       if @phase is :idle { return false }
       @stop_clock(now, :idle)
     }
+    // The referee has the sheets, so it does the rest of an appeal.
+    :strike(_) => return @phase is :idle
     :undo => panic("a board has no past, so the referee does the undoing")
   }
 

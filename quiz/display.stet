@@ -15,7 +15,7 @@ pub type Lamp =
   | tied  // The podium is in a tie, and hasn't had its turn.
   | wrong
 
-pub type Cue = open | buzz | tie | too_early | correct | wrong | time_up
+pub type Cue = open | buzz | tie | too_early | correct | wrong | time_up | appeal
 
 // `lamps` and `scores` have an item for each podium. `cues` and `refused` have only what's new
 // since the display before.
@@ -86,12 +86,13 @@ fn cue_for(event: Event) -> Cue? {
     :time_up => :time_up
     :obeyed(:correct, _) => :correct
     :obeyed(:wrong, _) => :wrong
-    :measured(_, _) | :rejected(_, _) | :obeyed(_, _) | :refused(_) | :scored(_, _) => none
+    :obeyed(command, _) if command.appealed() is not none => :appeal
+    :measured(_, _) | :rejected(_, _) | :obeyed(_, _) | :refused(_, _) | :scored(_, _) => none
   }
 }
 
 fn refused_command(event: Event) -> Command? {
-  if event is :refused(command) { command } else { none }
+  if event is :refused(command, _) { command } else { none }
 }
 
 // One line, for the crew's monitor.

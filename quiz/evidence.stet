@@ -13,6 +13,9 @@ pub type Rejection =
   | already_buzzed  // The podium had won or tied, and was answering or waiting to.
   | beaten(Int)     // It came this long after the first eligible press.
 
+// Why a command wasn't obeyed.
+pub type Refusal = out_of_turn | not_open_to_appeal
+
 pub type Event =
   | measured(Podium, Int)  // The number is the podium's delay from the desk.
   | won(Press)
@@ -20,7 +23,7 @@ pub type Event =
   | rejected(Press, Rejection)
   | time_up
   | obeyed(Command, Int)  // The number is what the countdown showed afterward.
-  | refused(Command)
+  | refused(Command, Refusal)
   | scored(Podium, Int)  // The number is the podium's new score.
 
 // `question` is the number of the question that the entry belongs to, or 0 before the first.
@@ -31,14 +34,14 @@ pub spec fn Entry.presses(self) -> [Press] {
   match @event {
     :won(press) | :rejected(press, _) => [press]
     :tied(presses) => presses
-    :measured(_, _) | :time_up | :obeyed(_, _) | :refused(_) | :scored(_, _) => []
+    :measured(_, _) | :time_up | :obeyed(_, _) | :refused(_, _) | :scored(_, _) => []
   }
 }
 
 pub spec fn presses_in(log: [Entry]) -> [Press] { log.flat_map(entry => entry.presses()) }
 
 spec fn Entry.commands(self) -> [TimedCommand] {
-  if @event is :obeyed(command, _) | :refused(command) {
+  if @event is :obeyed(command, _) | :refused(command, _) {
     [TimedCommand { at: @at, command }]
   } else {
     []
@@ -62,7 +65,9 @@ fn describe_event(event: Event, number: Size) -> Text {
     :obeyed(:ask(question), left) =>
       "host: ask question {number} for {describe_stakes(question)}, with {in_seconds(left)} left"
     :obeyed(command, left) => "host: {describe_command(command)}, with {in_seconds(left)} left"
-    :refused(command) => "host: {describe_command(command)}, refused as out of turn"
+    :refused(command, :out_of_turn) => "host: {describe_command(command)}, refused as out of turn"
+    :refused(command, :not_open_to_appeal) =>
+      "host: {describe_command(command)}, refused as not open to appeal"
     :scored(podium, score) => "podium {podium} now has {score}"
   }
 }
@@ -88,6 +93,7 @@ fn describe_command(command: Command) -> Text {
   match command {
     :ask(question) => "ask for {describe_stakes(question)}"
     :choose(podium) => "choose podium {podium}"
+    :strike(number) => "strike question {number}"
     :open | :correct | :wrong | :scrap | :undo => "{command}"
   }
 }

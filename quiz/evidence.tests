@@ -16,7 +16,7 @@ test line_for {
   :rejected(press, :closed)           => "buzzers closed: {pressed}"
   :rejected(press, :already_answered) => "already answered: {pressed}"
   :rejected(press, :already_buzzed)   => "already buzzed in: {pressed}"
-  :refused(:choose(7))                => "host: choose podium 7, refused as out of turn"
+  :refused(:choose(7), :out_of_turn)  => "host: choose podium 7, refused as out of turn"
 }
 
 expect "{Entry { at: 5, question: 1, event: :time_up }}" == "0.000000005 s  time is up"

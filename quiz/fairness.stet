@@ -62,7 +62,7 @@ pub spec fn Turn.is_just(self, lockout: Int, grace: Int) -> Bool {
       and (reason is :early(_)) == is_early(press, @board, grace)
       and @bears_out(reason, press, lockout)
     :time_up => @board.phase is :open(_, deadline) and at == deadline + 150
-    :measured(_, _) | :obeyed(_, _) | :refused(_) | :scored(_, _) => true
+    :measured(_, _) | :obeyed(_, _) | :refused(_, _) | :scored(_, _) => true
   }
 }
 
@@ -83,7 +83,7 @@ pub spec fn Turn.precedes(self, press: Press) -> Bool {
     :measured(_, _) => true
     :won(_) | :tied(_) => press.at >= @entry.at + if @allows(press) { 300 } else { 0 }
     :rejected(_, _) | :time_up => press.at >= @entry.at
-    :obeyed(_, _) | :refused(_) | :scored(_, _) => press.at > @entry.at
+    :obeyed(_, _) | :refused(_, _) | :scored(_, _) => press.at > @entry.at
   }
 }
 

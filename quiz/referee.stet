@@ -3,7 +3,7 @@ import ../wire/podium { Podium }
 import ../wire/scanner { Press }
 import ../wire/timing { Nanos, is_tie, uncertainty }
 import ./board { Board, Buzz, Command, TimedCommand }
-import ./evidence { Entry, Event, Rejection, commands_in, presses_in }
+import ./evidence { Entry, Event, Refusal, Rejection, commands_in, presses_in }
 import ./fairness { Turn }
 import ./sheet { Answer, Sheet }
 
@@ -124,8 +124,8 @@ pub fn Referee.command(edit self, command: Command, now: Int) -> ignorable Bool 
     if press.at > now and (old self).precedes(press) { @precedes(press) }
   }
 
-  // Only the podium that's answering gains or loses, and only by the question's stakes.
-  claim if command is not :undo {
+  // Appeals aside, only the answering podium gains or loses, and only by the question's stakes.
+  claim if command is not :undo and (not result or command.appealed() is none) {
     @board.scores.size == old @board.scores.size and every podium, score in @board.scores {
       score - (old @board.scores)[podium] == match command {
         :correct if (old @board).answering() == podium => Int(old @board.question.points)
@@ -135,14 +135,16 @@ pub fn Referee.command(edit self, command: Command, now: Int) -> ignorable Bool 
     }
   }
 
-  // A question's stakes, and its wrong answers, stand until the next is asked.
+  // A question's stakes stand until the next is asked, as do its wrong answers unless it's
+  // appealed.
   claim if result and command is :ask(question) {
     @board.question == question and @board.answered_wrong.is_empty()
   } else if command is not :undo {
     @board.question == old @board.question and every podium: Podium {
       is_ruled_wrong = command is :wrong and (old @board).answering() == podium
-      @board.answered_wrong.has(podium)
-        == ((old @board.answered_wrong).has(podium) or is_ruled_wrong)
+      (result and command.appealed() == @board.number)
+        or @board.answered_wrong.has(podium)
+          == ((old @board.answered_wrong).has(podium) or is_ruled_wrong)
     }
   }
 
@@ -154,48 +156,62 @@ pub fn Referee.command(edit self, command: Command, now: Int) -> ignorable Bool 
   }
 
   scores_before = @board.scores
-  if not @obey(command, now) {
-    @record(now, :refused(command))
+  number = @obey(command, now) catch refusal {
+    @record(now, :refused(command, refusal))
     return false
   }
 
-  @record(now, :obeyed(command, @board.time_left(now)))
+  @record_under(number, now, :obeyed(command, @board.time_left(now)))
   for podium, before in scores_before {
     score = @board.scores[podium]
-    if score != before { @record(now, :scored(podium, score)) }
+    if score != before { @record_under(number, now, :scored(podium, score)) }
   }
 
   true
 }
 
-fn Referee.obey(edit self, command: Command, now: Int) -> Bool {
+// Returns the number of the question that the command belongs to.
+fn Referee.obey(edit self, command: Command, now: Int) -> Size fails Refusal {
   if command is :undo {
-    checkpoint = @checkpoints.pop() else return false
+    checkpoint = @checkpoints.pop() else fail :out_of_turn
     for index in checkpoint.board.number..@board.number { @sheets[index].status = :dropped }
     @sheets[checkpoint.number - 1] = checkpoint.sheet
     @board = checkpoint.board
     @board.resume(checkpoint.at, now)
-    return true
+    return checkpoint.number
   }
 
   before = @board
-  if not @board.obey(command, now) { return false }
+  if not @board.obey(command, now) { fail :out_of_turn }
   if command is :ask(question) {
     @sheets.push(Sheet { question })
     @entry_indexes.push([])
     @board.number = @sheets.size
   }
 
-  if not command.is_ruling() { return true }
+  if not command.is_ruling() { return @board.number }
 
-  number = @board.number
+  number = command.appealed() else @board.number
+  if not 1 <= number <= @sheets.size { fail :not_open_to_appeal }
   sheet = @sheets[number - 1]
-  if command is :correct | :wrong and before.answering() is some(podium) {
+  if command.appealed() is not none {
+    @hear_appeal(command, number)
+  } else if command is :correct | :wrong and before.answering() is some(podium) {
     @sheets[number - 1].answers.push(Answer { podium, is_correct: command is :correct })
   }
 
   @checkpoints.push(Checkpoint { board: before, at: now, number, sheet })
-  true
+  number
+}
+
+fn Referee.hear_appeal(edit self, appeal: Command, number: Size) fails Refusal {
+  edit sheet = @sheets[number - 1]
+  gains_before = sheet.gains(@board.scores.size)
+  if not sheet.amend(appeal) { fail :not_open_to_appeal }
+
+  gains = sheet.gains(@board.scores.size)
+  for podium, gain in gains { @board.scores[podium] += gain - gains_before[podium] }
+  if number == @board.number { @board.answered_wrong = sheet.answered_wrong() }
 }
 
 // Whether there's a checkpoint of this board and time, under this many later ones.
@@ -315,14 +331,17 @@ pub fn Referee.judge(edit self, waiting: [Press]) -> ignorable List<Press> {
   contenders
 }
 
-fn Referee.record(edit self, at: Int, take event: Event) {
+// Logs an entry that belongs to the current question.
+fn Referee.record(edit self, at: Int, take event: Event) { @record_under(@board.number, at, event) }
+
+fn Referee.record_under(edit self, question: Size, at: Int, take event: Event) {
   if event is :obeyed(command, _) and (command is :open or @board.is_counting_down(at)) {
     @openings.add(@log.size)
   }
 
-  if @board.number > 0 { @entry_indexes[@board.number - 1].push(@log.size) }
+  if question > 0 { @entry_indexes[question - 1].push(@log.size) }
 
-  entry = Entry { at, question: @board.number, event }
+  entry = Entry { at, question, event }
   @turns = proof_only(@turns + [Turn { entry, board: @board, locked_until: @locked_until }])
   @log.push(entry)
 }

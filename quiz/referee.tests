@@ -55,7 +55,7 @@ test "a command out of turn is logged as refused" {
   var referee = opened()
   command = each(Command.open, :ask(question))
   referee.command(command, 11_000)
-  expect referee.last_event() == :refused(command) and referee.board == opened().board
+  expect referee.last_event() == :refused(command, :out_of_turn) and referee.board == opened().board
 }
 
 test "a locked-out press neither wins nor ties, whichever side of the winner it falls" {

@@ -1,9 +1,10 @@
 // One question's score sheet: its answers, and what they're worth.
 import ../wire/podium { Podium }
-import ./board { Question }
+import ./board { Command, Question }
 
 pub type Status =
   | standing
+  | struck
   | dropped  // An undo went back to before the question was asked.
 
 pub data Answer { podium: Podium, is_correct: Bool }
@@ -11,10 +12,17 @@ pub data Answer { podium: Podium, is_correct: Bool }
 // The answers are in the order that they were ruled on.
 pub data Sheet { question: Question, status: Status = :standing, answers: List<Answer> = [] }
 
+// Once an answer is correct, the later ones would never have been given.
+fn Sheet.answers_that_count(self) -> [Answer] {
+  if @status is not :standing { return [] }
+  first_correct = @answers.find_where(answer => answer.is_correct) else return @answers
+  @answers[..first_correct + 1]
+}
+
 // What the question adds to each podium's score.
 pub fn Sheet.gains(self, podium_count: Size) -> List<Int> {
   var gains = List.filled(podium_count, 0)
-  for answer in @answers {
+  for answer in @answers_that_count() {
     gains[answer.podium] += if answer.is_correct {
       @question.points
     } else {
@@ -23,4 +31,18 @@ pub fn Sheet.gains(self, podium_count: Size) -> List<Int> {
   }
 
   gains
+}
+
+// The podiums whose wrong answers count.
+pub fn Sheet.answered_wrong(self) -> List<Podium> {
+  @answers_that_count().filter(answer => not answer.is_correct).map(answer => answer.podium)
+}
+
+// Returns false, and changes nothing, if the question isn't open to this appeal.
+pub fn Sheet.amend(edit self, appeal: Command) -> Bool {
+  require appeal.appealed() is not none
+
+  if @status is not :standing { return false }
+  @status = :struck
+  true
 }

@@ -13,7 +13,7 @@ data Input { at: Int, action: Action }
 data Show { cables: List<u32>, settings: Settings, inputs: List<Input> }
 
 // A question that no undo has dropped. Each answer is a podium, and whether it's now correct.
-data Round { question: Question, answers: List<(Int, Bool)> = [] }
+data Round { question: Question, answers: List<(Int, Bool)> = [], is_struck: Bool = false }
 
 data Quiz {
   number: Size = 0,
@@ -38,7 +38,7 @@ data Model {
   time_left_at_command: Int = 0,
   asked: Size = 0,
   quiz: Quiz,
-  past: List<Quiz> = [],
+  past: List<(Command, Quiz)> = [],
   last_early: Map<Int, Int> = Map(),
   log: List<Entry> = [],
   cues: List<Cue> = [],
@@ -68,8 +68,8 @@ fn measure(podium: Size, at: Int, delay: Int) -> Press {
   Press { podium, at: at + 150 - (at - delay).floor_mod(100) - delay % 50, stamp }
 }
 
-fn Model.note(edit self, take event: Event) {
-  @log.push(Entry { at: @now, question: @quiz.number, event })
+fn Model.note(edit self, take event: Event, appealed: Size? = none) {
+  @log.push(Entry { at: @now, question: appealed else @quiz.number, event })
 }
 
 fn Model.play_until(edit self, end: Int) {
@@ -143,14 +143,19 @@ fn Model.race(edit self) {
 
 fn Model.command(edit self, command: Command) {
   scores_before = @quiz.scores
+  subject = if command is :undo and @past.last() is some(last) { last.0 } else { command }
+  is_appeal = appealed_by(command) is not none
   if not @obey(command) {
-    @note(:refused(command))
+    is_in_turn = is_appeal and @quiz.stage == "idle"
+    @note(:refused(command, if is_in_turn { :not_open_to_appeal } else { :out_of_turn }))
     @refused.push(command)
     return
   }
 
+  appealed = appealed_by(subject).map(number => Size(number))
   @time_left_at_command = max(@quiz.time_left, 0)
-  @note(:obeyed(command, @time_left_at_command))
+  @note(:obeyed(command, @time_left_at_command), appealed)
+  if is_appeal { @cues.push(:appeal) }
   if command is :open { @cues.push(:open) }
   if command is :correct { @cues.push(:correct) }
   if command is :wrong { @cues.push(:wrong) }
@@ -159,8 +164,12 @@ fn Model.command(edit self, command: Command) {
   }
 
   for podium, before in scores_before {
-    if @quiz.scores[podium] != before { @note(:scored(podium, @quiz.scores[podium])) }
+    if @quiz.scores[podium] != before { @note(:scored(podium, @quiz.scores[podium]), appealed) }
   }
+}
+
+fn appealed_by(command: Command) -> Int? {
+  if command is :strike(number) { number } else { none }
 }
 
 fn Model.obey(edit self, command: Command) -> Bool {
@@ -175,7 +184,7 @@ fn Model.obey(edit self, command: Command) -> Bool {
       @quiz.rounds[@asked] = Round { question }
     }
     :open if before.stage == "reading" => @quiz.stage = "open"
-    :undo => @quiz = @past.pop() else return false
+    :undo => @quiz = (@past.pop() else return false).1
     :choose(podium) if answering is none and before.buzzed.has(podium) => @quiz.chosen = podium
     :scrap if before.stage != "idle" => @quiz.end()
     :correct if answering is some(podium) => {
@@ -192,11 +201,14 @@ fn Model.obey(edit self, command: Command) -> Bool {
       if @quiz.buzzed.is_empty() { @quiz.stage = "open" }
       if @quiz.was_wrong.size == @quiz.scores.size { @quiz.end() }
     }
+    _ if appealed_by(command) is some(number) and before.stage == "idle" => {
+      if not @quiz.appeal(command, number) { return false }
+    }
     else => return false
   }
 
-  if command is :choose(_) | :scrap | :correct | :wrong {
-    @past.push(Quiz { ..before, time_left: max(before.time_left, 0) })
+  if command is not :ask(_) | :open | :undo {
+    @past.push((command, Quiz { ..before, time_left: max(before.time_left, 0) }))
   }
 
   true
@@ -207,16 +219,36 @@ fn Quiz.add_answer(edit self, podium: Int, is_correct: Bool) {
   round.answers.push((podium, is_correct))
 }
 
-fn Round.gain(self, podium: Int) -> Int {
-  for (answerer, is_correct) in @answers {
-    if is_correct {
-      return if answerer == podium { @question.points } else { 0 }
-    }
+// After an appeal, the whole show is scored again.
+fn Quiz.appeal(edit self, command: Command, number: Int) -> Bool {
+  var round = @rounds.get(number) else return false
+  if round.is_struck { return false }
+  if command is :strike(_) { round.is_struck = true }
 
-    if answerer == podium { return -Int(@question.penalty) }
+  @rounds[number] = round
+  podiums = List.filled_by(@scores.size, podium => Int(podium))
+  @scores = podiums.map(podium => @rounds.values().sum(any_round => any_round.gain(podium)))
+  if number == @number {
+    @was_wrong = podiums.filter(podium => round.verdict(podium) == false)
   }
 
-  0
+  true
+}
+
+// Whether the podium's answer is correct, if it has one that counts.
+fn Round.verdict(self, podium: Int) -> Bool? {
+  if @is_struck { return none }
+  for (answerer, is_correct) in @answers {
+    if answerer == podium { return is_correct }
+    if is_correct { break }
+  }
+
+  none
+}
+
+fn Round.gain(self, podium: Int) -> Int {
+  is_correct = @verdict(podium) else return 0
+  if is_correct { @question.points } else { -Int(@question.penalty) }
 }
 
 fn Model.record(self, number: Int) -> Record? {
@@ -226,7 +258,7 @@ fn Model.record(self, number: Int) -> Record? {
     else return Record { status: :dropped, gains: @quiz.scores.map(_ => 0), entries }
 
   gains = List.filled_by(@quiz.scores.size, podium => round.gain(podium))
-  Record { status: :standing, gains, entries }
+  Record { status: if round.is_struck { :struck } else { :standing }, gains, entries }
 }
 
 fn Quiz.answering(self) -> Int? {
@@ -282,6 +314,7 @@ fn random_show(edit rng: random.Rng) -> Show {
   for burst in 0..60 {
     var at = burst * burst_period + 999_400 + 100 * rng.below(4)
     var actions = random_commands(edit rng, podium_count, burst_period)
+    actions.append(random_appeals(edit rng, burst))
     for podium in 0..podium_count {
       actions.push(:press(podium, random_bounces(edit rng, debounce_ms * millisecond)))
     }
@@ -308,6 +341,11 @@ fn random_commands(edit rng: random.Rng, podium_count: Int, burst_period: Int) -
   ending = [Command.correct, :scrap, :undo][rng.below(3)]
   commands = [Command.ask(question), :open, :choose(rng.below(podium_count)), :wrong, ending]
   commands.map(command => Action.command(command))
+}
+
+// A question takes several bursts, so these are mostly on one that has been asked.
+fn random_appeals(edit rng: random.Rng, burst: Int) -> List<Action> {
+  [Action.command(:strike(rng.below(burst / 4 + 2)))]
 }
 
 // Half of the breaks are the longest that's still a bounce.
@@ -400,5 +438,6 @@ test "the random shows reach every kind of verdict and ruling" {
     "already buzzed",
   ]
   rulings = ["podium 3, with", "correct, with", "wrong, with", "scrap, with", "undo, with"]
-  for words in verdicts[..] + rulings + ["time is up"] { expect lines.contains(words) }
+  appeals = ["strike question 2, with", "not open to appeal"]
+  for words in verdicts[..] + rulings + appeals + ["time is up"] { expect lines.contains(words) }
 }
