@@ -2,7 +2,7 @@
 import ./quiz/board { Board, Command }
 import ./quiz/fairness
 import ./quiz/referee { Referee }
-import ./quiz/sheet { Sheet }
+import ./quiz/sheet { Answer, Sheet }
 import ./wire/scanner { Press }
 import ./wire/timing { Nanos }
 
@@ -38,6 +38,9 @@ pub fn commands_take_turns(edit referee: Referee, command: Command, now: Int) ->
       and any press in buzz.contenders { press.podium == podium }
     :correct | :wrong => before.answering() is not none
     :scrap => before.phase is not :idle
+    :allow(number, podium) | :disallow(number, podium) => before.phase is :idle
+      and appealable(old referee, number) is some(sheet)
+      and sheet.answers.has(Answer { podium, is_correct: command is :disallow(_, _) })
     :strike(number) => before.phase is :idle and appealable(old referee, number) is not none
     :undo => result
   }
@@ -48,7 +51,8 @@ pub fn commands_take_turns(edit referee: Referee, command: Command, now: Int) ->
       :ask(_) => referee.board.phase is :reading
       :open => referee.board.phase is :open(_, _)
       :choose(podium) => referee.board.answering() == podium
-      :correct | :scrap | :strike(_) => referee.board.phase is :idle
+      :correct | :scrap | :allow(_, _) | :disallow(_, _) | :strike(_) =>
+        referee.board.phase is :idle
       :wrong => referee.board.answering() != before.answering()
       :undo => true
     }
@@ -81,7 +85,13 @@ fn is_same_but_for_countdown(board: Board, other: Board) -> Bool {
 // It brings back the time that was left and the whole board: the scores, the stakes, and who was
 // answering, tied or already wrong.
 pub fn undo_is_exact(edit referee: Referee, ruling: Command, at: Int, steps: [Step]) -> Bool {
-  require ruling is :correct | :wrong | :choose(_) | :scrap | :strike(_)
+  require ruling is :correct
+    | :wrong
+    | :choose(_)
+    | :scrap
+    | :allow(_, _)
+    | :disallow(_, _)
+    | :strike(_)
 
   claim result
 
@@ -102,7 +112,10 @@ pub fn undo_is_exact(edit referee: Referee, ruling: Command, at: Int, steps: [St
 
       later_rulings -= 1
     } else if was_obeyed
-        and step is :command(:correct | :wrong | :choose(_) | :scrap | :strike(_), _) {
+        and step is :command(
+          :correct | :wrong | :choose(_) | :scrap | :allow(_, _) | :disallow(_, _) | :strike(_),
+          _,
+        ) {
       later_rulings += 1
     }
   }

@@ -12,15 +12,19 @@ pub type Command =
   | choose(Podium)  // This one of the tied podiums answers.
   | correct
   | wrong
-  | scrap        // The question is thrown out.
-  | undo         // The quiz goes back to just before the latest ruling that still stands.
-  | strike(Int)  // None of this question's answers count.
+  | scrap  // The question is thrown out.
+  | undo   // The quiz goes back to just before the latest ruling that still stands.
+
+  // These are the appeals. Each has the number of its question.
+  | allow(Int, Podium)     // The podium's wrong answer becomes correct.
+  | disallow(Int, Podium)  // Its correct answer becomes wrong.
+  | strike(Int)            // None of the answers count.
 
 pub data TimedCommand { at: Int, command: Command }
 
 pub fn Command.is_ruling(self) -> Bool {
   match self {
-    :choose(_) | :correct | :wrong | :scrap | :strike(_) => true
+    :choose(_) | :correct | :wrong | :scrap | :allow(_, _) | :disallow(_, _) | :strike(_) => true
     :ask(_) | :open | :undo => false
   }
 }
@@ -28,7 +32,7 @@ pub fn Command.is_ruling(self) -> Bool {
 // The number of the question that an appeal is on, or none for any other command.
 pub fn Command.appealed(self) -> Int? {
   match self {
-    :strike(number) => number
+    :allow(number, _) | :disallow(number, _) | :strike(number) => number
     :ask(_) | :open | :choose(_) | :correct | :wrong | :scrap | :undo => none
   }
 }
@@ -125,7 +129,7 @@ pub fn Board.obey(edit self, command: Command, now: Int) -> Bool {
       @stop_clock(now, :idle)
     }
     // The referee has the sheets, so it does the rest of an appeal.
-    :strike(_) => return @phase is :idle
+    :allow(_, _) | :disallow(_, _) | :strike(_) => return @phase is :idle
     :undo => panic("a board has no past, so the referee does the undoing")
   }
 

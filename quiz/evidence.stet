@@ -93,6 +93,8 @@ fn describe_command(command: Command) -> Text {
   match command {
     :ask(question) => "ask for {describe_stakes(question)}"
     :choose(podium) => "choose podium {podium}"
+    :allow(number, podium) => "allow podium {podium} on question {number}"
+    :disallow(number, podium) => "disallow podium {podium} on question {number}"
     :strike(number) => "strike question {number}"
     :open | :correct | :wrong | :scrap | :undo => "{command}"
   }

@@ -40,9 +40,20 @@ pub fn Sheet.answered_wrong(self) -> List<Podium> {
 
 // Returns false, and changes nothing, if the question isn't open to this appeal.
 pub fn Sheet.amend(edit self, appeal: Command) -> Bool {
-  require appeal.appealed() is not none
-
   if @status is not :standing { return false }
-  @status = :struck
+  match appeal {
+    :allow(_, podium) => @overturn(Answer { podium, is_correct: false })
+    :disallow(_, podium) => @overturn(Answer { podium, is_correct: true })
+    :strike(_) => {
+      @status = :struck
+      true
+    }
+    else => panic("only an appeal amends a sheet")
+  }
+}
+
+fn Sheet.overturn(edit self, answer: Answer) -> Bool {
+  index = @answers.find(answer) else return false
+  @answers[index].is_correct = not answer.is_correct
   true
 }

@@ -169,7 +169,7 @@ fn Model.command(edit self, command: Command) {
 }
 
 fn appealed_by(command: Command) -> Int? {
-  if command is :strike(number) { number } else { none }
+  if command is :allow(number, _) | :disallow(number, _) | :strike(number) { number } else { none }
 }
 
 fn Model.obey(edit self, command: Command) -> Bool {
@@ -223,7 +223,15 @@ fn Quiz.add_answer(edit self, podium: Int, is_correct: Bool) {
 fn Quiz.appeal(edit self, command: Command, number: Int) -> Bool {
   var round = @rounds.get(number) else return false
   if round.is_struck { return false }
-  if command is :strike(_) { round.is_struck = true }
+  if command is :allow(_, podium) | :disallow(_, podium) {
+    was_correct = command is :disallow(_, _)
+    if not round.answers.has((podium, was_correct)) { return false }
+    for edit answer in round.answers {
+      if answer.0 == podium { answer.1 = not was_correct }
+    }
+  } else {
+    round.is_struck = true
+  }
 
   @rounds[number] = round
   podiums = List.filled_by(@scores.size, podium => Int(podium))
@@ -314,7 +322,6 @@ fn random_show(edit rng: random.Rng) -> Show {
   for burst in 0..60 {
     var at = burst * burst_period + 999_400 + 100 * rng.below(4)
     var actions = random_commands(edit rng, podium_count, burst_period)
-    actions.append(random_appeals(edit rng, burst))
     for podium in 0..podium_count {
       actions.push(:press(podium, random_bounces(edit rng, debounce_ms * millisecond)))
     }
@@ -332,7 +339,9 @@ fn random_show(edit rng: random.Rng) -> Show {
   // A grace ends within the race's own burst, or in a later one.
   grace = rng.below(3) * burst_period + 100 * rng.below(5)
   settings = Settings { lockout: rng.below(4) * burst_period, debounce_ms: u8(debounce_ms), grace }
-  Show { cables, settings, inputs }
+  var show = Show { cables, settings, inputs }
+  if rng.chance(0.7) { add_appeals(edit rng, edit show, burst_period) }
+  show
 }
 
 fn random_commands(edit rng: random.Rng, podium_count: Int, burst_period: Int) -> List<Action> {
@@ -343,9 +352,36 @@ fn random_commands(edit rng: random.Rng, podium_count: Int, burst_period: Int) -
   commands.map(command => Action.command(command))
 }
 
-// A question takes several bursts, so these are mostly on one that has been asked.
-fn random_appeals(edit rng: random.Rng, burst: Int) -> List<Action> {
-  [Action.command(:strike(rng.below(burst / 4 + 2)))]
+// A blind appeal would seldom find an answer, so this plays the show to see what there is to
+// appeal.
+fn add_appeals(edit rng: random.Rng, edit show: Show, burst_period: Int) {
+  var model = Model(show)
+  for burst in 1..=60 {
+    model.play_until(burst * burst_period)
+    while rng.chance(if model.quiz.stage == "idle" { 0.8 } else { 0.15 }) {
+      command = random_second_thought(edit rng, model)
+      model.command(command)
+      show.inputs.push(Input { at: model.now, action: :command(command) })
+    }
+  }
+
+  show.inputs.sort_by(input => input.at)
+}
+
+// A scrap ends the question, so that the appeals after it are in turn.
+fn random_second_thought(edit rng: random.Rng, model: Model) -> Command {
+  any_number = rng.below(model.asked + 2)
+  any_podium = rng.below(model.quiz.scores.size + 1)
+  if model.quiz.stage != "idle" and rng.chance(0.7) { return :scrap }
+
+  var commands: List<Command> = [:undo, :strike(any_number), :allow(any_number, any_podium)]
+  for number, round in model.quiz.rounds {
+    for (podium, _) in round.answers {
+      commands.append([:allow(number, podium), :disallow(number, podium)])
+    }
+  }
+
+  commands[rng.below(commands.size)]
 }
 
 // Half of the breaks are the longest that's still a bounce.
@@ -425,6 +461,50 @@ test "every press that wins or ties may really have come while the clock was run
   }
 }
 
+// This too shares no rule with the model.
+test "scores add up, and an appeal touches only its question until it's undone" (seed: u32) {
+  var rng = random.new(seed)
+  show = random_show(edit rng)
+  var studio = Studio(show.cables, show.settings)
+  for input in show.inputs { give(edit studio, input) }
+  studio.command(:scrap, 10 * second)
+  studio.advance(11 * second)
+
+  for number in 1..=all_gains(studio).size {
+    var appeals = List<Command>()
+    for podium in 0..show.cables.size {
+      appeals.append([:disallow(number, podium), :allow(number, podium)])
+    }
+
+    for appeal in appeals + [Command.strike(number)] {
+      before = studio.advance(studio.now)
+      gains_before = all_gains(studio)
+      after = settle(edit studio, appeal)
+      gains = all_gains(studio)
+      expect after.stage == :idle and after.time_left == before.time_left
+      expect gains[..number - 1] == gains_before[..number - 1]
+      expect gains[number..] == gains_before[number..]
+      for podium, score in after.scores { expect score == gains.sum(row => row[podium]) }
+
+      if after.refused.is_empty() and rng.chance(0.5) {
+        expect settle(edit studio, :undo) == before
+        expect all_gains(studio) == gains_before
+      }
+    }
+  }
+}
+
+fn settle(edit studio: Studio, command: Command) -> Display {
+  studio.command(command, studio.now)
+  studio.advance(studio.now + studio.settle_time())
+}
+
+fn all_gains(studio: Studio) -> List<List<Int>> {
+  var gains = List<List<Int>>()
+  while studio.record(gains.size + 1) is some(record) { gains.push(record.gains) }
+  gains
+}
+
 test "the random shows reach every kind of verdict and ruling" {
   var rng = random.new(0), lines = ""
   for _ in 0..20 {
@@ -438,6 +518,11 @@ test "the random shows reach every kind of verdict and ruling" {
     "already buzzed",
   ]
   rulings = ["podium 3, with", "correct, with", "wrong, with", "scrap, with", "undo, with"]
-  appeals = ["strike question 2, with", "not open to appeal"]
+  appeals = [
+    " allow podium 0 on question 2, with",
+    "disallow podium 0 on question 2, with",
+    "strike question 2, with",
+    "not open to appeal",
+  ]
   for words in verdicts[..] + rulings + appeals + ["time is up"] { expect lines.contains(words) }
 }
