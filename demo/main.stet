@@ -1,5 +1,5 @@
-// Plays two questions on three podiums, and prints the display as it changes, and then the
-// evidence.
+// Plays two questions and an appeal on three podiums. It prints the display as it changes, and then
+// the evidence and each question's gains.
 import buzzer { Bounce, Question, Studio, microsecond, millisecond, second }
 
 const frames_per_second = 60
@@ -30,15 +30,19 @@ fn script_dead_heat(edit studio: Studio) {
   studio.command(:correct, 12 * second)
 }
 
+// The judges decide that the host was right the first time about the photo finish.
+fn script_appeal(edit studio: Studio) { studio.command(:disallow(1, 2), 13 * second) }
+
 fn main() {
   var studio = Studio([500, 4000, 4000])
   script_photo_finish(edit studio)
   script_dead_heat(edit studio)
+  script_appeal(edit studio)
 
   var shown = studio.advance(0)
-  for frame in 1..=13 * frames_per_second {
+  for frame in 1..=14 * frames_per_second {
     display = studio.advance(frame * second / frames_per_second)
-    if display.lamps != shown.lamps or display.stage != shown.stage {
+    if display.lamps != shown.lamps or display.stage != shown.stage or display.cues.size > 0 {
       Console.print("frame {frame.zero_pad(3)}  {display}")
     }
 
@@ -47,4 +51,10 @@ fn main() {
 
   Console.print("")
   for entry in studio.log() { Console.print("{entry}") }
+
+  Console.print("")
+  for number in 1..=shown.question {
+    record = studio.record(number) else panic("each question so far has a record")
+    Console.print("question {number} is {record.status}, with gains of {record.gains}")
+  }
 }

@@ -11,6 +11,7 @@ frame 541  Q2 open      5.0 s  [ready        0] [ready        0] [ready       10
 frame 601  Q2 tied      4.0 s  [tied         0] [tied         0] [dark        10] *tie*
 frame 661  Q2 answering 4.0 s  [tied         0] [answering    0] [dark        10]
 frame 721  Q2 idle      4.0 s  [dark         0] [dark        10] [dark        10] *correct*
+frame 781  Q2 idle      4.0 s  [dark         0] [dark        10] [dark        -5] *appeal*
 
 0.000000000 s  podium 0 is 500 ns down the chain
 0.000000000 s  podium 1 is 4500 ns down the chain
@@ -33,3 +34,8 @@ frame 721  Q2 idle      4.0 s  [dark         0] [dark        10] [dark        10
 11.000000000 s  host: choose podium 1, with 3.999999850 s left
 12.000000000 s  host: correct, with 3.999999850 s left
 12.000000000 s  podium 1 now has 10
+13.000000000 s  host: disallow podium 2 on question 1, with 3.999999850 s left
+13.000000000 s  podium 2 now has -5
+
+question 1 is standing, with gains of [0, 0, -5]
+question 2 is standing, with gains of [0, 10, 0]
