@@ -1,0 +1,70 @@
+// After 10,000 questions, a ruling, an appeal or an undo has to take well under a frame.
+import buzzer { Command, Display, Question, Studio, millisecond, second }
+
+const question_count = 10_000
+const frame = second / 60
+
+// Gives a command, and returns the display a frame later.
+fn play(edit studio: Studio, command: Command) -> ignorable Display {
+  studio.command(command, studio.now)
+  display = studio.advance(studio.now + frame)
+  if not display.refused.is_empty() { panic("{command} was refused") }
+  display
+}
+
+fn ask_and_buzz(edit studio: Studio, podium: Size) {
+  studio.command(:ask(Question { points: 10, penalty: 5, time: second }), studio.now)
+  studio.command(:open, studio.now)
+  studio.press(podium, studio.now + millisecond, hold: millisecond)
+  studio.advance(studio.now + frame)
+}
+
+// This goes by the median, since a busy machine can hold up any one frame.
+fn check_times(label: Str, times: [Duration]) {
+  sorted = times.sorted()
+  median = sorted[sorted.size / 2]
+  Console.print("  {label}: {median}, and at worst {sorted[sorted.size - 1]}")
+  if median > 2ms { panic("{label} is too slow") }
+}
+
+fn time_with_undo(edit studio: Studio, ruling: Command) {
+  var ruling_times = List<Duration>(), undo_times = List<Duration>()
+  for _ in 0..100 {
+    start = Clock.monotonic()
+    play(edit studio, ruling)
+    ruled = Clock.monotonic()
+    play(edit studio, :undo)
+    undo_times.push(Clock.monotonic() - ruled)
+    ruling_times.push(ruled - start)
+  }
+
+  check_times("{ruling}", ruling_times)
+  check_times("undoing {ruling}", undo_times)
+}
+
+fn time_show(podium_count: Size) {
+  Console.print("{podium_count} podiums")
+  var studio = Studio(List.filled(podium_count, u32(333)))
+  for index in 0..question_count {
+    ask_and_buzz(edit studio, index % podium_count)
+    play(edit studio, :correct)
+  }
+
+  play(edit studio, :disallow(1, 0))
+  for appeal in [Command.allow(1, 0), :disallow(2, 1), :strike(question_count)] {
+    time_with_undo(edit studio, appeal)
+  }
+
+  ask_and_buzz(edit studio, 0)
+  for ruling in [Command.correct, :wrong, :scrap] { time_with_undo(edit studio, ruling) }
+
+  for _ in 0..question_count { play(edit studio, :undo) }
+  first = play(edit studio, :undo)
+  if first.question != 1 or first.scores.any(score => score != 0) {
+    panic("undoing every ruling didn't lead back to the first answer")
+  }
+}
+
+fn main() {
+  for podium_count in [3, 625] { time_show(podium_count) }
+}
