@@ -81,17 +81,13 @@ fn is_same_but_for_countdown(board: Board, other: Board) -> Bool {
   board == if are_both_open { Board { ..other, phase: board.phase } } else { other }
 }
 
+fn can_be_undone(command: Command) -> Bool { command is not :ask(_) | :open | :undo }
+
 // Whatever follows a ruling, including other rulings that are undone first, its own undo is obeyed.
 // It brings back the time that was left and the whole board: the scores, the stakes, and who was
 // answering, tied or already wrong.
 pub fn undo_is_exact(edit referee: Referee, ruling: Command, at: Int, steps: [Step]) -> Bool {
-  require ruling is :correct
-    | :wrong
-    | :choose(_)
-    | :scrap
-    | :allow(_, _)
-    | :disallow(_, _)
-    | :strike(_)
+  require can_be_undone(ruling)
 
   claim result
 
@@ -111,11 +107,7 @@ pub fn undo_is_exact(edit referee: Referee, ruling: Command, at: Int, steps: [St
       }
 
       later_rulings -= 1
-    } else if was_obeyed
-        and step is :command(
-          :correct | :wrong | :choose(_) | :scrap | :allow(_, _) | :disallow(_, _) | :strike(_),
-          _,
-        ) {
+    } else if was_obeyed and step is :command(command, _) and can_be_undone(command) {
       later_rulings += 1
     }
   }

@@ -128,9 +128,8 @@ pub fn Board.obey(edit self, command: Command, now: Int) -> Bool {
       if @phase is :idle { return false }
       @stop_clock(now, :idle)
     }
-    // The referee has the sheets, so it does the rest of an appeal.
-    :allow(_, _) | :disallow(_, _) | :strike(_) => return @phase is :idle
-    :undo => panic("a board has no past, so the referee does the undoing")
+    :undo | :allow(_, _) | :disallow(_, _) | :strike(_) =>
+      panic("a board has no past, so the referee handles undos and appeals")
   }
 
   true

@@ -10,6 +10,10 @@ import ./sheet { Answer, Sheet }
 // The board just before a ruling, and the number and sheet of the question that it was on.
 data Checkpoint { board: Board, at: Int, number: Size, sheet: Sheet }
 
+fn Checkpoint.new(take board: Board, at: Int, number: Size, sheets: [Sheet]) -> Checkpoint {
+  Checkpoint { board, at, number, sheet: sheets[number - 1] }
+}
+
 pub type Referee {
   pub readonly board: Board,
   pub readonly log: List<Entry> = [],
@@ -172,14 +176,8 @@ pub fn Referee.command(edit self, command: Command, now: Int) -> ignorable Bool 
 
 // Returns the number of the question that the command belongs to.
 fn Referee.obey(edit self, command: Command, now: Int) -> Size fails Refusal {
-  if command is :undo {
-    checkpoint = @checkpoints.pop() else fail :out_of_turn
-    for index in checkpoint.board.number..@board.number { @sheets[index].status = :dropped }
-    @sheets[checkpoint.number - 1] = checkpoint.sheet
-    @board = checkpoint.board
-    @board.resume(checkpoint.at, now)
-    return checkpoint.number
-  }
+  if command is :undo { return @undo(now) }
+  if command.appealed() is some(number) { return @hear_appeal(command, number, now) }
 
   before = @board
   if not @board.obey(command, now) { fail :out_of_turn }
@@ -189,29 +187,39 @@ fn Referee.obey(edit self, command: Command, now: Int) -> Size fails Refusal {
     @board.number = @sheets.size
   }
 
-  if not command.is_ruling() { return @board.number }
+  number = @board.number
+  if command.is_ruling() { @checkpoints.push(Checkpoint(before, now, number, @sheets)) }
 
-  number = command.appealed() else @board.number
-  if not 1 <= number <= @sheets.size { fail :not_open_to_appeal }
-  sheet = @sheets[number - 1]
-  if command.appealed() is not none {
-    @hear_appeal(command, number)
-  } else if command is :correct | :wrong and before.answering() is some(podium) {
+  if command is :correct | :wrong and before.answering() is some(podium) {
     @sheets[number - 1].answers.push(Answer { podium, is_correct: command is :correct })
   }
 
-  @checkpoints.push(Checkpoint { board: before, at: now, number, sheet })
   number
 }
 
-fn Referee.hear_appeal(edit self, appeal: Command, number: Size) fails Refusal {
+fn Referee.undo(edit self, now: Int) -> Size fails Refusal {
+  checkpoint = @checkpoints.pop() else fail :out_of_turn
+  for index in checkpoint.board.number..@board.number { @sheets[index].status = :dropped }
+  @sheets[checkpoint.number - 1] = checkpoint.sheet
+  @board = checkpoint.board
+  @board.resume(checkpoint.at, now)
+  checkpoint.number
+}
+
+fn Referee.hear_appeal(edit self, appeal: Command, number: Int, now: Int) -> Size fails Refusal {
+  if @board.phase is not :idle { fail :out_of_turn }
+  if not 1 <= number <= @sheets.size { fail :not_open_to_appeal }
+
+  checkpoint = Checkpoint(@board, now, number, @sheets)
   edit sheet = @sheets[number - 1]
-  gains_before = sheet.gains(@board.scores.size)
   if not sheet.amend(appeal) { fail :not_open_to_appeal }
 
+  gains_before = checkpoint.sheet.gains(@board.scores.size)
   gains = sheet.gains(@board.scores.size)
   for podium, gain in gains { @board.scores[podium] += gain - gains_before[podium] }
   if number == @board.number { @board.answered_wrong = sheet.answered_wrong() }
+  @checkpoints.push(checkpoint)
+  number
 }
 
 // Whether there's a checkpoint of this board and time, under this many later ones.
