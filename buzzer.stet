@@ -12,6 +12,7 @@ import ./quiz/display
 import ./quiz/evidence
 import ./quiz/record as records
 import ./quiz/referee { Referee }
+import ./quiz/scoring
 import ./quiz/sheet as sheets
 import ./quiz/timeline { Timeline }
 import ./wire/button { Edge }
@@ -280,4 +281,15 @@ pub fn Studio.settle_time(self) -> Int { @scanner.settle_time() }
 pub fn Studio.log(self) -> [Entry] { @referee.log }
 
 // A question's record as settled so far, or none if no question has had that number.
-pub fn Studio.record(self, number: Int) -> Record? { records.record_of(@referee, number) }
+pub fn Studio.record(self, number: Int) -> Record? {
+  claim (result is not none) == (1 <= number <= @referee.sheets.size)
+  claim if result is some(record) {
+    sheet = @referee.sheets[number - 1]
+    record.status == sheet.status
+      and record.entries == @log().filter(entry => entry.question == number)
+      and record.gains.size == @referee.board.scores.size
+      and every podium, gain in record.gains { gain == scoring.gain(sheet, podium) }
+  }
+
+  records.record_of(@referee, number)
+}

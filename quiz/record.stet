@@ -7,6 +7,11 @@ import ./sheet { Status }
 pub data Record { status: Status, gains: List<Int>, entries: List<Entry> }
 
 pub fn record_of(referee: Referee, number: Int) -> Record? {
+  claim if result is some(record) {
+    record.entries == referee.log.filter(entry => entry.question == number)
+  }
+
+  proof evidence.indexes_find_every_entry(referee.log, number)
   if not 1 <= number <= referee.sheets.size { return none }
   sheet = referee.sheets[number - 1]
   Record {

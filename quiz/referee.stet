@@ -37,6 +37,11 @@ pub type Referee {
     @openings.has(index) == (@turns.get(index) is some(turn) and turn.is_opening())
   }
 
+  // Each question's indexes find just the entries that belong to it.
+  claim @entry_indexes.size == @sheets.size
+    and every entry in @log { entry.question <= @sheets.size }
+  claim every place, indexes in @entry_indexes { indexes == evidence.indexes_of(@log, place + 1) }
+
   // Only the host changes the scores, the stakes or who has answered wrong.
   claim every pub method except [command] {
     @board.scores == old @board.scores

@@ -1,6 +1,7 @@
 // One question's score sheet: its answers, and what they're worth.
 import ../wire/podium { Podium }
 import ./board { Command, Question }
+import ./scoring
 
 pub type Status =
   | standing
@@ -21,8 +22,17 @@ fn Sheet.answers_that_count(self) -> [Answer] {
 
 // What the question adds to each podium's score.
 pub fn Sheet.gains(self, podium_count: Size) -> List<Int> {
+  claim result.size == podium_count
+  claim every podium, gain in result { gain == scoring.gain(self, podium) }
+
   var gains = List.filled(podium_count, 0)
-  for answer in @answers_that_count() {
+  counted = @answers_that_count()
+  for index, answer in counted {
+    invariant gains.size == podium_count
+    invariant every podium, gain in gains {
+      gain == scoring.worth(@answers[..index], @question, podium)
+    }
+
     gains[answer.podium] += if answer.is_correct {
       @question.points
     } else {
@@ -30,11 +40,19 @@ pub fn Sheet.gains(self, podium_count: Size) -> List<Int> {
     }
   }
 
+  prove if 0 < counted.size < @answers.size {
+    every podium, gain in gains { gain == scoring.gain(self, podium) }
+  } by {
+    scoring.later_answers_are_worthless(@answers, @question, counted.size)
+  }
+
   gains
 }
 
 // The podiums whose wrong answers count.
 pub fn Sheet.answered_wrong(self) -> List<Podium> {
+  claim every podium: Podium { result.has(podium) == scoring.counts_as_wrong(self, podium) }
+
   @answers_that_count().filter(answer => not answer.is_correct).map(answer => answer.podium)
 }
 
