@@ -130,6 +130,19 @@ pub proof fn a_lockout_is_served_in_full(
   claim time >= early_time + studio.referee.lockout
 }
 
+// `records` has every question's record, from the first to the last.
+pub proof fn a_score_is_the_sum_of_its_gains(
+  studio: Studio,
+  records: List<Record>,
+  podium: Podium,
+) {
+  require every index, record in records { studio.record(index + 1) == record }
+  require records.size == studio.referee.sheets.size, podium < studio.referee.board.scores.size
+
+  claim studio.referee.board.scores[podium]
+    == records.sum(record => record.gains.get(podium) else 0)
+}
+
 // The rest of this file is steps toward those laws.
 
 spec fn reading_of(podium: Podium, time: Nanos, delay: Int) -> Press {

@@ -5,13 +5,26 @@ import ../wire/timing { Nanos, is_tie, uncertainty }
 import ./board { Board, Buzz, Command, TimedCommand }
 import ./evidence { Entry, Event, Refusal, Rejection, commands_in, presses_in }
 import ./fairness { Turn }
+import ./scoring
 import ./sheet { Answer, Sheet }
 
 // The board just before a ruling, and the number and sheet of the question that it was on.
-data Checkpoint { board: Board, at: Int, number: Size, sheet: Sheet }
+data Checkpoint {
+  board: Board,
+  at: Int,
+  number: Size,
+  sheet: Sheet,
+  all_sheets: ProofOnly<List<Sheet>>,
+}
 
 fn Checkpoint.new(take board: Board, at: Int, number: Size, sheets: [Sheet]) -> Checkpoint {
-  Checkpoint { board, at, number, sheet: sheets[number - 1] }
+  Checkpoint { board, at, number, sheet: sheets[number - 1], all_sheets: proof_only(sheets) }
+}
+
+spec fn Checkpoint.is_sound(self) -> Bool {
+  scoring.adds_up(@board.scores, @all_sheets)
+    and scoring.is_current(@board, @all_sheets)
+    and @all_sheets.get(@number - 1) == @sheet
 }
 
 pub type Referee {
@@ -35,6 +48,20 @@ pub type Referee {
   claim @turns.size == @log.size and every index, turn in @turns { turn.entry == @log[index] }
   claim every index: Size {
     @openings.has(index) == (@turns.get(index) is some(turn) and turn.is_opening())
+  }
+
+  // Each score is the sum of its podium's gains.
+  claim scoring.adds_up(@board.scores, @sheets)
+  claim scoring.is_current(@board, @sheets)
+
+  // Saving one sheet is enough, since no other changes until the next checkpoint.
+  claim every checkpoint in @checkpoints { checkpoint.is_sound() }
+  claim every next in 1..@checkpoints.size {
+    checkpoint = @checkpoints[next - 1]
+    scoring.differs_only_on(checkpoint.number, checkpoint.all_sheets, @checkpoints[next].all_sheets)
+  }
+  claim if @checkpoints.last() is some(checkpoint) {
+    scoring.differs_only_on(checkpoint.number, checkpoint.all_sheets, @sheets)
   }
 
   // Each question's indexes find just the entries that belong to it.
@@ -204,10 +231,23 @@ fn Referee.obey(edit self, command: Command, now: Int) -> Size fails Refusal {
 
 fn Referee.undo(edit self, now: Int) -> Size fails Refusal {
   checkpoint = @checkpoints.pop() else fail :out_of_turn
-  for index in checkpoint.board.number..@board.number { @sheets[index].status = :dropped }
+  spec earlier = checkpoint.all_sheets
+  for index in checkpoint.board.number..@board.number {
+    invariant @sheets.size == old @sheets.size and every place, sheet in @sheets {
+      if checkpoint.board.number <= place < index {
+        sheet == Sheet { ..(old @sheets)[place], status: :dropped }
+      } else {
+        sheet == (old @sheets)[place]
+      }
+    }
+
+    @sheets[index].status = :dropped
+  }
+
   @sheets[checkpoint.number - 1] = checkpoint.sheet
   @board = checkpoint.board
   @board.resume(checkpoint.at, now)
+  proof scoring.going_back_restores_the_totals(earlier, @sheets)
   checkpoint.number
 }
 
@@ -221,7 +261,16 @@ fn Referee.hear_appeal(edit self, appeal: Command, number: Int, now: Int) -> Siz
 
   gains_before = checkpoint.sheet.gains(@board.scores.size)
   gains = sheet.gains(@board.scores.size)
-  for podium, gain in gains { @board.scores[podium] += gain - gains_before[podium] }
+  for podium, gain in gains {
+    invariant @board.scores.size == gains.size and every other, score in @board.scores {
+      score
+        == checkpoint.board.scores[other]
+          + if other < podium { gains[other] - gains_before[other] } else { 0 }
+    }
+
+    @board.scores[podium] += gain - gains_before[podium]
+  }
+
   if number == @board.number { @board.answered_wrong = sheet.answered_wrong() }
   @checkpoints.push(checkpoint)
   number
