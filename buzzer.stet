@@ -245,9 +245,11 @@ pub fn Studio.advance(edit self, to: Nanos) -> ignorable Display fails BadInput 
   claim if to >= old @now { succeeds and @now == to } else { fails }
   claim @commands() == (old self).commands() and @chain.has_same_inputs(old @chain)
 
-  // The display has the referee's scores and countdown, and lights up whoever is answering or tied.
+  // The display has the referee's scores, question and countdown, and lights up whoever is
+  // answering or tied.
   claim if succeeds {
     result.scores == @referee.board.scores
+      and result.question == @referee.board.number
       and result.time_left == @referee.board.time_left(@scanner.settled_until())
       and result.lamps.size == result.scores.size
       and every podium, lamp in result.lamps {

@@ -1,8 +1,11 @@
 // The referee's laws of commands, time, undo and lockouts. This file is only here for its proofs.
 import ./quiz/board { Board, Command }
+import ./quiz/evidence { presses_in }
 import ./quiz/fairness
 import ./quiz/referee { Referee }
+import ./quiz/scoring
 import ./quiz/sheet { Answer, Sheet }
+import ./wire/podium { Podium }
 import ./wire/scanner { Press }
 import ./wire/timing { Nanos }
 
@@ -45,7 +48,7 @@ pub fn commands_take_turns(edit referee: Referee, command: Command, now: Int) ->
     :undo => result
   }
 
-  claim result or referee.board == before
+  claim result or (referee.board == before and referee.sheets == old referee.sheets)
   claim if result {
     match command {
       :ask(_) => referee.board.phase is :reading
@@ -61,6 +64,60 @@ pub fn commands_take_turns(edit referee: Referee, command: Command, now: Int) ->
   claim if result and referee.board.phase is :open(opened_at, _) { opened_at == now }
 
   referee.command(command, now)
+}
+
+// An obeyed appeal does what it says to its own question, and leaves the rest of the show alone.
+pub fn an_appeal_changes_only_its_question(
+  edit referee: Referee,
+  appeal: Command,
+  number: Int,
+  now: Int,
+) -> Bool {
+  require appeal is :allow(named, _) | :disallow(named, _) | :strike(named) and named == number
+
+  spec before = old referee
+
+  claim referee.sheets.size == before.sheets.size and every index, sheet in referee.sheets {
+    index == number - 1 or sheet == before.sheets[index]
+  }
+
+  claim before.log.is_prefix_of(referee.log) and presses_in(referee.log) == presses_in(before.log)
+  claim referee.locked_until == before.locked_until
+  claim referee.board == Board {
+    ..before.board,
+    scores: referee.board.scores,
+    answered_wrong: referee.board.answered_wrong,
+  }
+
+  claim if result {
+    is_amended(before.sheets[number - 1], appeal, referee.sheets[number - 1])
+  }
+
+  claim if result and number == before.board.number {
+    every podium: Podium {
+      referee.board.answered_wrong.has(podium)
+        == scoring.counts_as_wrong(referee.sheets[number - 1], podium)
+    }
+  } else {
+    referee.board.answered_wrong == before.board.answered_wrong
+  }
+
+  referee.command(appeal, now)
+}
+
+spec fn is_amended(before: Sheet, appeal: Command, after: Sheet) -> Bool {
+  if appeal is :allow(_, podium) | :disallow(_, podium) {
+    is_correct = appeal is :allow(_, _)
+    after == Sheet { ..before, answers: after.answers }
+      and after.answers.size == before.answers.size
+      and before.answers.find(Answer { podium, is_correct: not is_correct }) is some(appealed)
+      and every index, answer in after.answers {
+        answer
+          == if index == appealed { Answer { podium, is_correct } } else { before.answers[index] }
+      }
+  } else {
+    after == Sheet { ..before, status: :struck }
+  }
 }
 
 // The countdown runs in real time to the deadline while the buzzers are open, and otherwise stands.
@@ -85,14 +142,14 @@ fn can_be_undone(command: Command) -> Bool { command is not :ask(_) | :open | :u
 
 // Whatever follows a ruling, including other rulings that are undone first, its own undo is obeyed.
 // It brings back the time that was left and the whole board: the scores, the stakes, and who was
-// answering, tied or already wrong.
+// answering, tied or already wrong. Each question's sheet is as it was, or else is new and dropped.
 pub fn undo_is_exact(edit referee: Referee, ruling: Command, at: Int, steps: [Step]) -> Bool {
   require can_be_undone(ruling)
 
   claim result
 
-  before = referee.board
-  if not referee.command(ruling, at) { return referee.board == before }
+  before = referee
+  if not referee.command(ruling, at) { return referee.board == before.board }
 
   var later_rulings = 0
   for step in steps {
@@ -102,8 +159,10 @@ pub fn undo_is_exact(edit referee: Referee, ruling: Command, at: Int, steps: [St
     if step is :command(:undo, now) {
       if later_rulings == 0 {
         return was_obeyed
-          and is_same_but_for_countdown(referee.board, before)
-          and referee.board.time_left(now) == before.time_left(at)
+          and is_same_but_for_countdown(referee.board, before.board)
+          and referee.board.time_left(now) == before.board.time_left(at)
+          and referee.sheets[..before.sheets.size] == before.sheets
+          and referee.sheets[before.sheets.size..].all(sheet => sheet.status is :dropped)
       }
 
       later_rulings -= 1

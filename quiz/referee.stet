@@ -69,9 +69,10 @@ pub type Referee {
     and every entry in @log { entry.question <= @sheets.size }
   claim every place, indexes in @entry_indexes { indexes == evidence.indexes_of(@log, place + 1) }
 
-  // Only the host changes the scores, the stakes or who has answered wrong.
+  // Only the host changes the scores, the sheets, the stakes or who has answered wrong.
   claim every pub method except [command] {
     @board.scores == old @board.scores
+      and @sheets == old @sheets
       and @board.question == old @board.question
       and @board.answered_wrong == old @board.answered_wrong
   }
@@ -184,6 +185,13 @@ pub fn Referee.command(edit self, command: Command, now: Int) -> ignorable Bool 
     }
   }
 
+  // Each ask takes a number that no question has had.
+  claim if result and command is :ask(_) {
+    @board.number == @sheets.size and @sheets.size == old @sheets.size + 1
+  } else {
+    @sheets.size == old @sheets.size
+  }
+
   // A question starts with its whole time, and nothing else but an undo moves the countdown.
   claim if result and command is :ask(question) {
     @board.time_left(now) == question.time
@@ -276,11 +284,12 @@ fn Referee.hear_appeal(edit self, appeal: Command, number: Int, now: Int) -> Siz
   number
 }
 
-// Whether there's a checkpoint of this board and time, under this many later ones.
-pub spec fn Referee.can_go_back_to(self, board: Board, at: Int, later_rulings: Int) -> Bool {
+// Whether there's a checkpoint of that referee at this time, under this many later ones.
+pub spec fn Referee.can_go_back_to(self, before: Referee, at: Int, later_rulings: Int) -> Bool {
   index = @checkpoints.size - 1 - later_rulings
   0 <= index < @checkpoints.size
-    and @checkpoints[index].board == board
+    and @checkpoints[index].board == before.board
+    and @checkpoints[index].all_sheets == before.sheets
     and @checkpoints[index].at == at
 }
 
