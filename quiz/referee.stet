@@ -199,6 +199,14 @@ pub fn Referee.command(edit self, command: Command, now: Int) -> ignorable Bool 
     @board.time_left(now) == (old @board).time_left(now)
   }
 
+  // An undo takes the latest checkpoint, a ruling adds one, and the rest stay as they are.
+  claim if result and command is :undo {
+    @checkpoints.is_prefix_of(old @checkpoints) and @checkpoints.size == old @checkpoints.size - 1
+  } else {
+    (old @checkpoints).is_prefix_of(@checkpoints)
+      and @checkpoints.size == old @checkpoints.size + Int(result and command.is_ruling())
+  }
+
   scores_before = @board.scores
   number = @obey(command, now) catch refusal {
     @record(now, :refused(command, refusal))
@@ -207,6 +215,9 @@ pub fn Referee.command(edit self, command: Command, now: Int) -> ignorable Bool 
 
   @record_under(number, now, :obeyed(command, @board.time_left(now)))
   for podium, before in scores_before {
+    // The prover can find this for itself, but only by a long search.
+    invariant if (old self).is_ready_at(now) { @is_fair() and @is_by(now) }
+
     score = @board.scores[podium]
     if score != before { @record_under(number, now, :scored(podium, score)) }
   }
