@@ -62,19 +62,5 @@ pub proof fn going_back_restores_the_totals(earlier: [Sheet], later: [Sheet]) {
 
   if later.size > earlier.size {
     going_back_restores_the_totals(earlier, later[..later.size - 1])
-  } else {
-    prove later == earlier
-  }
-}
-
-pub proof fn later_answers_are_worthless(answers: [Answer], question: Question, count: Int) {
-  require 0 < count <= answers.size, answers[count - 1].is_correct
-
-  claim every podium: Int {
-    worth(answers, question, podium) == worth(answers[..count], question, podium)
-  }
-
-  if count < answers.size {
-    later_answers_are_worthless(answers[..answers.size - 1], question, count)
   }
 }

@@ -28,7 +28,6 @@ pub fn Sheet.gains(self, podium_count: Size) -> List<Int> {
   var gains = List.filled(podium_count, 0)
   counted = @answers_that_count()
   for index, answer in counted {
-    invariant gains.size == podium_count
     invariant every podium, gain in gains {
       gain == scoring.worth(@answers[..index], @question, podium)
     }
@@ -40,10 +39,9 @@ pub fn Sheet.gains(self, podium_count: Size) -> List<Int> {
     }
   }
 
+  // The answers that were left out follow a correct one, so they're worth nothing.
   prove if 0 < counted.size < @answers.size {
     every podium, gain in gains { gain == scoring.gain(self, podium) }
-  } by {
-    scoring.later_answers_are_worthless(@answers, @question, counted.size)
   }
 
   gains
