@@ -30,7 +30,7 @@ The log ends with:
     2.000000150 s  first: podium 2 at 2.000000075 s ±75 ns (stamp 11435)
     2.000001150 s  beaten by 1000 ns: podium 0 at 2.000001075 s ±75 ns (stamp 11525)
 
-`stet run demo/main.stet` plays a lockout, an undo and a tie, and prints [this](demo/output.txt).
+`stet run demo/main.stet` plays a lockout, an undo, a tie and an appeal, and prints [this](demo/output.txt).
 
 | Call | What it does |
 |-|-|
@@ -38,8 +38,9 @@ The log ends with:
 | `press(podium, at, bounces, hold)` | Gives a whole press. By default it has no bounces, and is held for 30 ms. |
 | `contact(podium, at, is_closed)` | Gives one raw closing or opening of a button. |
 | `command(command, at)` | Gives one of the host's commands. |
-| `advance(to)` | Runs up to a time, and returns the `Display`: stage, countdown, lamps, scores, new sound cues and newly refused commands. |
-| `log()` | Returns every settled press, command and change of score, as values that also print as lines. |
+| `advance(to)` | Runs up to a time, and returns the `Display`: question number, stage, countdown, lamps, scores, new sound cues and newly refused commands. |
+| `log()` | Returns every settled press, command and change of score, as values that also print as lines. Each has the number of the `question` that it belongs to. |
+| `record(number)` | Returns a question's `Record` as settled so far, or none if no question has had that number. It has a `status` (standing, struck or dropped), the `gains` that it now adds to each score, and its `entries` from the log. |
 | `settle_time()` | Returns the longest wait for a verdict: about 1 ms, plus the chain's round trip. |
 
 Give each input before you advance past its time. Each button's inputs have to be in order, and so do the host's. A call that breaks this fails, and changes nothing.
@@ -48,13 +49,18 @@ Within one frame, a press is settled and in the log, but may not be on screen ye
 
 | Command | When | What it does |
 |-|-|-|
-| `:ask(question)` | Between questions | Starts the reading. A press is now early, and brings a lockout. |
+| `:ask(question)` | Between questions | Takes the next number, from 1, and starts the reading. A press is now early, and brings a lockout. |
 | `:open` | During the reading | Opens the buzzers, and starts the countdown. A win or a tie stops it. |
 | `:choose(podium)` | In a tie | Lets one of the tied podiums answer. |
 | `:correct` | During an answer | Adds the points, and ends the question. |
 | `:wrong` | During an answer | Takes the penalty. The rest of a tie answer next, and then the buzzers reopen for the others, with the time that was left. |
 | `:scrap` | During a question | Ends it. |
-| `:undo` | After a ruling | Goes back to just before the latest `:choose`, `:correct`, `:wrong` or `:scrap` that still stands. |
+| `:allow(number, podium)` | Between questions | Changes the podium's wrong answer on that question to correct. |
+| `:disallow(number, podium)` | Between questions | Changes its correct answer to wrong. |
+| `:strike(number)` | Between questions | Voids the question, which gives back its penalties too. |
+| `:undo` | After a ruling | Goes back to just before the latest `:choose`, `:correct`, `:wrong`, `:scrap` or appeal that still stands, and drops any question asked since. |
+
+`:allow`, `:disallow` and `:strike` are the appeals. A question's answers count in the order they were ruled, up to the first that's now correct, so allowing one also cancels those after it. An appeal is refused as not open to appeal if its question was never asked, is dropped or struck, or has no such answer. An obeyed one sounds the `appeal` cue, and never reopens the buzzers.
 
 A press during an answer or a tie is early too, if it's measured `grace` or more after the first press of that win or tie. Any sooner, it has only lost the race, and costs nothing. A podium that's answering, waiting in the tie or already wrong is never early in this way.
 
@@ -71,9 +77,9 @@ That clock has two limits:
 - **The doubt at a boundary.** A press is only timed to within 150 ns. If it's less than that before an opening or after the deadline, its seat can decide whether it counts. A press up to 300 ns after its lockout can still be rejected.
 - **The width of a tie.** Presses up to 150 ns apart always tie. A real lead of 151 to 399 ns may win or tie, depending on the seats.
 
-A podium sends 2 bytes a scan, and needs 8 of state: 2 for its counter, 2 for its shift register and 4 for its latch and debouncer. The desk also keeps its delay, score and lockout. The log and the undo history grow with the show.
+A podium sends 2 bytes a scan, and needs 8 of state: 2 for its counter, 2 for its shift register and 4 for its latch and debouncer. The desk also keeps its delay, score and lockout. The log, the records and the undo history grow in step with the show.
 
-A scan has room for 625 podiums. A chain that couldn't settle a press within a frame is refused, which at 60 frames a second allows about 7 ms of cable. In bench/main.stet, an hour's show takes 0.1 s on 8 podiums, and 5 s and 14 MB on 625, where the slowest frame takes 3 ms.
+A scan has room for 625 podiums. A chain that couldn't settle a press within a frame is refused, which at 60 frames a second allows about 7 ms of cable. In bench/main.stet, an hour's show takes 0.1 s on 8 podiums, and 4 s and 18 MB on 625, where the slowest frame takes 3 ms. In test/long_show.stet, 10,000 questions on 625 podiums take 60 MB, and a frame with a ruling, an appeal or an undo then takes about 0.03 ms.
 
 ## What's proved
 
@@ -85,15 +91,20 @@ These hold for every studio, whatever its cables and settings, and however it's 
 - **A lockout is served in full.** A press is early just when it's measured during the reading, or during an answer or a tie once the grace is over, as above. That podium can't win or tie for the whole `lockout` that you set, whatever the host or anyone else does.
 - **Every press is in the log exactly once,** timed to within 150 ns of its first contact, once the studio has advanced `settle_time()` past it. That's never more than a frame. Each command is logged once by then too.
 - **No bounce is logged, and no press is made up.** A contact never counts after a break of up to your `debounce_ms`, and always does after one that's a millisecond longer.
+- **A score is the sum of its gains** in all the questions' records.
+- A record's gains are its question's own points or penalty for each answer up to the first that's correct, and 0 if it's struck or dropped. Its entries are all those of the log that have its number, in order.
+- The current question is the latest that isn't dropped.
 - The log is in order of time, and no entry is ever changed or removed.
-- The display has the referee's scores and countdown, and its `answering` and `tied` lamps are lit for just the podiums that the referee picked.
+- The display has the referee's scores, question number and countdown, and its `answering` and `tied` lamps are lit for just the podiums that the referee picked.
 - **The countdown never starts without the `open` cue.** A display has that cue once for each newly settled command that was an obeyed `:open` or set the countdown running, and for nothing else.
 - A chain of 1 to 625 podiums is accepted if a frame has room for its round trip, and 2.1 ms more.
 - A press or a contact on a real podium, or a command, is accepted if it's in order, isn't in the past and ends within the studio's 73 years. A call that fails changes nothing.
 
 These are proved of the referee that the studio runs, in proved.stet and quiz/:
 
-- **An undo is exact.** Whatever follows a ruling, its undo brings back the scores, the countdown's reading, the question's stakes, and who was answering, tied or already wrong.
+- **An undo is exact.** Whatever follows a ruling or an appeal, its undo brings back the scores, every question's status and gains, the countdown's reading, the question's stakes, and who was answering, tied or already wrong. Each question asked since is dropped.
+- **An appeal changes only its own question:** the one answer that it names, or for a strike, the status. It changes no other question's gains, no verdict on a press, no lockout, no countdown and no stage. If it's on the current question, just the podiums whose wrong answers count are then held to be wrong.
+- Each obeyed ask takes the next number, and none is reused.
 - **Losing the race costs nothing.** A press that's beaten within the grace changes no lockout, score or turn.
 - A lone winner gets to answer, and in a tie nobody does yet.
 - The grace and a beaten press's margin are measured from the press that stopped the clock, even once that podium has answered wrong.
@@ -101,8 +112,8 @@ These are proved of the referee that the studio runs, in proved.stet and quiz/:
 
 So are these, apart from undo:
 
-- Only `:correct` and `:wrong` change a score: the answering podium's, by exactly the question's points or penalty. A wrong answer stands until the next question.
-- Each command is obeyed at just the stage that the table gives.
+- Appeals aside, only `:correct` and `:wrong` change a score: the answering podium's, by exactly the question's points or penalty. A wrong answer stands until the next question, unless its own is appealed.
+- Each command is obeyed at just the stage that the table gives, and an appeal just if it's also open to appeal.
 - The countdown starts with the question's whole time, runs only while the buzzers are open, and never jumps.
 
 The proofs are about the emulated chain, which has one clock and no line noise. They cover calls that return: indexes and sums that the compiler doesn't prove safe are checked at run time. Your own `stet prove` repeats the proofs that the package's inner calls require, which takes a few seconds the first time.
@@ -110,9 +121,11 @@ The proofs are about the emulated chain, which has one clock and no line noise. 
 ## What's only tested
 
 - What follows a wrong answer: the rest of a tie, reopened buzzers or the end of the question.
+- That a question's answers are kept as they were ruled, in order, and which question each entry belongs to.
+- That a long show stays quick.
 - That an undo is refused when no ruling stands.
 - The rest of the display: its stage, other lamps, other cues, the order of its cues, and refused commands.
 - Which reason a rejected press is given, when several are true.
-- What the log says of delays, scores, the time left and whether a command was obeyed, and all of its wording.
+- What the log says of delays, scores, the time left, whether a command was obeyed and why it wasn't, and all of its wording.
 
-tests/model.tests compares generated shows with a plain quiz that has no scans or debouncers, on every display and every entry of the log. The shows have 1 to 17 podiums, bounces, times to the nanosecond, and varied stakes and settings.
+tests/model.tests compares generated shows with a plain quiz that has no scans or debouncers, on every display, every entry of the log and every record. The shows have 1 to 17 podiums, bounces, appeals, times to the nanosecond, and varied stakes and settings.
