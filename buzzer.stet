@@ -57,6 +57,9 @@ pub data Settings {
 
   // For this long after a win or a tie, a press has only lost the race. From then on, it's early.
   grace: Nanos = second,
+
+  // Whatever would take a score below 0 takes only what the podium has, and the rest is forgiven.
+  stop_at_zero: Bool = false,
 }
 
 // A button's contacts touch for `closed`, and then fly apart for `open`.
@@ -139,7 +142,7 @@ pub fn Studio.new(cables: [u32], settings: Settings = Settings {}) -> Studio fai
 
   chain = Chain(cables, settings.debounce_ms)
   scanner = scanning.Scanner(chain, second / Int(settings.frames_per_second))
-  referee = Referee(scanner.delays(), settings.lockout, settings.grace)
+  referee = Referee(scanner.delays(), settings.lockout, settings.grace, settings.stop_at_zero)
   Studio { chain, scanner, referee }
 }
 

@@ -32,6 +32,7 @@ pub type Referee {
   pub readonly log: List<Entry> = [],
   pub readonly lockout: Nanos,
   pub readonly grace: Nanos,
+  pub readonly stop_at_zero: Bool,
 
   // When each podium's latest lockout ends, if it has had one.
   pub readonly locked_until: List<Int?>,
@@ -115,7 +116,12 @@ pub spec fn Referee.continues(self, before: Referee, now: Int) -> Bool {
 }
 
 // The log begins with each podium's measured delay.
-pub fn Referee.new(delays: [Int], lockout: Nanos, grace: Nanos) -> Referee {
+pub fn Referee.new(
+  delays: [Int],
+  lockout: Nanos,
+  grace: Nanos,
+  stop_at_zero: Bool = false,
+) -> Referee {
   claim result.is_fair() and every turn in result.turns { turn.entry.event is :measured(_, _) }
 
   // Everyone starts level, with no score and no lockout.
@@ -124,7 +130,7 @@ pub fn Referee.new(delays: [Int], lockout: Nanos, grace: Nanos) -> Referee {
 
   locked_until = List<Int?>.filled(delays.size, none)
   board = Board { scores: List.filled(delays.size, 0) }
-  var referee = Referee { board, lockout, grace, locked_until }
+  var referee = Referee { board, lockout, grace, stop_at_zero, locked_until }
   for podium, delay in delays { referee.record(0, :measured(podium, delay)) }
   referee
 }
@@ -242,7 +248,9 @@ fn Referee.obey(edit self, command: Command, now: Int) -> Size fails Refusal {
   if command.is_ruling() { @checkpoints.push(Checkpoint(before, now, number, @sheets)) }
 
   if command is :correct | :wrong and before.answering() is some(podium) {
-    @sheets[number - 1].answers.push(Answer { podium, is_correct: command is :correct })
+    edit sheet = @sheets[number - 1]
+    sheet.answers.push(Answer { podium, is_correct: command is :correct })
+    if @stop_at_zero { sheet.forgive_debts(edit @board.scores) }
   }
 
   number

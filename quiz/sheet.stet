@@ -10,8 +10,21 @@ pub type Status =
 
 pub data Answer { podium: Podium, is_correct: Bool }
 
+// What a podium couldn't pay on a question, and so never has to: points that an appeal would have
+// taken back, and some or all of the penalty.
+pub data Forgiven { points: Int = 0, penalty: Int = 0 }
+
+fn Forgiven.points_held(self, face_value: Int) -> Int { max(face_value, @points) }
+
+fn Forgiven.penalty_paid(self, face_value: Int) -> Int { max(-face_value - @penalty, 0) }
+
 // The answers are in the order that they were ruled on.
-pub data Sheet { question: Question, status: Status = :standing, answers: List<Answer> = [] }
+pub data Sheet {
+  question: Question,
+  status: Status = :standing,
+  answers: List<Answer> = [],
+  forgiven: Map<Podium, Forgiven> = Map(),
+}
 
 // Once an answer is correct, the later ones would never have been given.
 fn Sheet.answers_that_count(self) -> [Answer] {
@@ -20,8 +33,8 @@ fn Sheet.answers_that_count(self) -> [Answer] {
   @answers[..first_correct + 1]
 }
 
-// What the question adds to each podium's score.
-pub fn Sheet.gains(self, podium_count: Size) -> List<Int> {
+// What the question would add to each podium's score if nothing were forgiven.
+fn Sheet.face_values(self, podium_count: Size) -> List<Int> {
   claim result.size == podium_count
   claim every podium, gain in result { gain == scoring.gain(self, podium) }
 
@@ -45,6 +58,37 @@ pub fn Sheet.gains(self, podium_count: Size) -> List<Int> {
   }
 
   gains
+}
+
+// What the question adds to each podium's score.
+pub fn Sheet.gains(self, podium_count: Size) -> List<Int> {
+  var gains = @face_values(podium_count)
+  if @status is :dropped { return gains }
+  for podium, forgiven in @forgiven {
+    face_value = gains[podium]
+    gains[podium] = forgiven.points_held(face_value) - forgiven.penalty_paid(face_value)
+  }
+
+  gains
+}
+
+// Brings each score that this question has just taken below 0 back up to 0, and its gain with it.
+// A podium pays back points before it pays a penalty, so the penalty is forgiven first.
+pub fn Sheet.forgive_debts(edit self, edit scores: [Int]) {
+  face_values = @face_values(scores.size)
+  for podium, face_value in face_values {
+    debt = -scores[podium]
+    if debt <= 0 { continue }
+
+    before = @forgiven.get(podium) else Forgiven {}
+    off_penalty = min(debt, before.penalty_paid(face_value))
+    @forgiven[podium] = Forgiven {
+      points: before.points_held(face_value) + debt - off_penalty,
+      penalty: before.penalty + off_penalty,
+    }
+
+    scores[podium] = 0
+  }
 }
 
 // The podiums whose wrong answers count.

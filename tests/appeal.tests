@@ -1,19 +1,5 @@
-import buzzer { Command, Display, Studio, millisecond, second }
-import ./helpers { question, record, two_questions }
-
-// Gives a command at a whole second, and returns the display half a second later.
-fn rule(edit studio: Studio, command: Command, at_second: Int) -> ignorable Display {
-  studio.command(command, at_second * second)
-  studio.advance(at_second * second + second / 2)
-}
-
-// The log's last lines, without their times.
-fn last_lines(studio: Studio, count: Size = 1) -> List<Text> {
-  studio.log().last_items(count).map(entry => {
-    line = "{entry}"
-    copy (line.cut_text(" s  ").1 else panic("a line begins with its time"))
-  })
-}
+import buzzer { Command, millisecond, second }
+import ./helpers { last_lines, question, record, rule, two_questions }
 
 test "allowing an earlier answer moves that question's points, and no other's" {
   var studio = two_questions()

@@ -1,4 +1,6 @@
-import buzzer { Entry, Event, Podium, Question, Record, Rejection, Settings, Studio, second }
+import buzzer {
+  Command, Display, Entry, Event, Podium, Question, Record, Rejection, Settings, Studio, second,
+}
 
 pub const question = Question { points: 10, penalty: 5, time: 5 * second }
 
@@ -35,6 +37,20 @@ pub fn two_questions(stray_press_at: Int? = none) -> Studio {
 
 pub fn record(studio: Studio, number: Int) -> Record {
   studio.record(number) else panic("question {number} has no record")
+}
+
+// Gives a command at a whole second, and returns the display half a second later.
+pub fn rule(edit studio: Studio, command: Command, at_second: Int) -> ignorable Display {
+  studio.command(command, at_second * second)
+  studio.advance(at_second * second + second / 2)
+}
+
+// The log's last lines, without their times.
+pub fn last_lines(studio: Studio, count: Size = 1) -> List<Text> {
+  studio.log().last_items(count).map(entry => {
+    line = "{entry}"
+    copy (line.cut_text(" s  ").1 else panic("a line begins with its time"))
+  })
 }
 
 // The podiums that won or tied, in order of position.

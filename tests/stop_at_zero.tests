@@ -1,0 +1,100 @@
+import buzzer { Command, Display, Podium, Question, Settings, Studio, second }
+import ./helpers { last_lines, record, rule, studio_with_question }
+
+// Asks a question, and opens the buzzers a second later.
+fn ask(edit studio: Studio, points: u32, penalty: u32, at_second: Int) {
+  rule(edit studio, :ask(Question { points, penalty, time: 5 * second }), at_second)
+  rule(edit studio, :open, at_second + 1)
+}
+
+// The podium presses, and the host rules a second later.
+fn answer(
+  edit studio: Studio,
+  podium: Podium,
+  ruling: Command,
+  at_second: Int,
+) -> ignorable Display {
+  studio.press(podium, at_second * second)
+  studio.advance(at_second * second + second / 2)
+  rule(edit studio, ruling, at_second + 1)
+}
+
+// Podium 0 has won question 1, for +10/-5. Question 2 is for 20 points, and opened at 11 s.
+fn second_question(penalty: u32, settings: Settings = Settings { stop_at_zero: true }) -> Studio {
+  var studio = studio_with_question(settings: settings)
+  answer(edit studio, 0, :correct, 2)
+  ask(edit studio, 20, penalty, 10)
+  studio
+}
+
+test "a wrong answer takes only what the podium has, though the ask gives the whole penalty" {
+  var studio = second_question(penalty: 15)
+  expect last_lines(studio, 2)[0] == "host: ask question 2 for +20/-15, with 5.000000000 s left"
+
+  display = answer(edit studio, 0, :wrong, 12)
+  expect last_lines(studio, 2) == ["host: wrong, with 3.999999850 s left", "podium 0 now has 0"]
+  expect display.scores == [0, 0, 0] and display.lamps == [:wrong, :ready, :ready]
+  expect display.cues == [:wrong, :open]
+  expect record(studio, 2).gains == [-10, 0, 0]
+}
+
+test "a wrong answer at 0 logs no score, and is still a wrong answer" {
+  var studio = second_question(penalty: 15)
+  display = answer(edit studio, 1, :wrong, 12)
+  expect last_lines(studio) == ["host: wrong, with 3.999999850 s left"]
+  expect display.scores == [10, 0, 0] and display.lamps == [:ready, :wrong, :ready]
+  expect display.cues == [:wrong, :open]
+
+  studio.press(1, 14 * second)
+  studio.advance(15 * second)
+  expect last_lines(studio)[0].starts_with("already answered: podium 1")
+}
+
+test "what's forgiven isn't taken out of later points" {
+  var studio = second_question(penalty: 15)
+  answer(edit studio, 0, :wrong, 12)
+  rule(edit studio, :scrap, 14)
+  ask(edit studio, 10, 5, 20)
+  answer(edit studio, 0, :correct, 22)
+  expect last_lines(studio) == ["podium 0 now has 10"]
+}
+
+test "a podium pays the penalty or all that it has, whichever is less" {
+  (penalty, score) = each((9, 1), (10, 0), (11, 0), (4_294_967_295, 0))
+  var studio = second_question(u32(penalty))
+  expect answer(edit studio, 0, :wrong, 12).scores == [score, 0, 0]
+}
+
+test "a tie passes down its podiums, whose scores go below 0 only by default" {
+  (settings, first_line, second_line, scores) = each(
+    (
+      Settings { stop_at_zero: true },
+      "host: wrong, with 3.999999850 s left",
+      "podium 0 now has 0",
+      [0, 20, 0],
+    ),
+    (Settings {}, "podium 2 now has -15", "podium 0 now has -5", [-5, 20, -15]),
+  )
+  var studio = second_question(15, settings)
+  for podium in [0, 2] { studio.press(podium, 12 * second) }
+  rule(edit studio, :choose(2), 13)
+  expect rule(edit studio, :wrong, 14).lamps == [:answering, :dark, :wrong]
+  expect last_lines(studio)[0] == first_line
+  rule(edit studio, :wrong, 15)
+  expect last_lines(studio)[0] == second_line
+
+  display = answer(edit studio, 1, :correct, 16)
+  expect display.scores == scores and display.lamps == [:wrong, :dark, :wrong]
+}
+
+test "undoing a wrong answer gives back just what it cost, and forgets what was forgiven" {
+  var studio = second_question(penalty: 15)
+  answer(edit studio, 0, :wrong, 12)
+  expect rule(edit studio, :undo, 14).scores == [10, 0, 0]
+  expect record(studio, 2).gains == [0, 0, 0]
+  expect rule(edit studio, :correct, 15).scores == [30, 0, 0]
+
+  ask(edit studio, 10, 5, 20)
+  answer(edit studio, 0, :correct, 22)
+  expect rule(edit studio, :disallow(2, 0), 24).scores == [5, 0, 0]
+}
