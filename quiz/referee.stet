@@ -298,6 +298,7 @@ fn Referee.hear_appeal(edit self, appeal: Command, number: Int, now: Int) -> Siz
     @board.scores[podium] += gain - gains_before[podium]
   }
 
+  if @stop_at_zero { sheet.forgive_debts(edit @board.scores) }
   if number == @board.number { @board.answered_wrong = sheet.answered_wrong() }
   @checkpoints.push(checkpoint)
   number

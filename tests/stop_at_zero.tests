@@ -98,3 +98,78 @@ test "undoing a wrong answer gives back just what it cost, and forgets what was 
   answer(edit studio, 0, :correct, 22)
   expect rule(edit studio, :disallow(2, 0), 24).scores == [5, 0, 0]
 }
+
+// Podium 0 has won 10 on question 1, and been wrong on question 2, which is scrapped.
+fn after_a_loss(penalty: u32) -> Studio {
+  var studio = second_question(penalty)
+  answer(edit studio, 0, :wrong, 12)
+  rule(edit studio, :scrap, 14)
+  studio
+}
+
+fn win(edit studio: Studio, podium: Podium, points: u32, at_second: Int) -> ignorable Display {
+  ask(edit studio, points, 0, at_second)
+  answer(edit studio, podium, :correct, at_second + 2)
+}
+
+test "an appeal gives back only the penalty that was paid" {
+  (appeal, gain) = each((Command.strike(2), 0), (Command.allow(2, 0), 20))
+  var studio = after_a_loss(penalty: 15)
+  expect rule(edit studio, appeal, 20).scores == [10 + gain, 0, 0]
+  expect record(studio, 2).gains == [gain, 0, 0]
+}
+
+test "an appeal takes only what a podium has, and the rest stays in that question's gains" {
+  var studio = after_a_loss(penalty: 4)
+  expect rule(edit studio, each(Command.strike(1), :disallow(1, 0)), 20).scores == [0, 0, 0]
+  expect last_lines(studio) == ["podium 0 now has 0"]
+  expect record(studio, 1).gains == [4, 0, 0] and record(studio, 2).gains == [-4, 0, 0]
+
+  expect rule(edit studio, :undo, 21).scores == [6, 0, 0]
+  expect record(studio, 1).gains == [10, 0, 0]
+}
+
+test "a disallowed answer pays back its points first, and then what it can of the penalty" {
+  (later_points, score) = each((2, 0), (5, 0), (6, 1))
+  var studio = after_a_loss(penalty: 0)
+  win(edit studio, 0, u32(later_points), 20)
+  expect rule(edit studio, :disallow(1, 0), 30).scores == [score, 0, 0]
+  expect rule(edit studio, :strike(1), 31).scores == [later_points, 0, 0]
+}
+
+test "points that an appeal couldn't take back are never taken later, or paid twice" {
+  var studio = after_a_loss(penalty: 4)
+  rule(edit studio, :disallow(1, 0), 15)
+  expect win(edit studio, 0, 50, 20).scores == [50, 0, 0]
+  expect rule(edit studio, :allow(1, 0), 30).scores == [56, 0, 0]
+  expect record(studio, 1).gains == [10, 0, 0]
+  expect rule(edit studio, :disallow(1, 0), 31).scores == [50, 0, 0]
+  expect rule(edit studio, :strike(1), 32).scores == [50, 0, 0]
+}
+
+test "a forgiven penalty stays forgiven, whoever's answer is appealed" {
+  var studio = second_question(penalty: 15)
+  answer(edit studio, 2, :wrong, 12)
+  answer(edit studio, 0, :wrong, 14)
+  answer(edit studio, 1, :correct, 16)
+  expect win(edit studio, 0, 50, 20).scores == [50, 20, 0]
+  expect rule(edit studio, :disallow(2, 1), 30).scores == [50, 0, 0]
+
+  (podium, scores) = each((2, [60, 0, 20]), (0, [80, 0, 0]))
+  expect rule(edit studio, :allow(2, podium), 31).scores == scores
+  expect rule(edit studio, :disallow(2, podium), 32).scores == [50, 0, 0]
+}
+
+test "a podium that was forgiven only its points still pays a penalty that it can afford" {
+  var studio = second_question(penalty: 15)
+  answer(edit studio, 2, :wrong, 12)
+  answer(edit studio, 1, :correct, 14)
+  ask(edit studio, 0, 20, 20)
+  answer(edit studio, 1, :wrong, 22)
+  rule(edit studio, :scrap, 24)
+  expect rule(edit studio, :allow(2, 2), 25).scores == [10, 0, 20]
+
+  win(edit studio, 1, 50, 30)
+  expect rule(edit studio, :disallow(2, 1), 40).scores == [10, 50, 20]
+  expect rule(edit studio, :disallow(2, 2), 41).scores == [10, 35, 0]
+}
