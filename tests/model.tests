@@ -13,7 +13,15 @@ data Input { at: Int, action: Action }
 data Show { cables: List<u32>, settings: Settings, inputs: List<Input> }
 
 // A question that no undo has dropped. Each answer is a podium, and whether it's now correct.
-data Round { question: Question, answers: List<(Int, Bool)> = [], is_struck: Bool = false }
+data Round {
+  question: Question,
+  answers: List<(Int, Bool)> = [],
+  is_struck: Bool = false,
+
+  // These name a podium once for each point that it couldn't pay.
+  unpaid_penalty: List<Int> = [],
+  unreturned_points: List<Int> = [],
+}
 
 data Quiz {
   number: Size = 0,
@@ -32,6 +40,7 @@ data Quiz {
 data Model {
   lockout: Int,
   grace: Int,
+  stop_at_zero: Bool,
   presses: List<Press> = [],
   commands: List<(Int, Command)> = [],
   now: Int = 0,
@@ -49,7 +58,13 @@ fn Model.new(show: Show) -> Model {
   count = show.cables.size
   delays = List.filled_by(count, podium => show.cables[..podium + 1].sum(cable => Int(cable)))
   quiz = Quiz { scores: List.filled(count, 0) }
-  var model = Model { lockout: show.settings.lockout, grace: show.settings.grace, quiz }
+  var model = Model {
+    lockout: show.settings.lockout,
+    grace: show.settings.grace,
+    stop_at_zero: show.settings.stop_at_zero,
+    quiz,
+  }
+
   for podium, delay in delays { model.note(:measured(podium, delay - delay % 50)) }
   for input in show.inputs {
     match input.action {
@@ -207,6 +222,7 @@ fn Model.obey(edit self, command: Command) -> Bool {
     else => return false
   }
 
+  if @stop_at_zero { @quiz.forgive(appealed_by(command) else @quiz.number) }
   if command is not :ask(_) | :open | :undo {
     @past.push((command, Quiz { ..before, time_left: max(before.time_left, 0) }))
   }
@@ -243,6 +259,19 @@ fn Quiz.appeal(edit self, command: Command, number: Int) -> Bool {
   true
 }
 
+// Lets each podium off what it couldn't pay on this question, a point at a time.
+fn Quiz.forgive(edit self, number: Int) {
+  while @scores.find_where(score => score < 0) is some(podium) {
+    @scores[podium] += 1
+    edit round = @rounds.get(number) else panic("a loss has a question")
+    if round.verdict(podium) == false and round.penalty(podium) > 0 {
+      round.unpaid_penalty.push(podium)
+    } else {
+      round.unreturned_points.push(podium)
+    }
+  }
+}
+
 // Whether the podium's answer is correct, if it has one that counts.
 fn Round.verdict(self, podium: Int) -> Bool? {
   if @is_struck { return none }
@@ -254,9 +283,14 @@ fn Round.verdict(self, podium: Int) -> Bool? {
   none
 }
 
+fn Round.penalty(self, podium: Int) -> Int {
+  @question.penalty - @unpaid_penalty.count(debtor => debtor == podium)
+}
+
 fn Round.gain(self, podium: Int) -> Int {
-  is_correct = @verdict(podium) else return 0
-  if is_correct { @question.points } else { -Int(@question.penalty) }
+  kept = @unreturned_points.count(debtor => debtor == podium)
+  is_correct = @verdict(podium) else return kept
+  if is_correct { @question.points } else { kept - @penalty(podium) }
 }
 
 fn Model.record(self, number: Int) -> Record? {
@@ -308,7 +342,7 @@ fn Model.lamp(self, podium: Int) -> Lamp {
 }
 
 // Inputs come in bursts, at most two ticks apart, and lockouts and countdowns end in later bursts.
-fn random_show(edit rng: random.Rng) -> Show {
+fn random_show(edit rng: random.Rng, stop_at_zero: Bool = false) -> Show {
   podium_count = [1, 2, 3, 3, 4, 6, 17][rng.below(7)]
   debounce_ms = [1, 5, 20, 33][rng.below(4)]
 
@@ -338,7 +372,13 @@ fn random_show(edit rng: random.Rng) -> Show {
 
   // A grace ends within the race's own burst, or in a later one.
   grace = rng.below(3) * burst_period + 100 * rng.below(5)
-  settings = Settings { lockout: rng.below(4) * burst_period, debounce_ms: u8(debounce_ms), grace }
+  settings = Settings {
+    lockout: rng.below(4) * burst_period,
+    debounce_ms: u8(debounce_ms),
+    grace,
+    stop_at_zero,
+  }
+
   var show = Show { cables, settings, inputs }
   if rng.chance(0.7) { add_appeals(edit rng, edit show, burst_period) }
   show
@@ -411,7 +451,7 @@ fn advance_both(edit studio: Studio, edit model: Model, to: Int) {
 
 test "a show goes as the plain quiz says, on any cables, however it's advanced" (seed: u32) {
   var rng = random.new(seed)
-  show = random_show(edit rng)
+  show = random_show(edit rng, stop_at_zero: each(false, true))
   var studio = Studio(show.cables, show.settings), model = Model(show), previous_at = 0
   for input in show.inputs {
     // The first of these stops partway through the burst before.
@@ -464,7 +504,7 @@ test "every press that wins or ties may really have come while the clock was run
 // This too shares no rule with the model.
 test "scores add up, and an appeal touches only its question until it's undone" (seed: u32) {
   var rng = random.new(seed)
-  show = random_show(edit rng)
+  show = random_show(edit rng, stop_at_zero: each(false, true))
   var studio = Studio(show.cables, show.settings)
   for input in show.inputs { give(edit studio, input) }
   studio.command(:scrap, 10 * second)
@@ -485,6 +525,7 @@ test "scores add up, and an appeal touches only its question until it's undone" 
       expect gains[..number - 1] == gains_before[..number - 1]
       expect gains[number..] == gains_before[number..]
       for podium, score in after.scores { expect score == gains.sum(row => row[podium]) }
+      if show.settings.stop_at_zero { expect after.scores.all(score => score >= 0) }
 
       if after.refused.is_empty() and rng.chance(0.5) {
         expect settle(edit studio, :undo) == before
@@ -525,4 +566,71 @@ test "the random shows reach every kind of verdict and ruling" {
     "not open to appeal",
   ]
   for words in verdicts[..] + rulings + appeals + ["time is up"] { expect lines.contains(words) }
+}
+
+// The shows above seldom appeal points that have since been lost. In this one, two or three podiums
+// answer every question at high penalties, and the host keeps changing the rulings.
+fn hard_up_show(edit rng: random.Rng) -> Show {
+  podium_count = 2 + rng.below(2)
+  var actions = List<Action>()
+  for asked in 1..=8 {
+    question = Question { points: u32(rng.below(12)), penalty: u32(rng.below(20)), time: second }
+    actions.append([:command(:ask(question)), :command(:open)])
+
+    var podiums = List.filled_by(podium_count, podium => podium)
+    rng.shuffle(edit podiums)
+    for podium in podiums {
+      actions.append([
+        :press(podium, []),
+        :command(if rng.chance(0.4) { :correct } else { :wrong }),
+      ])
+    }
+
+    for _ in 0..8 {
+      number = 1 + rng.below(asked)
+      podium = rng.below(podium_count)
+      actions.push(
+        :command(if rng.chance(0.5) { :allow(number, podium) } else { :disallow(number, podium) })
+      )
+      if rng.chance(0.05) { actions.push(:command(:strike(number))) }
+      if rng.chance(0.05) { actions.append([:command(:undo), :command(:scrap)]) }
+    }
+  }
+
+  Show {
+    cables: List.filled(podium_count, u32(500)),
+    settings: Settings { stop_at_zero: true },
+    inputs: List.filled_by(actions.size, index => Input {
+      at: (index + 1) * 5 * millisecond,
+      action: actions[index],
+    }),
+  }
+}
+
+test "a show whose scores keep stopping at zero goes as the plain quiz says" (seed: u32) {
+  var rng = random.new(seed)
+  show = hard_up_show(edit rng)
+  var studio = Studio(show.cables, show.settings), model = Model(show)
+  for input in show.inputs {
+    give(edit studio, input)
+    advance_both(edit studio, edit model, input.at + studio.settle_time())
+  }
+
+  expect not studio.log().any(entry => entry.event is :scored(_, score) and score < 0)
+}
+
+test "the hard-up shows forgive penalties, and points on struck questions too" {
+  var rng = random.new(0), rounds = List<Round>()
+  for _ in 0..20 {
+    var model = Model(hard_up_show(edit rng))
+    model.play_until(60 * second)
+    rounds.append(model.quiz.rounds.values())
+  }
+
+  expect rounds.any(round => not round.unpaid_penalty.is_empty())
+  for is_struck in [false, true] {
+    expect rounds.any(
+      round => round.is_struck == is_struck and not round.unreturned_points.is_empty()
+    )
+  }
 }
