@@ -113,6 +113,7 @@ spec fn Studio.commands(self) -> [board.TimedCommand] { @timeline.all_commands(@
 spec fn Studio.has_settings_of(self, other: Studio) -> Bool {
   @referee.lockout == other.referee.lockout
     and @referee.grace == other.referee.grace
+    and @referee.stop_at_zero == other.referee.stop_at_zero
     and @settle_time() == other.settle_time()
     and @chain.is_wired_as(other.chain)
 }
@@ -123,6 +124,7 @@ pub fn Studio.new(cables: [u32], settings: Settings = Settings {}) -> Studio fai
   claim if succeeds {
     result.referee.lockout == settings.lockout
       and result.referee.grace == settings.grace
+      and result.referee.stop_at_zero == settings.stop_at_zero
       and result.settle_time() <= 1_000_000_000 / settings.frames_per_second
       and result.commands().size == 0
       and result.chain.all_links().size == cables.size
@@ -263,6 +265,9 @@ pub fn Studio.advance(edit self, to: Nanos) -> ignorable Display fails BadInput 
       }
   }
 
+  // A show that stops at zero never puts a minus sign on screen.
+  claim if succeeds and @referee.stop_at_zero { result.scores.all(score => score >= 0) }
+
   // The `open` cue sounds once for each opening or reopening, and at no other time.
   claim if succeeds {
     result.cues.count_of(:open)
@@ -293,7 +298,10 @@ pub fn Studio.record(self, number: Int) -> Record? {
     record.status == sheet.status
       and record.entries == @log().filter(entry => entry.question == number)
       and record.gains.size == @referee.board.scores.size
-      and every podium, gain in record.gains { gain == scoring.gain(sheet, podium) }
+      and every podium, gain in record.gains {
+        gain == scoring.gain(sheet, podium)
+          and (@referee.stop_at_zero or gain == scoring.face_value(sheet, podium))
+      }
   }
 
   records.record_of(@referee, number)

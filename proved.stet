@@ -108,7 +108,7 @@ pub fn an_appeal_changes_only_its_question(
 spec fn is_amended(before: Sheet, appeal: Command, after: Sheet) -> Bool {
   if appeal is :allow(_, podium) | :disallow(_, podium) {
     is_correct = appeal is :allow(_, _)
-    after == Sheet { ..before, answers: after.answers }
+    after == Sheet { ..before, answers: after.answers, forgiven: after.forgiven }
       and after.answers.size == before.answers.size
       and before.answers.find(Answer { podium, is_correct: not is_correct }) is some(appealed)
       and every index, answer in after.answers {
@@ -116,8 +116,34 @@ spec fn is_amended(before: Sheet, appeal: Command, after: Sheet) -> Bool {
           == if index == appealed { Answer { podium, is_correct } } else { before.answers[index] }
       }
   } else {
-    after == Sheet { ..before, status: :struck }
+    after == Sheet { ..before, status: :struck, forgiven: after.forgiven }
   }
+}
+
+// An appeal moves a score no further than it would if nothing were forgiven, and never the other
+// way. So a podium whose answer is worth what it was isn't made to pay what it was let off.
+pub fn an_appeal_moves_no_more_than_is_at_stake(
+  edit referee: Referee,
+  appeal: Command,
+  number: Int,
+  podium: Podium,
+  now: Int,
+) -> Bool {
+  require appeal is :allow(named, _) | :disallow(named, _) | :strike(named) and named == number
+  require 1 <= number <= referee.sheets.size, podium < referee.board.scores.size
+
+  spec before = (old referee).sheets[number - 1]
+  spec had = (old referee).board.scores[podium]
+
+  claim if result {
+    at_stake =
+      scoring.face_value(referee.sheets[number - 1], podium) - scoring.face_value(before, podium)
+    min(at_stake, 0) <= referee.board.scores[podium] - had <= max(at_stake, 0)
+  }
+
+  was_obeyed = referee.command(appeal, now)
+  proof scoring.forgiveness_only_softens_a_change(before, referee.sheets[number - 1], podium)
+  was_obeyed
 }
 
 // The countdown runs in real time to the deadline while the buzzers are open, and otherwise stands.

@@ -24,7 +24,8 @@ fn Checkpoint.new(take board: Board, at: Int, number: Size, sheets: [Sheet]) -> 
 spec fn Checkpoint.is_sound(self) -> Bool {
   scoring.adds_up(@board.scores, @all_sheets)
     and scoring.is_current(@board, @all_sheets)
-    and @all_sheets.get(@number - 1) == @sheet
+    and @all_sheets.get(@number - 1) is some(sheet)
+    and identical(sheet, @sheet)
 }
 
 pub type Referee {
@@ -55,6 +56,12 @@ pub type Referee {
   claim scoring.adds_up(@board.scores, @sheets)
   claim scoring.is_current(@board, @sheets)
 
+  // Either no score is below 0 or nothing is forgiven, now and after any undo.
+  claim scoring.follows_setting(@stop_at_zero, @board.scores, @sheets)
+  claim every checkpoint in @checkpoints {
+    scoring.follows_setting(@stop_at_zero, checkpoint.board.scores, checkpoint.all_sheets)
+  }
+
   // Saving one sheet is enough, since no other changes until the next checkpoint.
   claim every checkpoint in @checkpoints { checkpoint.is_sound() }
   claim every next in 1..@checkpoints.size {
@@ -73,7 +80,7 @@ pub type Referee {
   // Only the host changes the scores, the sheets, the stakes or who has answered wrong.
   claim every pub method except [command] {
     @board.scores == old @board.scores
-      and @sheets == old @sheets
+      and identical(@sheets, old @sheets)
       and @board.question == old @board.question
       and @board.answered_wrong == old @board.answered_wrong
   }
@@ -131,7 +138,12 @@ pub fn Referee.new(
   locked_until = List<Int?>.filled(delays.size, none)
   board = Board { scores: List.filled(delays.size, 0) }
   var referee = Referee { board, lockout, grace, stop_at_zero, locked_until }
-  for podium, delay in delays { referee.record(0, :measured(podium, delay)) }
+  for podium, delay in delays {
+    invariant every turn in referee.turns { turn.entry.event is :measured(_, _) }
+
+    referee.record(0, :measured(podium, delay))
+  }
+
   referee
 }
 
@@ -167,16 +179,21 @@ pub fn Referee.command(edit self, command: Command, now: Int) -> ignorable Bool 
     if press.at > now and (old self).precedes(press) { @precedes(press) }
   }
 
-  // Appeals aside, only the answering podium gains or loses, and only by the question's stakes.
+  // Appeals aside, only the answering podium gains or loses, and only by the question's stakes. If
+  // scores stop at zero, it loses no more than it has.
   claim if command is not :undo and (not result or command.appealed() is none) {
     @board.scores.size == old @board.scores.size and every podium, score in @board.scores {
       score - (old @board.scores)[podium] == match command {
         :correct if (old @board).answering() == podium => Int(old @board.question.points)
+        :wrong if (old @board).answering() == podium and @stop_at_zero =>
+          -min(Int(old @board.question.penalty), (old @board.scores)[podium])
         :wrong if (old @board).answering() == podium => -Int(old @board.question.penalty)
         else => 0
       }
     }
   }
+
+  claim if result and command.appealed() is some(number) { @is_rescored_from(old self, number) }
 
   // A question's stakes stand until the next is asked, as do its wrong answers unless it's
   // appealed.
@@ -207,10 +224,20 @@ pub fn Referee.command(edit self, command: Command, now: Int) -> ignorable Bool 
 
   // An undo takes the latest checkpoint, a ruling adds one, and the rest stay as they are.
   claim if result and command is :undo {
-    @checkpoints.is_prefix_of(old @checkpoints) and @checkpoints.size == old @checkpoints.size - 1
+    @checkpoints.size == old @checkpoints.size - 1
   } else {
-    (old @checkpoints).is_prefix_of(@checkpoints)
-      and @checkpoints.size == old @checkpoints.size + Int(result and command.is_ruling())
+    @checkpoints.size == old @checkpoints.size + Int(result and command.is_ruling())
+  }
+
+  claim every index in 0..min(@checkpoints.size, old @checkpoints.size) {
+    identical(@checkpoints[index], (old @checkpoints)[index])
+  }
+
+  claim if result and command.is_ruling() { @can_go_back_to(old self, now, 0) }
+
+  // An undo goes back to that checkpoint's sheets.
+  claim if command is :undo and (old @checkpoints).last() is some(checkpoint) {
+    result and scoring.is_back_to(checkpoint.all_sheets, @sheets)
   }
 
   scores_before = @board.scores
@@ -262,9 +289,9 @@ fn Referee.undo(edit self, now: Int) -> Size fails Refusal {
   for index in checkpoint.board.number..@board.number {
     invariant @sheets.size == old @sheets.size and every place, sheet in @sheets {
       if checkpoint.board.number <= place < index {
-        sheet == Sheet { ..(old @sheets)[place], status: :dropped }
+        identical(sheet, Sheet { ..(old @sheets)[place], status: :dropped })
       } else {
-        sheet == (old @sheets)[place]
+        identical(sheet, (old @sheets)[place])
       }
     }
 
@@ -279,6 +306,8 @@ fn Referee.undo(edit self, now: Int) -> Size fails Refusal {
 }
 
 fn Referee.hear_appeal(edit self, appeal: Command, number: Int, now: Int) -> Size fails Refusal {
+  claim if succeeds { @is_rescored_from(old self, number) }
+
   if @board.phase is not :idle { fail :out_of_turn }
   if not 1 <= number <= @sheets.size { fail :not_open_to_appeal }
 
@@ -304,12 +333,26 @@ fn Referee.hear_appeal(edit self, appeal: Command, number: Int, now: Int) -> Siz
   number
 }
 
+// Whether each score has moved by what this question's amended answers are worth, given what was
+// already forgiven. Only a show that stops at zero departs from that, and only to stop there.
+pub spec fn Referee.is_rescored_from(self, before: Referee, number: Int) -> Bool {
+  earlier = before.sheets.get(number - 1) else return false
+  later = @sheets.get(number - 1) else return false
+  if earlier.status is :dropped or later.status is :dropped { return false }
+
+  amended = Sheet { ..later, forgiven: earlier.forgiven }
+  @board.scores.size == before.board.scores.size and every podium, had in before.board.scores {
+    due = had + scoring.gain(amended, podium) - scoring.gain(earlier, podium)
+    @board.scores[podium] == if @stop_at_zero { max(due, 0) } else { due }
+  }
+}
+
 // Whether there's a checkpoint of that referee at this time, under this many later ones.
 pub spec fn Referee.can_go_back_to(self, before: Referee, at: Int, later_rulings: Int) -> Bool {
   index = @checkpoints.size - 1 - later_rulings
   0 <= index < @checkpoints.size
     and @checkpoints[index].board == before.board
-    and @checkpoints[index].all_sheets == before.sheets
+    and identical(@checkpoints[index].all_sheets, before.sheets)
     and @checkpoints[index].at == at
 }
 

@@ -1,9 +1,22 @@
 // What the scores have to be. Only proofs use this, and it shares no logic with the sheets.
+import ../wire/podium { Podium }
 import ./board { Board, Question }
-import ./sheet { Answer, Sheet }
+import ./sheet { Answer, Forgiven, Sheet }
 
 // What a question adds to a podium's score.
 pub spec fn gain(sheet: Sheet, podium: Int) -> Int {
+  value = face_value(sheet, podium)
+  forgiven = forgiven_to(sheet, podium) else return value
+  if sheet.status is :dropped { return 0 }
+  max(value, forgiven.points) + min(value + forgiven.penalty, 0)
+}
+
+pub spec fn forgiven_to(sheet: Sheet, podium: Int) -> Forgiven? {
+  sheet.forgiven.get(try Podium.of(podium))
+}
+
+// What it would add if nothing were forgiven.
+pub spec fn face_value(sheet: Sheet, podium: Int) -> Int {
   if sheet.status is :standing { worth(sheet.answers, sheet.question, podium) } else { 0 }
 }
 
@@ -28,8 +41,17 @@ pub spec fn adds_up(scores: [Int], sheets: [Sheet]) -> Bool {
   every podium, score in scores { score == total(sheets, podium) }
 }
 
+// With the setting on, no score is below 0. With it off, nothing has been forgiven.
+pub spec fn follows_setting(stop_at_zero: Bool, scores: [Int], sheets: [Sheet]) -> Bool {
+  if stop_at_zero {
+    every score in scores { score >= 0 }
+  } else {
+    every sheet in sheets { sheet.forgiven.is_empty() }
+  }
+}
+
 // Whether the board is on the latest question that isn't dropped, which nobody has won if it's
-// still going on.
+// still going on. Nor has it then forgiven anyone who may yet answer.
 pub spec fn is_current(board: Board, sheets: [Sheet]) -> Bool {
   board.number <= sheets.size
     and (every index in board.number..sheets.size { sheets[index].status is :dropped })
@@ -38,20 +60,28 @@ pub spec fn is_current(board: Board, sheets: [Sheet]) -> Bool {
       sheets.get(board.number - 1) is some(sheet)
         and sheet.status is :standing
         and sheet.question == board.question
-        and every answer in sheet.answers { not answer.is_correct }
+        and (every answer in sheet.answers { not answer.is_correct })
+        and every podium, _ in sheet.forgiven { is_sitting_out(board, podium) }
+    }
+}
+
+spec fn is_sitting_out(board: Board, podium: Podium) -> Bool {
+  board.answered_wrong.has(podium)
+    and if board.phase is :buzzed(buzz) {
+      buzz.answering != podium and every press in buzz.contenders { press.podium != podium }
     }
 }
 
 // Whether the earlier sheets are unchanged, apart from this question's.
 pub spec fn differs_only_on(number: Int, earlier: [Sheet], later: [Sheet]) -> Bool {
   earlier.size <= later.size
-    and every index, sheet in earlier { index == number - 1 or later[index] == sheet }
+    and every index, sheet in earlier { index == number - 1 or identical(later[index], sheet) }
 }
 
 // Whether the sheets are as they were, and every question that was asked since is dropped.
 pub spec fn is_back_to(earlier: [Sheet], later: [Sheet]) -> Bool {
   earlier.size <= later.size and every index, sheet in later {
-    if index < earlier.size { sheet == earlier[index] } else { sheet.status is :dropped }
+    if index < earlier.size { identical(sheet, earlier[index]) } else { sheet.status is :dropped }
   }
 }
 
@@ -62,5 +92,14 @@ pub proof fn going_back_restores_the_totals(earlier: [Sheet], later: [Sheet]) {
 
   if later.size > earlier.size {
     going_back_restores_the_totals(earlier, later[..later.size - 1])
+  }
+}
+
+pub proof fn forgiveness_only_softens_a_change(earlier: Sheet, later: Sheet, podium: Int) {
+  spec at_stake = face_value(later, podium) - face_value(earlier, podium)
+  spec amended = Sheet { ..later, forgiven: earlier.forgiven }
+
+  claim if earlier.status is not :dropped and later.status is not :dropped {
+    min(at_stake, 0) <= gain(amended, podium) - gain(earlier, podium) <= max(at_stake, 0)
   }
 }

@@ -10,9 +10,11 @@ pub type Status =
 
 pub data Answer { podium: Podium, is_correct: Bool }
 
+pub type Amount = Int where it >= 0
+
 // What a podium couldn't pay on a question, and so never has to: points that an appeal would have
 // taken back, and some or all of the penalty.
-pub data Forgiven { points: Int = 0, penalty: Int = 0 }
+pub data Forgiven { points: Amount = 0, penalty: Amount = 0 }
 
 fn Forgiven.points_held(self, face_value: Int) -> Int { max(face_value, @points) }
 
@@ -36,7 +38,7 @@ fn Sheet.answers_that_count(self) -> [Answer] {
 // What the question would add to each podium's score if nothing were forgiven.
 fn Sheet.face_values(self, podium_count: Size) -> List<Int> {
   claim result.size == podium_count
-  claim every podium, gain in result { gain == scoring.gain(self, podium) }
+  claim every podium, gain in result { gain == scoring.face_value(self, podium) }
 
   var gains = List.filled(podium_count, 0)
   counted = @answers_that_count()
@@ -54,7 +56,7 @@ fn Sheet.face_values(self, podium_count: Size) -> List<Int> {
 
   // The answers that were left out follow a correct one, so they're worth nothing.
   prove if 0 < counted.size < @answers.size {
-    every podium, gain in gains { gain == scoring.gain(self, podium) }
+    every podium, gain in gains { gain == scoring.face_value(self, podium) }
   }
 
   gains
@@ -62,9 +64,21 @@ fn Sheet.face_values(self, podium_count: Size) -> List<Int> {
 
 // What the question adds to each podium's score.
 pub fn Sheet.gains(self, podium_count: Size) -> List<Int> {
+  claim result.size == podium_count
+  claim every podium, gain in result { gain == scoring.gain(self, podium) }
+
   var gains = @face_values(podium_count)
   if @status is :dropped { return gains }
   for podium, forgiven in @forgiven {
+    invariant gains.size == podium_count and every other, gain in gains {
+      gain
+        == if _rest.has(other) {
+          scoring.face_value(self, other)
+        } else {
+          scoring.gain(self, other)
+        }
+    }
+
     face_value = gains[podium]
     gains[podium] = forgiven.points_held(face_value) - forgiven.penalty_paid(face_value)
   }
@@ -75,8 +89,26 @@ pub fn Sheet.gains(self, podium_count: Size) -> List<Int> {
 // Brings each score that this question has just taken below 0 back up to 0, and its gain with it.
 // A podium pays back points before it pays a penalty, so the penalty is forgiven first.
 pub fn Sheet.forgive_debts(edit self, edit scores: [Int]) {
+  require @status is not :dropped
+
+  claim identical(self, Sheet { ..old self, forgiven: @forgiven })
+  claim every podium, score in scores {
+    score == max((old scores)[podium], 0)
+      and scoring.gain(self, podium) - scoring.gain(old self, podium)
+        == score - (old scores)[podium]
+  }
+
+  claim every podium, _ in @forgiven {
+    (old @forgiven).has(podium) or (podium < scores.size and (old scores)[podium] < 0)
+  }
+
   face_values = @face_values(scores.size)
   for podium, face_value in face_values {
+    invariant every other, score in scores {
+      score == if other < podium { max((old scores)[other], 0) } else { (old scores)[other] }
+        and scoring.gain(self, other) - scoring.gain(old self, other) == score - (old scores)[other]
+    }
+
     debt = -scores[podium]
     if debt <= 0 { continue }
 
