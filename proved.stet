@@ -141,9 +141,7 @@ pub fn an_appeal_moves_no_more_than_is_at_stake(
     min(at_stake, 0) <= referee.board.scores[podium] - had <= max(at_stake, 0)
   }
 
-  was_obeyed = referee.command(appeal, now)
-  proof scoring.forgiveness_only_softens_a_change(before, referee.sheets[number - 1], podium)
-  was_obeyed
+  referee.command(appeal, now)
 }
 
 // The countdown runs in real time to the deadline while the buzzers are open, and otherwise stands.

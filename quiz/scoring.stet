@@ -94,12 +94,3 @@ pub proof fn going_back_restores_the_totals(earlier: [Sheet], later: [Sheet]) {
     going_back_restores_the_totals(earlier, later[..later.size - 1])
   }
 }
-
-pub proof fn forgiveness_only_softens_a_change(earlier: Sheet, later: Sheet, podium: Int) {
-  spec at_stake = face_value(later, podium) - face_value(earlier, podium)
-  spec amended = Sheet { ..later, forgiven: earlier.forgiven }
-
-  claim if earlier.status is not :dropped and later.status is not :dropped {
-    min(at_stake, 0) <= gain(amended, podium) - gain(earlier, podium) <= max(at_stake, 0)
-  }
-}
