@@ -1,5 +1,5 @@
 // After 10,000 questions, a ruling, an appeal or an undo has to take well under a frame.
-import buzzer { Command, Display, Question, Studio, millisecond, second }
+import buzzer { Command, Display, Question, Settings, Studio, millisecond, second }
 
 const question_count = 10_000
 const frame = second / 60
@@ -42,9 +42,27 @@ fn time_with_undo(edit studio: Studio, ruling: Command) {
   check_times("undoing {ruling}", undo_times)
 }
 
-fn time_show(podium_count: Size) {
-  Console.print("{podium_count} podiums")
-  var studio = Studio(List.filled(podium_count, u32(333)))
+// Every podium is wrong at the highest penalty, so a show that stops at zero forgives them all.
+// This starts and ends during an answer.
+fn time_wipeout(edit studio: Studio, podium_count: Size) {
+  play(edit studio, :scrap)
+  play(edit studio, :ask(Question { points: 10, penalty: u32.max_value(), time: 60 * second }))
+  number = play(edit studio, :open).question
+  for podium in 0..podium_count {
+    studio.press(podium, studio.now)
+    studio.advance(studio.now + frame)
+    if podium == podium_count - 1 { time_with_undo(edit studio, :wrong) }
+    play(edit studio, :wrong)
+  }
+
+  for appeal in [Command.allow(number, 0), :strike(2)] { time_with_undo(edit studio, appeal) }
+
+  for _ in 0..=podium_count { play(edit studio, :undo) }
+}
+
+fn time_show(podium_count: Size, stop_at_zero: Bool) {
+  Console.print("{podium_count} podiums, stop_at_zero: {stop_at_zero}")
+  var studio = Studio(List.filled(podium_count, u32(333)), Settings { stop_at_zero })
   for index in 0..question_count {
     ask_and_buzz(edit studio, index % podium_count)
     play(edit studio, :correct)
@@ -57,6 +75,7 @@ fn time_show(podium_count: Size) {
 
   ask_and_buzz(edit studio, 0)
   for ruling in [Command.correct, :wrong, :scrap] { time_with_undo(edit studio, ruling) }
+  time_wipeout(edit studio, podium_count)
 
   for _ in 0..question_count { play(edit studio, :undo) }
   first = play(edit studio, :undo)
@@ -66,5 +85,7 @@ fn time_show(podium_count: Size) {
 }
 
 fn main() {
-  for podium_count in [3, 625] { time_show(podium_count) }
+  for podium_count in [3, 625] {
+    for stop_at_zero in [false, true] { time_show(podium_count, stop_at_zero) }
+  }
 }
