@@ -34,7 +34,7 @@ The log ends with:
 
 | Call | What it does |
 |-|-|
-| `Studio(cables, settings)` | Measures the chain. By default, `Settings` has 60 `frames_per_second`, a `debounce_ms` of 20, a `lockout` of 250 ms and a `grace` of 1 s. |
+| `Studio(cables, settings)` | Measures the chain. By default, `Settings` has 60 `frames_per_second`, a `debounce_ms` of 20, a `lockout` of 250 ms, a `grace` of 1 s and `stop_at_zero` off. They're fixed for the whole show. |
 | `press(podium, at, bounces, hold)` | Gives a whole press. By default it has no bounces, and is held for 30 ms. |
 | `contact(podium, at, is_closed)` | Gives one raw closing or opening of a button. |
 | `command(command, at)` | Gives one of the host's commands. |
@@ -62,6 +62,10 @@ Within one frame, a press is settled and in the log, but may not be on screen ye
 
 `:allow`, `:disallow` and `:strike` are the appeals. A question's answers count in the order they were ruled, up to the first that's now correct, so allowing one also cancels those after it. An appeal is refused as not open to appeal if its question was never asked, is dropped or struck, or has no such answer. An obeyed one sounds the `appeal` cue, and never reopens the buzzers.
 
+With `stop_at_zero` on, a score stops at 0. A wrong answer or an appeal that would take it lower takes only what the podium has. The rest is forgiven, and is never taken out of later points. A wrong answer that costs less, or nothing, is still wrong in every other way. The log's ask still gives the whole penalty, and a score is logged only if it changed.
+
+A record's gains are then what was really won or paid, so an appeal gives back only the penalty that was paid. Points that an appeal can't take back stay in that question's gains, even if it's struck. For example, a podium wins 10 on question 1 and loses 4 on question 2. Striking question 1 takes the 6 that it has, and leaves gains of 4 and -4.
+
 A press during an answer or a tie is early too, if it's measured `grace` or more after the first press of that win or tie. Any sooner, it has only lost the race, and costs nothing. A podium that's answering, waiting in the tie or already wrong is never early in this way.
 
 A lockout runs from the early press. The default blunts hammering but doesn't stop it, and a show can set a longer one. Against an honest 200 ms reaction, seven blind presses a second win about two in five openings or reopenings at 250 ms, and none at 500 ms. A wrong answer that's ruled within the grace comes before any press can be early.
@@ -79,7 +83,7 @@ That clock has two limits:
 
 A podium sends 2 bytes a scan, and needs 8 of state: 2 for its counter, 2 for its shift register and 4 for its latch and debouncer. The desk also keeps its delay, score and lockout. The log, the records and the undo history grow in step with the show.
 
-A scan has room for 625 podiums. A chain that couldn't settle a press within a frame is refused, which at 60 frames a second allows about 7 ms of cable. In bench/main.stet, an hour's show takes 0.1 s on 8 podiums, and 4 s and 18 MB on 625, where the slowest frame takes 3 ms. In test/long_show.stet, 10,000 questions on 625 podiums take 60 MB, and a frame with a ruling, an appeal or an undo then takes about 0.03 ms.
+A scan has room for 625 podiums. A chain that couldn't settle a press within a frame is refused, which at 60 frames a second allows about 7 ms of cable. In bench/main.stet, an hour's show takes 0.1 s on 8 podiums, and 4 s and 18 MB on 625, where the slowest frame takes 3 ms. In test/long_show.stet, 10,000 questions on 625 podiums take about 60 MB, and a frame with a ruling, an appeal or an undo then takes about 0.03 ms, with or without `stop_at_zero`.
 
 ## What's proved
 
@@ -92,7 +96,9 @@ These hold for every studio, whatever its cables and settings, and however it's 
 - **Every press is in the log exactly once,** timed to within 150 ns of its first contact, once the studio has advanced `settle_time()` past it. That's never more than a frame. Each command is logged once by then too.
 - **No bounce is logged, and no press is made up.** A contact never counts after a break of up to your `debounce_ms`, and always does after one that's a millisecond longer.
 - **A score is the sum of its gains** in all the questions' records.
-- A record's gains are its question's own points or penalty for each answer up to the first that's correct, and 0 if it's struck or dropped. Its entries are all those of the log that have its number, in order.
+- **With `stop_at_zero` on, no score is ever below 0,** on the display or after any command.
+- With it off, nothing is forgiven: a record's gains are its question's own points or penalty for each answer up to the first that's correct, and 0 if it's struck or dropped.
+- A record's entries are all those of the log that have its number, in order.
 - The current question is the latest that isn't dropped.
 - The log is in order of time, and no entry is ever changed or removed.
 - The display has the referee's scores, question number and countdown, and its `answering` and `tied` lamps are lit for just the podiums that the referee picked.
@@ -103,7 +109,8 @@ These hold for every studio, whatever its cables and settings, and however it's 
 These are proved of the referee that the studio runs, in proved.stet and quiz/:
 
 - **An undo is exact.** Whatever follows a ruling or an appeal, its undo brings back the scores, every question's status and gains, the countdown's reading, the question's stakes, and who was answering, tied or already wrong. Each question asked since is dropped.
-- **An appeal changes only its own question:** the one answer that it names, or for a strike, the status. It changes no other question's gains, no verdict on a press, no lockout, no countdown and no stage. If it's on the current question, just the podiums whose wrong answers count are then held to be wrong.
+- **An appeal changes only its own question:** the one answer that it names, or for a strike, the status, and what it has to forgive. It changes no other question's gains, no verdict on a press, no lockout, no countdown and no stage. If it's on the current question, just the podiums whose wrong answers count are then held to be wrong.
+- An appeal moves a score no further than it would if nothing were forgiven, and never the other way. So it costs nothing to a podium whose answer is worth what it was.
 - Each obeyed ask takes the next number, and none is reused.
 - **Losing the race costs nothing.** A press that's beaten within the grace changes no lockout, score or turn.
 - A lone winner gets to answer, and in a tie nobody does yet.
@@ -112,7 +119,7 @@ These are proved of the referee that the studio runs, in proved.stet and quiz/:
 
 So are these, apart from undo:
 
-- Appeals aside, only `:correct` and `:wrong` change a score: the answering podium's, by exactly the question's points or penalty. A wrong answer stands until the next question, unless its own is appealed.
+- Appeals aside, only `:correct` and `:wrong` change a score: the answering podium's, by exactly the question's points or penalty. **With `stop_at_zero` on, `:wrong` costs the penalty or all that the podium has,** whichever is less. A wrong answer stands until the next question, unless its own is appealed.
 - Each command is obeyed at just the stage that the table gives, and an appeal just if it's also open to appeal.
 - The countdown starts with the question's whole time, runs only while the buzzers are open, and never jumps.
 
@@ -122,6 +129,7 @@ The proofs are about the emulated chain, which has one clock and no line noise. 
 
 - What follows a wrong answer: the rest of a tie, reopened buzzers or the end of the question.
 - That a question's answers are kept as they were ruled, in order, and which question each entry belongs to.
+- That what's forgiven stays forgiven through a series of appeals on one question, and that points are paid back before a penalty.
 - That a long show stays quick.
 - That an undo is refused when no ruling stands.
 - The rest of the display: its stage, other lamps, other cues, the order of its cues, and refused commands.
