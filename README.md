@@ -89,37 +89,38 @@ A scan has room for 625 podiums. A chain that couldn't settle a press within a f
 
 These hold for every studio, whatever its cables and settings, and however it's given input and advanced. Their times are the real ones that you gave it. They're in laws.stet, and on `Studio` in buzzer.stet.
 
-- **The earliest press wins.** An eligible press is never beaten by one that came after it, or up to 150 ns before it. A press that's 450 ns behind the first never ties with it.
+- **The earliest press wins.** An eligible press is never beaten by one that came after it, or up to 150 ns before it. A press that's 450 ns or more behind the first never ties with it.
 - **Only eligible presses win or tie, and only the others are rejected.** A press is eligible if the buzzers are open with time left, and its podium isn't locked out and hasn't answered wrong. That goes by its measured time, and NOTES.md says who gets the doubt at a boundary.
 - **A rejection's reason is true.** No podium is logged as beaten while it's answering or tied.
 - **A lockout is served in full.** A press is early just when it's measured during the reading, or during an answer or a tie once the grace is over, as above. That podium can't win or tie for the whole `lockout` that you set, whatever the host or anyone else does.
-- **Every press is in the log exactly once,** timed to within 150 ns of its first contact, once the studio has advanced `settle_time()` past it. That's never more than a frame. Each command is logged once by then too.
+- **Every press is in the log exactly once,** timed to within 150 ns of its first contact. It's there when the studio has advanced `settle_time()` past it, which is never more than a frame. So is every command.
 - **No bounce is logged, and no press is made up.** A contact never counts after a break of up to your `debounce_ms`, and always does after one that's a millisecond longer.
 - **A score is the sum of its gains** in all the questions' records.
 - **With `stop_at_zero` on, no score is ever below 0,** on the display or after any command.
-- With it off, nothing is forgiven: a record's gains are its question's own points or penalty for each answer up to the first that's correct, and 0 if it's struck or dropped.
+- With it off, nothing is forgiven. Each answer, up to the first that's correct, gains its question's points or loses its penalty. A struck or dropped question gains nothing.
 - A record's entries are all those of the log that have its number, in order.
 - The current question is the latest that isn't dropped.
 - The log is in order of time, and no entry is ever changed or removed.
-- The display has the referee's scores, question number and countdown, and its `answering` and `tied` lamps are lit for just the podiums that the referee picked.
-- **The countdown never starts without the `open` cue.** A display has that cue once for each newly settled command that was an obeyed `:open` or set the countdown running, and for nothing else.
+- The display has the settled scores, question number and countdown. Its `answering` and `tied` lamps are lit for just the podiums that are answering or tied.
+- **The countdown never starts without the `open` cue.** It sounds once for each obeyed `:open`, once for any other command that sets the countdown running, and at no other time.
 - A chain of 1 to 625 podiums is accepted if a frame has room for its round trip, and 2.1 ms more.
 - A press or a contact on a real podium, or a command, is accepted if it's in order, isn't in the past and ends within the studio's 73 years. A call that fails changes nothing.
 
-These are proved of the referee that the studio runs, in proved.stet and quiz/:
+These are proved of the referee, which is the part of the studio that judges each press and command. They're in proved.stet and quiz/.
 
 - **An undo is exact.** Whatever follows a ruling or an appeal, its undo brings back the scores, every question's status and gains, the countdown's reading, the question's stakes, and who was answering, tied or already wrong. Each question asked since is dropped.
-- **An appeal changes only its own question:** the one answer that it names, or for a strike, the status, and what it has to forgive. It changes no other question's gains, no verdict on a press, no lockout, no countdown and no stage. If it's on the current question, just the podiums whose wrong answers count are then held to be wrong.
-- An appeal moves a score no further than it would if nothing were forgiven, and never the other way. So it costs nothing to a podium whose answer is worth what it was.
+- **An appeal changes only its own question.** It overturns the one answer that it names, or strikes the question. It changes no other question's gains, no verdict on a press, no lockout, no countdown and no stage. After an appeal on the current question, a podium is marked wrong just if its wrong answer still counts.
+- With `stop_at_zero` on, an appeal gives or takes no more than it would with it off, and never moves a score the other way. It may give or take less, and how much less is only tested. This limits each appeal alone: two appeals can leave a podium with points that no answer earned, depending on their order. REVIEWS.md has an example.
 - Each obeyed ask takes the next number, and none is reused.
 - **Losing the race costs nothing.** A press that's beaten within the grace changes no lockout, score or turn.
 - A lone winner gets to answer, and in a tie nobody does yet.
 - The grace and a beaten press's margin are measured from the press that stopped the clock, even once that podium has answered wrong.
 - Everyone starts with no score and no lockout, and only an early press brings a lockout.
 
-So are these, apart from undo:
+These are proved of the referee too, for every command but `:undo`:
 
-- Appeals aside, only `:correct` and `:wrong` change a score: the answering podium's, by exactly the question's points or penalty. **With `stop_at_zero` on, `:wrong` costs the penalty or all that the podium has,** whichever is less. A wrong answer stands until the next question, unless its own is appealed.
+- Appeals aside, only `:correct` and `:wrong` change a score: the answering podium's, by exactly the question's points or penalty. **With `stop_at_zero` on, `:wrong` costs the penalty or all that the podium has,** whichever is less.
+- A podium that answers wrong stays marked wrong until the next question is asked, or this one is appealed.
 - Each command is obeyed at just the stage that the table gives, and an appeal just if it's also open to appeal.
 - The countdown starts with the question's whole time, runs only while the buzzers are open, and never jumps.
 
@@ -129,7 +130,7 @@ The proofs are about the emulated chain, which has one clock and no line noise. 
 
 - What follows a wrong answer: the rest of a tie, reopened buzzers or the end of the question.
 - That a question's answers are kept as they were ruled, in order, and which question each entry belongs to.
-- That what's forgiven stays forgiven through a series of appeals on one question, and that points are paid back before a penalty.
+- How appeals treat what `stop_at_zero` has forgiven: that they give back only the penalty that was paid, that what's forgiven stays forgiven, and that points are taken back before a penalty.
 - That a long show stays quick.
 - That an undo is refused when no ruling stands.
 - The rest of the display: its stage, other lamps, other cues, the order of its cues, and refused commands.
