@@ -20,3 +20,34 @@ All of it went through a separate program that added the package with `stet add`
 - The studio's last nanosecond, extreme question numbers, a stuck button, and chains that are empty, too long or just too slow. Nothing panicked.
 - 625 podiums hammering for two minutes took 0.3 s, and asking and dropping 40,000 questions took 0.6 s. A question on which all 625 tie and each is ruled wrong keeps about 40 MB, which no real show should meet.
 - README.md's example and the demo print what it says.
+
+## 2027-01-08, at ef5ab35: no bug found
+This review looked where the one above didn't, and that one's five points still stand.
+
+### For the owner to decide
+The first two were seen, and follow the rules as they're written.
+
+1. **A 500 ms lockout doesn't stop blind pressing, though README.md suggests that it does.** Its figures are right for seven presses a second. But a player who presses a little slower than the lockout is never locked out at the next press. Against an honest 200 ms reaction, of 1,000 evenly spread openings:
+
+   | `lockout` | A blind press every | Openings won |
+   |-|-|-|
+   | 250 ms | 143 ms | 398 |
+   | 250 ms | 260 ms | **769** |
+   | 500 ms | 143 ms | 0 |
+   | 500 ms | 510 ms | **392** |
+   | 1 s | 1.01 s | 198 |
+
+   So at the default, tapping just under four times a second wins three openings in four. Should a lockout last until some time after the opening? If not, README.md should give these figures too, since a show would choose its lockout by them.
+2. **With `stop_at_zero` on, a single late strike can take points that were won afterward, and pick the winner.** Podium 0 is correct on question 1 (+10/-5), wrong on question 2 (+20/-15), which is then scrapped, and correct on question 3 (+10/-5). Podium 1 is correct on question 4 (+5/-5).
+   - Striking question 1 before question 3 is asked ends the show at **10, 5**. Striking it after question 4 ends it at **0, 5**.
+   - Had question 1 never counted, podium 0 would have 10, with question 2's whole penalty forgiven. After the late strike, question 3's points have in effect paid that penalty, which the ticket meant to prevent.
+   - NOTES.md asks which score an appeal's penalty comes out of, but not this about the points that it takes back. It's best decided with point 1 of the review above.
+3. **Two figures in README.md are low.** `settle_time()` is said to be about 1 ms plus the round trip, but on 625 podiums with no cable delay it's 2 ms. A caller's first `stet prove` is said to take a few seconds, and took 32 s on four cores.
+
+### What was tried
+All of it went through a separate program that added the package with `stet add`.
+- 1,500 random shows of 1 to 8 podiums, with ties, appeals and undos, and no press at a boundary. Each was played with no cable delay, and then with cables of up to 0.9 ms, with the seats reversed, starting 57 years in, and fed live a frame at a time with bounces, at 24 to 60 frames a second and varied debounce settings. Every verdict, ruling and score was the same.
+- On each of their 3.9 million displays, the scores were those that the log gave. In 1.8 million trial presses on a copy of the studio, a press won just if its lamp was `ready`, unless the lamp was about to change. Undoing every ruling always left no score, gain or strike.
+- An hour on 625 podiums, changing one thing at a time: all tied, spread over 3 s, the longest debounce, 7 ms and 490 ms of cable, all input given in advance, and the log and a record read on every frame. The slowest hour took 18 s, and no frame took over 11 ms. A day on 8 podiums, a tie of 625 ruled wrong and undone, and a button that chatters at 50 kHz were quick too.
+- By hand: `:wrong` twice in a tie, an undo that drops a fair win or a question that's being answered, appeals on a scrapped question and on a cancelled answer, and buttons held through an ask or an opening. All went as NOTES.md and README.md say.
+- A caller's `stet run`, `test`, `prove` and `release`, and the messages for a bad chain, podium or time. Built for JavaScript, README.md's race comes out the same to the nanosecond, even 54 years in.
