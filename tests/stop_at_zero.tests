@@ -173,3 +173,53 @@ test "a podium that was forgiven only its points still pays a penalty that it ca
   expect rule(edit studio, :disallow(2, 1), 40).scores == [10, 50, 20]
   expect rule(edit studio, :disallow(2, 2), 41).scores == [10, 35, 0]
 }
+
+// The podium wins a question whose penalty is 5.
+fn win_at_risk(edit studio: Studio, podium: Podium, points: u32, at_second: Int) {
+  ask(edit studio, points, 5, at_second)
+  answer(edit studio, podium, :correct, at_second + 2)
+}
+
+// Podium 0 has won 10 on question 1 and lost them on question 2. Podium 1 has won 5 on question 3.
+fn three_questions(stop_at_zero: Bool = true) -> Studio {
+  var studio = second_question(15, Settings { stop_at_zero })
+  answer(edit studio, 0, :wrong, 12)
+  rule(edit studio, :scrap, 14)
+  win_at_risk(edit studio, 1, 5, 20)
+  studio
+}
+
+// Each score that has been logged since a time, as a podium and what it then had.
+fn scores_logged(studio: Studio, since_second: Int) -> List<(Podium, Int)> {
+  studio.log().filter(entry => entry.at >= since_second * second).filter_map(entry => {
+    :scored(podium, score) = entry.event else return none
+    some((podium, score))
+  })
+}
+
+// What the podium gains on each question.
+fn gains_of(studio: Studio, podium: Podium) -> List<Int> {
+  var gains = List<Int>()
+  while studio.record(gains.size + 1) is some(next) { gains.push(next.gains[podium]) }
+  gains
+}
+
+test "striking both of a podium's questions leaves it nothing, in either order" {
+  (earlier, later) = each((1, 2), (2, 1))
+  var studio = three_questions()
+  rule(edit studio, :strike(earlier), 40)
+  expect rule(edit studio, :strike(later), 41).scores == [0, 5, 0]
+  expect record(studio, 1).gains == [0, 0, 0] and record(studio, 2).gains == [0, 0, 0]
+
+  logged: List<(Podium, Int)> = if earlier == 1 { [] } else { [(0, 10), (0, 0)] }
+  expect scores_logged(studio, since_second: 40) == logged
+}
+
+test "disallowing one answer and allowing another ends the same in either order" {
+  appeals = [Command.disallow(1, 0), :allow(2, 0)]
+  first = each(0, 1)
+  var studio = three_questions()
+  rule(edit studio, appeals[first], 40)
+  expect rule(edit studio, appeals[1 - first], 41).scores == [20, 5, 0]
+  expect gains_of(studio, 0) == [0, 20, 0]
+}
