@@ -223,3 +223,55 @@ test "disallowing one answer and allowing another ends the same in either order"
   expect rule(edit studio, appeals[1 - first], 41).scores == [20, 5, 0]
   expect gains_of(studio, 0) == [0, 20, 0]
 }
+
+test "a strike leaves the points that were won afterward, however late it's heard" {
+  is_late = each(false, true)
+  var studio = three_questions()
+  if not is_late { rule(edit studio, :strike(1), 25) }
+  win_at_risk(edit studio, 0, 10, 30)
+  if is_late { rule(edit studio, :strike(1), 40) }
+  expect studio.advance(41 * second).scores == [10, 5, 0]
+  expect gains_of(studio, 0) == [0, 0, 0, 10]
+  expect scores_logged(studio, since_second: 40).is_empty()
+}
+
+test "undoing an appeal puts back the gains of later questions too" {
+  var studio = three_questions()
+  win_at_risk(edit studio, 0, 10, 30)
+  rule(edit studio, :strike(1), 40)
+  expect rule(edit studio, :undo, 41).scores == [10, 5, 0]
+  expect gains_of(studio, 0) == [10, -10, 0, 10]
+  expect scores_logged(studio, since_second: 40).is_empty()
+}
+
+test "a disallowed answer costs no more than the podium had when it answered" {
+  var studio = three_questions()
+  win_at_risk(edit studio, 1, 10, 30)
+  expect rule(edit studio, :disallow(3, 1), 40).scores == [0, 10, 0]
+  expect scores_logged(studio, since_second: 40) == [(1, 10)]
+  expect record(studio, 3).gains == [0, 0, 0]
+}
+
+test "an allowed answer pays for a later wrong one, and only its own record logs that" {
+  var studio = studio_with_question(settings: Settings { stop_at_zero: true })
+  answer(edit studio, 0, :wrong, 2)
+  rule(edit studio, :scrap, 4)
+  ask(edit studio, 20, 4, 10)
+  answer(edit studio, 0, :wrong, 12)
+  rule(edit studio, :scrap, 14)
+  win_at_risk(edit studio, 1, 5, 20)
+  entries = record(studio, 2).entries
+
+  expect rule(edit studio, :allow(1, 0), 40).scores == [6, 5, 0]
+  expect gains_of(studio, 0) == [10, -4, 0]
+  expect scores_logged(studio, since_second: 40) == [(0, 6)]
+  expect record(studio, 1).entries.last()?.event == :scored(0, 6)
+  expect record(studio, 2).entries == entries
+}
+
+test "with the setting off, a late strike changes no other question's gains" {
+  var studio = three_questions(stop_at_zero: false)
+  win_at_risk(edit studio, 0, 10, 30)
+  expect rule(edit studio, :strike(1), 40).scores == [-5, 5, 0]
+  expect gains_of(studio, 0) == [0, -15, 0, 10]
+}
