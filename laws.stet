@@ -143,6 +143,32 @@ pub proof fn a_score_is_the_sum_of_its_gains(
     == records.sum(record => record.gains.get(podium) else 0)
 }
 
+// A record's gains follow from how the answers now stand, up to its own. Only a wrong answer that
+// counts can gain anything but its face value, so no other gain depends on another question.
+pub proof fn a_gain_is_as_if_ruled_at_the_time(
+  studio: Studio,
+  number: Int,
+  record: Record,
+  podium: Podium,
+) {
+  require studio.record(number) == record, podium < record.gains.size
+
+  spec sheet = studio.referee.sheets[number - 1]
+  spec stop_at_zero = studio.referee.stop_at_zero
+  spec had = scoring.due_score(studio.referee.sheets[..number - 1], podium, stop_at_zero)
+
+  claim record.gains[podium] == scoring.due_gain(sheet, podium, had, stop_at_zero)
+  claim if record.status is not :standing { record.gains[podium] == 0 }
+  claim record.gains[podium] == scoring.face_value(sheet, podium)
+    or (stop_at_zero and scoring.counts_as_wrong(sheet, podium))
+}
+
+pub proof fn nobody_has_points_that_no_answer_earned(studio: Studio, podium: Podium) {
+  require podium < studio.referee.board.scores.size
+
+  claim studio.referee.board.scores[podium] <= scoring.points_won(studio.referee.sheets, podium)
+}
+
 // The rest of this file is steps toward those laws.
 
 spec fn reading_of(podium: Podium, time: Nanos, delay: Int) -> Press {

@@ -52,6 +52,11 @@ pub type Referee {
     @openings.has(index) == (@turns.get(index) is some(turn) and turn.is_opening())
   }
 
+  // Each score is as if every answer had been ruled as it now stands.
+  claim every podium, score in @board.scores {
+    score == scoring.due_score(@sheets, podium, @stop_at_zero)
+  }
+
   // Each score is the sum of its podium's gains.
   claim scoring.adds_up(@board.scores, @sheets)
   claim scoring.is_current(@board, @sheets)

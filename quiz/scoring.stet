@@ -35,6 +35,32 @@ pub spec fn counts_as_wrong(sheet: Sheet, podium: Int) -> Bool {
   }
 }
 
+pub spec fn counts_as_correct(sheet: Sheet, podium: Int) -> Bool {
+  sheet.status is :standing
+    and sheet.answers.first_where(answer => answer.is_correct)?.podium == podium
+}
+
+// What a podium would have if each answer that now counts had been ruled that way at the time. A
+// sheet doesn't say when it was appealed, so that can make no difference.
+pub spec fn due_score(sheets: [Sheet], podium: Int, stop_at_zero: Bool) -> Int {
+  claim if stop_at_zero { result >= 0 }
+
+  last = sheets.last() else return 0
+  had = due_score(sheets[..sheets.size - 1], podium, stop_at_zero)
+  had + due_gain(last, podium, had, stop_at_zero)
+}
+
+// What a question adds to the score of a podium that had this much before it.
+pub spec fn due_gain(sheet: Sheet, podium: Int, had: Int, stop_at_zero: Bool) -> Int {
+  value = face_value(sheet, podium)
+  if stop_at_zero and value < 0 { -min(-value, had) } else { value }
+}
+
+// What a podium's correct answers that count are worth.
+pub spec fn points_won(sheets: [Sheet], podium: Int) -> Int {
+  sheets.sum(sheet => if counts_as_correct(sheet, podium) { Int(sheet.question.points) } else { 0 })
+}
+
 pub spec fn total(sheets: [Sheet], podium: Int) -> Int { sheets.sum(sheet => gain(sheet, podium)) }
 
 pub spec fn adds_up(scores: [Int], sheets: [Sheet]) -> Bool {

@@ -13,15 +13,7 @@ data Input { at: Int, action: Action }
 data Show { cables: List<u32>, settings: Settings, inputs: List<Input> }
 
 // A question that no undo has dropped. Each answer is a podium, and whether it's now correct.
-data Round {
-  question: Question,
-  answers: List<(Int, Bool)> = [],
-  is_struck: Bool = false,
-
-  // These name a podium once for each point that it couldn't pay.
-  unpaid_penalty: List<Int> = [],
-  unreturned_points: List<Int> = [],
-}
+data Round { question: Question, answers: List<(Int, Bool)> = [], is_struck: Bool = false }
 
 data Quiz {
   number: Size = 0,
@@ -203,12 +195,10 @@ fn Model.obey(edit self, command: Command) -> Bool {
     :choose(podium) if answering is none and before.buzzed.has(podium) => @quiz.chosen = podium
     :scrap if before.stage != "idle" => @quiz.end()
     :correct if answering is some(podium) => {
-      @quiz.scores[podium] += before.question.points
       @quiz.add_answer(podium, true)
       @quiz.end()
     }
     :wrong if answering is some(podium) => {
-      @quiz.scores[podium] -= before.question.penalty
       @quiz.add_answer(podium, false)
       @quiz.was_wrong.push(podium)
       @quiz.buzzed.retain(other => other != podium)
@@ -222,7 +212,7 @@ fn Model.obey(edit self, command: Command) -> Bool {
     else => return false
   }
 
-  if @stop_at_zero { @quiz.forgive(appealed_by(command) else @quiz.number) }
+  @quiz.scores = @scores_after(@asked)
   if command is not :ask(_) | :open | :undo {
     @past.push((command, Quiz { ..before, time_left: max(before.time_left, 0) }))
   }
@@ -235,7 +225,6 @@ fn Quiz.add_answer(edit self, podium: Int, is_correct: Bool) {
   round.answers.push((podium, is_correct))
 }
 
-// After an appeal, the whole show is scored again.
 fn Quiz.appeal(edit self, command: Command, number: Int) -> Bool {
   var round = @rounds.get(number) else return false
   if round.is_struck { return false }
@@ -251,7 +240,6 @@ fn Quiz.appeal(edit self, command: Command, number: Int) -> Bool {
 
   @rounds[number] = round
   podiums = List.filled_by(@scores.size, podium => Int(podium))
-  @scores = podiums.map(podium => @rounds.values().sum(any_round => any_round.gain(podium)))
   if number == @number {
     @was_wrong = podiums.filter(podium => round.verdict(podium) == false)
   }
@@ -259,17 +247,20 @@ fn Quiz.appeal(edit self, command: Command, number: Int) -> Bool {
   true
 }
 
-// Lets each podium off what it couldn't pay on this question, a point at a time.
-fn Quiz.forgive(edit self, number: Int) {
-  while @scores.find_where(score => score < 0) is some(podium) {
-    @scores[podium] += 1
-    edit round = @rounds.get(number) else panic("a loss has a question")
-    if round.verdict(podium) == false and round.penalty(podium) > 0 {
-      round.unpaid_penalty.push(podium)
-    } else {
-      round.unreturned_points.push(podium)
+// Scores the show from its start to the end of this question, by the answers that now count.
+fn Model.scores_after(self, last_number: Int) -> List<Int> {
+  var scores = List.filled(@quiz.scores.size, 0)
+  for number in 1..=last_number {
+    round = @quiz.rounds.get(number) else continue
+    for (podium, _) in round.answers {
+      is_correct = round.verdict(podium) else continue
+      penalty = Int(round.question.penalty)
+      cost = if @stop_at_zero { min(penalty, scores[podium]) } else { penalty }
+      scores[podium] += if is_correct { Int(round.question.points) } else { -cost }
     }
   }
+
+  scores
 }
 
 // Whether the podium's answer is correct, if it has one that counts.
@@ -283,23 +274,15 @@ fn Round.verdict(self, podium: Int) -> Bool? {
   none
 }
 
-fn Round.penalty(self, podium: Int) -> Int {
-  @question.penalty - @unpaid_penalty.count(debtor => debtor == podium)
-}
-
-fn Round.gain(self, podium: Int) -> Int {
-  kept = @unreturned_points.count(debtor => debtor == podium)
-  is_correct = @verdict(podium) else return kept
-  if is_correct { @question.points } else { kept - @penalty(podium) }
-}
-
 fn Model.record(self, number: Int) -> Record? {
   if number < 1 or number > @asked { return none }
   entries = @log.filter(entry => entry.question == number)
   round = @quiz.rounds.get(number)
     else return Record { status: :dropped, gains: @quiz.scores.map(_ => 0), entries }
 
-  gains = List.filled_by(@quiz.scores.size, podium => round.gain(podium))
+  before = @scores_after(number - 1)
+  after = @scores_after(number)
+  gains = List.filled_by(after.size, podium => after[podium] - before[podium])
   Record { status: if round.is_struck { :struck } else { :standing }, gains, entries }
 }
 
@@ -619,18 +602,62 @@ test "a show whose scores keep stopping at zero goes as the plain quiz says" (se
   expect not studio.log().any(entry => entry.event is :scored(_, score) and score < 0)
 }
 
-test "the hard-up shows forgive penalties, and points on struck questions too" {
-  var rng = random.new(0), rounds = List<Round>()
-  for _ in 0..20 {
-    var model = Model(hard_up_show(edit rng))
-    model.play_until(60 * second)
-    rounds.append(model.quiz.rounds.values())
+// A new studio, in which just the answers that now count are given, and none is ever appealed.
+fn retake(show: Show, model: Model) -> Studio {
+  var studio = Studio(show.cables, show.settings)
+  for number in 1..=model.asked {
+    round = model.quiz.rounds.get(number)
+      else Round { question: Question { points: 0, time: second } }
+    for command in [Command.ask(round.question), :open] { studio.command(command, studio.now) }
+    for (podium, _) in round.answers {
+      is_correct = round.verdict(podium) else continue
+      studio.press(podium, studio.now + millisecond)
+      studio.advance(studio.now + 100 * millisecond)
+      studio.command(if is_correct { :correct } else { :wrong }, studio.now)
+    }
+
+    _ = settle(edit studio, :scrap)
   }
 
-  expect rounds.any(round => not round.unpaid_penalty.is_empty())
-  for is_struck in [false, true] {
-    expect rounds.any(
-      round => round.is_struck == is_struck and not round.unreturned_points.is_empty()
-    )
+  studio
+}
+
+// The model only says which answers count here, so this doesn't rely on how it scores them.
+test "a show with appeals ends as one that was ruled that way from the start" (seed: u32) {
+  var rng = random.new(seed)
+  var show = hard_up_show(edit rng)
+  show.settings.stop_at_zero = each(false, true)
+  var studio = Studio(show.cables, show.settings), model = Model(show)
+  for input in show.inputs { give(edit studio, input) }
+  model.play_until(60 * second)
+
+  var unappealed = retake(show, model)
+  expect studio.advance(60 * second).scores == unappealed.advance(60 * second).scores
+  expect all_gains(studio) == all_gains(unappealed)
+}
+
+test "the hard-up shows have appeals that raise, and that lower, what later wrong answers cost" {
+  var rng = random.new(0), raising = List<Command>(), lowering = List<Command>()
+  for _ in 0..100 {
+    show = hard_up_show(edit rng)
+    var model = Model(show)
+    for input in show.inputs {
+      before = model
+      model.play_until(input.at)
+      :command(command) = input.action else continue
+      number = appealed_by(command) else continue
+      if model.gained_after(number) < before.gained_after(number) { raising.push(command) }
+      if model.gained_after(number) > before.gained_after(number) { lowering.push(command) }
+    }
   }
+
+  expect raising.any(appeal => appeal is :allow(_, _))
+    and raising.any(appeal => appeal is :strike(_))
+  expect lowering.any(appeal => appeal is :disallow(_, _))
+    and lowering.any(appeal => appeal is :strike(_))
+}
+
+// What all the podiums have gained on the questions after this one.
+fn Model.gained_after(self, number: Int) -> Int {
+  @scores_after(@asked).sum() - @scores_after(number).sum()
 }
