@@ -1,9 +1,7 @@
 # Notes
 
 ## Open questions
-The ticket for `stop_at_zero` doesn't mention appeals, so these were decided here.
-- **May a struck question still show a gain?** Say I win 10 on question 1 and lose it on question 2, and question 1 is then struck. My score stays 0 (rule 12) and question 2's gain stays -10 (rule 10), so question 1's has to stay 10 (rule 9). It does. The only other way to keep all three is to refuse the appeal.
-- **Which score does an appeal's penalty come out of?** The one at the appeal, and not the one at the answer. So a podium that answered at 0, and has won enough since, pays the whole penalty when its answer is disallowed.
+None.
 
 ## Rules that must always hold
 1. If I pressed first and was allowed to, nobody beats me, wherever my podium is on the chain.
@@ -15,11 +13,13 @@ The ticket for `stop_at_zero` doesn't mention appeals, so these were decided her
 7. If I only lost the race, and pressed within the grace, that press costs me nothing.
 8. The countdown never starts running without the `open` cue.
 9. My score is always the sum of my gains in all the questions' records.
-10. An appeal changes no other question's gains, no verdict on a press, no lockout and no countdown.
+10. An appeal changes no verdict on a press, no lockout and no countdown. Of other questions' gains, it changes only what later wrong answers cost, and only with `stop_at_zero` on.
 11. Undoing an appeal puts back every score, and every question's gains, exactly.
 12. With `stop_at_zero` on, my score is never below 0.
-13. With it on, a ruling of wrong costs me the question's penalty or all that I have, whichever is less.
+13. With it on, a wrong answer costs me the question's penalty or all that I'd have had just then, whichever is less.
 14. With it off, nothing is forgiven, and every show goes exactly as it would without the setting.
+15. My score and my gains are as if every answer had been ruled as it now stands, whenever and in whatever order the appeals were heard.
+16. I never have more points than my correct answers that count are worth.
 
 ## Other rules
 - A press between questions is logged, and brings no lockout, even if an undo then reopens the buzzers.
@@ -42,7 +42,4 @@ The ticket for `stop_at_zero` doesn't mention appeals, so these were decided her
 - An appeal during a question is refused as out of turn. Between questions, it's refused as not open to appeal if the question was never asked, is dropped or struck, or has no such answer.
 - An obeyed appeal is a ruling, even if it changes no score. It sounds only `appeal`, and its undo sounds nothing.
 - An obeyed appeal, its undo and their scores are in the record of the question appealed. Any other entry, even a refused appeal, is in that of the question that's current just after it.
-- With `stop_at_zero` on, an appeal too takes only what a podium has: first the points that it takes back, and then any penalty. The rest of each is forgiven.
-- A record's gains are what was really won or paid. So an appeal gives back only the penalty that was paid, and points that it couldn't take back stay in that question's gains, even if it's struck. If that answer counts as correct again, its gain is the question's points and no more.
-- What's forgiven on a question stays forgiven through later appeals, even if the answer stops counting and then counts again. Only undoing the ruling that forgave it takes that back.
-- After 10,000 questions, a ruling, an appeal or an undo still takes well under a frame, and memory has grown only in step with the show.
+- After 10,000 questions, a ruling, an appeal, an undo or reading a record still takes well under a frame, and memory has grown only in step with the show.

@@ -62,9 +62,11 @@ Within one frame, a press is settled and in the log, but may not be on screen ye
 
 `:allow`, `:disallow` and `:strike` are the appeals. A question's answers count in the order they were ruled, up to the first that's now correct, so allowing one also cancels those after it. An appeal is refused as not open to appeal if its question was never asked, is dropped or struck, or has no such answer. An obeyed one sounds the `appeal` cue, and never reopens the buzzers.
 
-With `stop_at_zero` on, a score stops at 0. A wrong answer or an appeal that would take it lower takes only what the podium has. The rest is forgiven, and is never taken out of later points. A wrong answer that costs less, or nothing, is still wrong in every other way. The log's ask still gives the whole penalty, and a score is logged only if it changed.
+With `stop_at_zero` on, a score stops at 0. A wrong answer that would take it lower takes only what the podium has. The rest is forgiven, and is never taken out of later points. A wrong answer that costs less, or nothing, is still wrong in every other way. The log's ask still gives the whole penalty, and a score is logged only if it changed.
 
-A record's gains are then what was really won or paid, so an appeal gives back only the penalty that was paid. Points that an appeal can't take back stay in that question's gains, even if it's struck. For example, a podium wins 10 on question 1 and loses 4 on question 2. Striking question 1 takes the 6 that it has, and leaves gains of 4 and -4.
+After an appeal, the scores and every record's gains are what they'd be if each answer that now counts had been ruled that way at the time, and no other had been given. So it doesn't matter when the appeals are heard, or in what order, and a struck or dropped question gains nothing. Old log entries stay as they are, and the appeal logs each score that it changed once, in the appealed question's record.
+
+With `stop_at_zero` on, an appeal can therefore raise or lower what wrong answers on later questions cost. For example, a podium wins 10 on question 1, loses 4 on question 2 and wins 5 on question 3. Striking question 1 leaves it nothing to lose on question 2, so its gains become 0, 0 and 5.
 
 A press during an answer or a tie is early too, if it's measured `grace` or more after the first press of that win or tie. Any sooner, it has only lost the race, and costs nothing. A podium that's answering, waiting in the tie or already wrong is never early in this way.
 
@@ -83,7 +85,7 @@ That clock has two limits:
 
 A podium sends 2 bytes a scan, and needs 8 of state: 2 for its counter, 2 for its shift register and 4 for its latch and debouncer. The desk also keeps its delay, score and lockout. The log, the records and the undo history grow in step with the show.
 
-A scan has room for 625 podiums. A chain that couldn't settle a press within a frame is refused, which at 60 frames a second allows about 7 ms of cable. In bench/main.stet, an hour's show takes 0.1 s on 8 podiums, and 4 s and 18 MB on 625, where the slowest frame takes 3 ms. In test/long_show.stet, 10,000 questions on 625 podiums take about 60 MB, and a frame with a ruling, an appeal or an undo then takes about 0.03 ms, with or without `stop_at_zero`.
+A scan has room for 625 podiums. A chain that couldn't settle a press within a frame is refused, which at 60 frames a second allows about 7 ms of cable. In bench/main.stet, an hour's show takes 0.1 s on 8 podiums, and 4 s and 18 MB on 625, where the slowest frame takes 3 ms. In test/long_show.stet, 10,000 questions on 625 podiums take about 80 MB, and a frame with a ruling, an appeal or an undo then takes about 0.03 ms. With `stop_at_zero` on, an appeal or a `record` adds up the show's answers again, which takes about 0.1 ms for 10,000 questions, or 0.2 ms if each has eight answers.
 
 ## What's proved
 
@@ -95,9 +97,10 @@ These hold for every studio, whatever its cables and settings, and however it's 
 - **A lockout is served in full.** A press is early just when it's measured during the reading, or during an answer or a tie once the grace is over, as above. That podium can't win or tie for the whole `lockout` that you set, whatever the host or anyone else does.
 - **Every press is in the log exactly once,** timed to within 150 ns of its first contact. It's there when the studio has advanced `settle_time()` past it, which is never more than a frame. So is every command.
 - **No bounce is logged, and no press is made up.** A contact never counts after a break of up to your `debounce_ms`, and always does after one that's a millisecond longer.
+- **Scores and gains are as if each answer had been ruled as it now stands,** whenever and in whatever order the appeals were heard. Each answer, up to its question's first that's correct, gains the points or loses the penalty. With `stop_at_zero` on, a question takes no more than the podium had from those before it, and with it off, nothing is forgiven. A struck or dropped question gains nothing.
+- **Nobody has more points than their correct answers that count are worth.**
 - **A score is the sum of its gains** in all the questions' records.
 - **With `stop_at_zero` on, no score is ever below 0,** on the display or after any command.
-- With it off, nothing is forgiven. Each answer, up to the first that's correct, gains its question's points or loses its penalty. A struck or dropped question gains nothing.
 - A record's entries are all those of the log that have its number, in order.
 - The current question is the latest that isn't dropped.
 - The log is in order of time, and no entry is ever changed or removed.
@@ -109,8 +112,8 @@ These hold for every studio, whatever its cables and settings, and however it's 
 These are proved of the referee, which is the part of the studio that judges each press and command. They're in proved.stet and quiz/.
 
 - **An undo is exact.** Whatever follows a ruling or an appeal, its undo brings back the scores, every question's status and gains, the countdown's reading, the question's stakes, and who was answering, tied or already wrong. Each question asked since is dropped.
-- **An appeal changes only its own question.** It overturns the one answer that it names, or strikes the question. It changes no other question's gains, no verdict on a press, no lockout, no countdown and no stage. After an appeal on the current question, a podium is marked wrong just if its wrong answer still counts.
-- With `stop_at_zero` on, an appeal gives or takes no more than it would with it off, and never moves a score the other way. It may give or take less, and how much less is only tested. This limits each appeal alone: two appeals can leave a podium with points that no answer earned, depending on their order. REVIEWS.md has an example.
+- **An appeal changes only its own question's answers.** It overturns the one that it names, or strikes the question. It changes no verdict on a press, no lockout, no countdown and no stage. Of other questions' gains, it changes only what later wrong answers cost, and only with `stop_at_zero` on. After an appeal on the current question, a podium is marked wrong just if its wrong answer still counts.
+- With `stop_at_zero` on, an appeal gives or takes no more than it would with it off, and never moves a score the other way.
 - Each obeyed ask takes the next number, and none is reused.
 - **Losing the race costs nothing.** A press that's beaten within the grace changes no lockout, score or turn.
 - A lone winner gets to answer, and in a tie nobody does yet.
@@ -130,7 +133,6 @@ The proofs are about the emulated chain, which has one clock and no line noise. 
 
 - What follows a wrong answer: the rest of a tie, reopened buzzers or the end of the question.
 - That a question's answers are kept as they were ruled, in order, and which question each entry belongs to.
-- How appeals treat what `stop_at_zero` has forgiven: that they give back only the penalty that was paid, that what's forgiven stays forgiven, and that points are taken back before a penalty.
 - That a long show stays quick.
 - That an undo is refused when no ruling stands.
 - The rest of the display: its stage, other lamps, other cues, the order of its cues, and refused commands.

@@ -58,7 +58,7 @@ pub data Settings {
   // For this long after a win or a tie, a press has only lost the race. From then on, it's early.
   grace: Nanos = second,
 
-  // Whatever would take a score below 0 takes only what the podium has, and the rest is forgiven.
+  // A wrong answer costs no more than the podium had when it answered, so no score goes below 0.
   stop_at_zero: Bool = false,
 }
 
@@ -299,7 +299,8 @@ pub fn Studio.record(self, number: Int) -> Record? {
       and record.entries == @log().filter(entry => entry.question == number)
       and record.gains.size == @referee.board.scores.size
       and every podium, gain in record.gains {
-        gain == scoring.gain(sheet, podium)
+        had = scoring.due_score(@referee.sheets[..number - 1], podium, @referee.stop_at_zero)
+        gain == scoring.due_gain(sheet, podium, had, @referee.stop_at_zero)
           and (@referee.stop_at_zero or gain == scoring.face_value(sheet, podium))
       }
   }

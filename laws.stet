@@ -141,6 +141,8 @@ pub proof fn a_score_is_the_sum_of_its_gains(
 
   claim studio.referee.board.scores[podium]
     == records.sum(record => record.gains.get(podium) else 0)
+
+  gains_add_up(studio.referee.sheets, records, podium, studio.referee.stop_at_zero)
 }
 
 // A record's gains follow from how the answers now stand, up to its own. Only a wrong answer that
@@ -167,6 +169,9 @@ pub proof fn nobody_has_points_that_no_answer_earned(studio: Studio, podium: Pod
   require podium < studio.referee.board.scores.size
 
   claim studio.referee.board.scores[podium] <= scoring.points_won(studio.referee.sheets, podium)
+
+  referee = studio.referee
+  scoring.a_score_is_at_most_the_points_won(referee.sheets, podium, referee.stop_at_zero)
 }
 
 // The rest of this file is steps toward those laws.
@@ -202,4 +207,21 @@ proof fn a_logged_press_was_caught(studio: Studio, press: Press) {
 
   claim studio.chain.all_links().get(press.podium) is some(link)
     and any time in link.pressed_at { press.is_reading_of(time, link.delay) }
+}
+
+proof fn gains_add_up(asked: [sheets.Sheet], found: [Record], podium: Podium, stop_at_zero: Bool) {
+  require found.size == asked.size
+  require every index, record in found {
+    had = scoring.due_score(asked[..index], podium, stop_at_zero)
+    record.gains.get(podium) is some(gain)
+      and gain == scoring.due_gain(asked[index], podium, had, stop_at_zero)
+  }
+
+  claim scoring.due_score(asked, podium, stop_at_zero)
+    == found.sum(record => record.gains.get(podium) else 0)
+
+  last = asked.size - 1
+  if last >= 0 {
+    gains_add_up(asked[..last], found[..last], podium, stop_at_zero)
+  }
 }

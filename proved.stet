@@ -67,6 +67,7 @@ pub fn commands_take_turns(edit referee: Referee, command: Command, now: Int) ->
 }
 
 // An obeyed appeal does what it says to its own question, and leaves the rest of the show alone.
+// The scores and gains follow from the sheets, so later wrong answers may still cost more or less.
 pub fn an_appeal_changes_only_its_question(
   edit referee: Referee,
   appeal: Command,
@@ -108,7 +109,7 @@ pub fn an_appeal_changes_only_its_question(
 spec fn is_amended(before: Sheet, appeal: Command, after: Sheet) -> Bool {
   if appeal is :allow(_, podium) | :disallow(_, podium) {
     is_correct = appeal is :allow(_, _)
-    after == Sheet { ..before, answers: after.answers, forgiven: after.forgiven }
+    after == Sheet { ..before, answers: after.answers }
       and after.answers.size == before.answers.size
       and before.answers.find(Answer { podium, is_correct: not is_correct }) is some(appealed)
       and every index, answer in after.answers {
@@ -116,7 +117,7 @@ spec fn is_amended(before: Sheet, appeal: Command, after: Sheet) -> Bool {
           == if index == appealed { Answer { podium, is_correct } } else { before.answers[index] }
       }
   } else {
-    after == Sheet { ..before, status: :struck, forgiven: after.forgiven }
+    after == Sheet { ..before, status: :struck }
   }
 }
 
@@ -141,7 +142,14 @@ pub fn an_appeal_moves_no_more_than_is_at_stake(
     min(at_stake, 0) <= referee.board.scores[podium] - had <= max(at_stake, 0)
   }
 
-  referee.command(appeal, now)
+  was_obeyed = an_appeal_changes_only_its_question(edit referee, appeal, number, now)
+  proof scoring.one_sheet_moves_a_score_by_its_stake(
+    old referee.sheets,
+    referee.sheets,
+    number,
+    referee.stop_at_zero,
+  )
+  was_obeyed
 }
 
 // The countdown runs in real time to the deadline while the buzzers are open, and otherwise stands.

@@ -2,6 +2,7 @@
 import ./evidence { Entry }
 import ./referee { Referee }
 import ./sheet { Status }
+import ./tally
 
 // `gains` has what the question now adds to each podium's score. `entries` are from the log.
 pub data Record { status: Status, gains: List<Int>, entries: List<Entry> }
@@ -13,10 +14,9 @@ pub fn record_of(referee: Referee, number: Int) -> Record? {
 
   proof evidence.indexes_find_every_entry(referee.log, number)
   if not 1 <= number <= referee.sheets.size { return none }
-  sheet = referee.sheets[number - 1]
   Record {
-    status: sheet.status,
-    gains: sheet.gains(referee.board.scores.size),
+    status: referee.sheets[number - 1].status,
+    gains: tally.gains(referee.sheets, number, referee.board.scores.size, referee.stop_at_zero),
     entries: referee.entry_indexes[number - 1].map(index => referee.log[index]),
   }
 }

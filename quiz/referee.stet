@@ -7,6 +7,7 @@ import ./evidence { Entry, Event, Refusal, Rejection, commands_in, presses_in }
 import ./fairness { Turn }
 import ./scoring
 import ./sheet { Answer, Sheet }
+import ./tally
 
 // The board just before a ruling, and the number and sheet of the question that it was on.
 data Checkpoint {
@@ -21,8 +22,8 @@ fn Checkpoint.new(take board: Board, at: Int, number: Size, sheets: [Sheet]) -> 
   Checkpoint { board, at, number, sheet: sheets[number - 1], all_sheets: proof_only(sheets) }
 }
 
-spec fn Checkpoint.is_sound(self) -> Bool {
-  scoring.adds_up(@board.scores, @all_sheets)
+spec fn Checkpoint.is_sound(self, stop_at_zero: Bool) -> Bool {
+  scoring.are_due(@board.scores, @all_sheets, stop_at_zero)
     and scoring.is_current(@board, @all_sheets)
     and @all_sheets.get(@number - 1) is some(sheet)
     and identical(sheet, @sheet)
@@ -53,22 +54,11 @@ pub type Referee {
   }
 
   // Each score is as if every answer had been ruled as it now stands.
-  claim every podium, score in @board.scores {
-    score == scoring.due_score(@sheets, podium, @stop_at_zero)
-  }
-
-  // Each score is the sum of its podium's gains.
-  claim scoring.adds_up(@board.scores, @sheets)
+  claim scoring.are_due(@board.scores, @sheets, @stop_at_zero)
   claim scoring.is_current(@board, @sheets)
 
-  // Either no score is below 0 or nothing is forgiven, now and after any undo.
-  claim scoring.follows_setting(@stop_at_zero, @board.scores, @sheets)
-  claim every checkpoint in @checkpoints {
-    scoring.follows_setting(@stop_at_zero, checkpoint.board.scores, checkpoint.all_sheets)
-  }
-
   // Saving one sheet is enough, since no other changes until the next checkpoint.
-  claim every checkpoint in @checkpoints { checkpoint.is_sound() }
+  claim every checkpoint in @checkpoints { checkpoint.is_sound(@stop_at_zero) }
   claim every next in 1..@checkpoints.size {
     checkpoint = @checkpoints[next - 1]
     scoring.differs_only_on(checkpoint.number, checkpoint.all_sheets, @checkpoints[next].all_sheets)
@@ -198,8 +188,6 @@ pub fn Referee.command(edit self, command: Command, now: Int) -> ignorable Bool 
     }
   }
 
-  claim if result and command.appealed() is some(number) { @is_rescored_from(old self, number) }
-
   // A question's stakes stand until the next is asked, as do its wrong answers unless it's
   // appealed.
   claim if result and command is :ask(question) {
@@ -280,9 +268,10 @@ fn Referee.obey(edit self, command: Command, now: Int) -> Size fails Refusal {
   if command.is_ruling() { @checkpoints.push(Checkpoint(before, now, number, @sheets)) }
 
   if command is :correct | :wrong and before.answering() is some(podium) {
-    edit sheet = @sheets[number - 1]
-    sheet.answers.push(Answer { podium, is_correct: command is :correct })
-    if @stop_at_zero { sheet.forgive_debts(edit @board.scores) }
+    answer = Answer { podium, is_correct: command is :correct }
+    @sheets[number - 1].answers.push(answer)
+    if @stop_at_zero { @board.scores[podium] = max(@board.scores[podium], 0) }
+    proof scoring.a_new_answer_counts_last(old @sheets, @sheets, number, answer, @stop_at_zero)
   }
 
   number
@@ -306,50 +295,28 @@ fn Referee.undo(edit self, now: Int) -> Size fails Refusal {
   @sheets[checkpoint.number - 1] = checkpoint.sheet
   @board = checkpoint.board
   @board.resume(checkpoint.at, now)
-  proof scoring.going_back_restores_the_totals(earlier, @sheets)
+  proof scoring.going_back_restores_the_scores(earlier, @sheets, @stop_at_zero)
   checkpoint.number
 }
 
 fn Referee.hear_appeal(edit self, appeal: Command, number: Int, now: Int) -> Size fails Refusal {
-  claim if succeeds { @is_rescored_from(old self, number) }
-
   if @board.phase is not :idle { fail :out_of_turn }
   if not 1 <= number <= @sheets.size { fail :not_open_to_appeal }
 
   checkpoint = Checkpoint(@board, now, number, @sheets)
-  edit sheet = @sheets[number - 1]
-  if not sheet.amend(appeal) { fail :not_open_to_appeal }
+  if not @sheets[number - 1].amend(appeal) { fail :not_open_to_appeal }
 
-  gains_before = checkpoint.sheet.gains(@board.scores.size)
-  gains = sheet.gains(@board.scores.size)
-  for podium, gain in gains {
-    invariant @board.scores.size == gains.size and every other, score in @board.scores {
-      score
-        == checkpoint.board.scores[other]
-          + if other < podium { gains[other] - gains_before[other] } else { 0 }
-    }
-
-    @board.scores[podium] += gain - gains_before[podium]
+  amended = @sheets[number - 1]
+  if @stop_at_zero {
+    @board.scores = tally.scores_stopping_at_zero(@sheets, @board.scores.size)
+  } else {
+    tally.exchange_face_values(edit @board.scores, checkpoint.sheet, amended)
+    proof scoring.one_sheet_moves_a_score_by_its_stake(old @sheets, @sheets, number, false)
   }
 
-  if @stop_at_zero { sheet.forgive_debts(edit @board.scores) }
-  if number == @board.number { @board.answered_wrong = sheet.answered_wrong() }
+  if number == @board.number { @board.answered_wrong = amended.answered_wrong() }
   @checkpoints.push(checkpoint)
   number
-}
-
-// Whether each score has moved by what this question's amended answers are worth, given what was
-// already forgiven. Only a show that stops at zero departs from that, and only to stop there.
-pub spec fn Referee.is_rescored_from(self, before: Referee, number: Int) -> Bool {
-  earlier = before.sheets.get(number - 1) else return false
-  later = @sheets.get(number - 1) else return false
-  if earlier.status is :dropped or later.status is :dropped { return false }
-
-  amended = Sheet { ..later, forgiven: earlier.forgiven }
-  @board.scores.size == before.board.scores.size and every podium, had in before.board.scores {
-    due = had + scoring.gain(amended, podium) - scoring.gain(earlier, podium)
-    @board.scores[podium] == if @stop_at_zero { max(due, 0) } else { due }
-  }
 }
 
 // Whether there's a checkpoint of that referee at this time, under this many later ones.

@@ -1,44 +1,7 @@
 // What the scores have to be. Only proofs use this, and it shares no logic with the sheets.
 import ../wire/podium { Podium }
 import ./board { Board, Question }
-import ./sheet { Answer, Forgiven, Sheet }
-
-// What a question adds to a podium's score.
-pub spec fn gain(sheet: Sheet, podium: Int) -> Int {
-  value = face_value(sheet, podium)
-  forgiven = forgiven_to(sheet, podium) else return value
-  if sheet.status is :dropped { return 0 }
-  max(value, forgiven.points) + min(value + forgiven.penalty, 0)
-}
-
-pub spec fn forgiven_to(sheet: Sheet, podium: Int) -> Forgiven? {
-  sheet.forgiven.get(try Podium.of(podium))
-}
-
-// What it would add if nothing were forgiven.
-pub spec fn face_value(sheet: Sheet, podium: Int) -> Int {
-  if sheet.status is :standing { worth(sheet.answers, sheet.question, podium) } else { 0 }
-}
-
-// An answer is worth the question's points or penalty, unless an earlier one is correct.
-pub spec fn worth(answers: [Answer], question: Question, podium: Int) -> Int {
-  last = answers.last() else return 0
-  earlier = answers[..answers.size - 1]
-  stake = if last.is_correct { Int(question.points) } else { -Int(question.penalty) }
-  counts = last.podium == podium and every answer in earlier { not answer.is_correct }
-  worth(earlier, question, podium) + if counts { stake } else { 0 }
-}
-
-pub spec fn counts_as_wrong(sheet: Sheet, podium: Int) -> Bool {
-  sheet.status is :standing and any index, answer in sheet.answers {
-    answer.podium == podium and every up_to in 0..=index { not sheet.answers[up_to].is_correct }
-  }
-}
-
-pub spec fn counts_as_correct(sheet: Sheet, podium: Int) -> Bool {
-  sheet.status is :standing
-    and sheet.answers.first_where(answer => answer.is_correct)?.podium == podium
-}
+import ./sheet { Answer, Sheet }
 
 // What a podium would have if each answer that now counts had been ruled that way at the time. A
 // sheet doesn't say when it was appealed, so that can make no difference.
@@ -56,28 +19,55 @@ pub spec fn due_gain(sheet: Sheet, podium: Int, had: Int, stop_at_zero: Bool) ->
   if stop_at_zero and value < 0 { -min(-value, had) } else { value }
 }
 
+// What it would add if nothing were forgiven.
+pub spec fn face_value(sheet: Sheet, podium: Int) -> Int {
+  if sheet.status is :standing { worth(sheet.answers, sheet.question, podium) } else { 0 }
+}
+
+// An answer is worth the question's points or penalty, unless an earlier one is correct.
+pub spec fn worth(answers: [Answer], question: Question, podium: Int) -> Int {
+  claim result == 0 or has_answered(answers, podium)
+
+  last = answers.last() else return 0
+  earlier = answers[..answers.size - 1]
+  stake = if last.is_correct { Int(question.points) } else { -Int(question.penalty) }
+  counts = last.podium == podium and every answer in earlier { not answer.is_correct }
+  worth(earlier, question, podium) + if counts { stake } else { 0 }
+}
+
+pub spec fn has_answered(answers: [Answer], podium: Int) -> Bool {
+  any answer in answers { answer.podium == podium }
+}
+
+pub spec fn counts_as_wrong(sheet: Sheet, podium: Int) -> Bool {
+  sheet.status is :standing and any index, answer in sheet.answers {
+    answer.podium == podium and every up_to in 0..=index { not sheet.answers[up_to].is_correct }
+  }
+}
+
+spec fn counts_as_correct(sheet: Sheet, podium: Int) -> Bool {
+  sheet.status is :standing and is_first_correct(sheet.answers, podium)
+}
+
+spec fn is_first_correct(answers: [Answer], podium: Int) -> Bool {
+  any index, answer in answers {
+    answer.podium == podium
+      and answer.is_correct
+      and every earlier in 0..index { not answers[earlier].is_correct }
+  }
+}
+
 // What a podium's correct answers that count are worth.
 pub spec fn points_won(sheets: [Sheet], podium: Int) -> Int {
   sheets.sum(sheet => if counts_as_correct(sheet, podium) { Int(sheet.question.points) } else { 0 })
 }
 
-pub spec fn total(sheets: [Sheet], podium: Int) -> Int { sheets.sum(sheet => gain(sheet, podium)) }
-
-pub spec fn adds_up(scores: [Int], sheets: [Sheet]) -> Bool {
-  every podium, score in scores { score == total(sheets, podium) }
-}
-
-// With the setting on, no score is below 0. With it off, nothing has been forgiven.
-pub spec fn follows_setting(stop_at_zero: Bool, scores: [Int], sheets: [Sheet]) -> Bool {
-  if stop_at_zero {
-    every score in scores { score >= 0 }
-  } else {
-    every sheet in sheets { sheet.forgiven.is_empty() }
-  }
+pub spec fn are_due(scores: [Int], sheets: [Sheet], stop_at_zero: Bool) -> Bool {
+  every podium, score in scores { score == due_score(sheets, podium, stop_at_zero) }
 }
 
 // Whether the board is on the latest question that isn't dropped, which nobody has won if it's
-// still going on. Nor has it then forgiven anyone who may yet answer.
+// still going on. Nobody who has answered it can then answer again.
 pub spec fn is_current(board: Board, sheets: [Sheet]) -> Bool {
   board.number <= sheets.size
     and (every index in board.number..sheets.size { sheets[index].status is :dropped })
@@ -86,8 +76,9 @@ pub spec fn is_current(board: Board, sheets: [Sheet]) -> Bool {
       sheets.get(board.number - 1) is some(sheet)
         and sheet.status is :standing
         and sheet.question == board.question
-        and (every answer in sheet.answers { not answer.is_correct })
-        and every podium, _ in sheet.forgiven { is_sitting_out(board, podium) }
+        and every answer in sheet.answers {
+          not answer.is_correct and is_sitting_out(board, answer.podium)
+        }
     }
 }
 
@@ -111,12 +102,92 @@ pub spec fn is_back_to(earlier: [Sheet], later: [Sheet]) -> Bool {
   }
 }
 
-pub proof fn going_back_restores_the_totals(earlier: [Sheet], later: [Sheet]) {
+pub proof fn going_back_restores_the_scores(earlier: [Sheet], later: [Sheet], stop_at_zero: Bool) {
   require is_back_to(earlier, later)
 
-  claim every podium: Int { total(later, podium) == total(earlier, podium) }
+  claim every podium: Int {
+    due_score(later, podium, stop_at_zero) == due_score(earlier, podium, stop_at_zero)
+  }
 
   if later.size > earlier.size {
-    going_back_restores_the_totals(earlier, later[..later.size - 1])
+    going_back_restores_the_scores(earlier, later[..later.size - 1], stop_at_zero)
+  }
+}
+
+// Changing one sheet moves a score by the change in its face value. If scores stop at zero, the
+// move may be smaller, but it's never the other way.
+pub proof fn one_sheet_moves_a_score_by_its_stake(
+  earlier: [Sheet],
+  later: [Sheet],
+  number: Int,
+  stop_at_zero: Bool,
+) {
+  require 1 <= number <= earlier.size, later.size == earlier.size
+  require differs_only_on(number, earlier, later)
+
+  claim every podium: Int {
+    stake = face_value(later[number - 1], podium) - face_value(earlier[number - 1], podium)
+    moved = due_score(later, podium, stop_at_zero) - due_score(earlier, podium, stop_at_zero)
+    if stop_at_zero { min(stake, 0) <= moved <= max(stake, 0) } else { moved == stake }
+  }
+
+  last = later.size - 1
+  if number <= last {
+    one_sheet_moves_a_score_by_its_stake(earlier[..last], later[..last], number, stop_at_zero)
+  } else {
+    prove identical(later[..last], earlier[..last])
+  }
+}
+
+// A podium's first answer to the current question comes after every other that counts.
+pub proof fn a_new_answer_counts_last(
+  earlier: [Sheet],
+  later: [Sheet],
+  number: Int,
+  answer: Answer,
+  stop_at_zero: Bool,
+) {
+  require 1 <= number <= earlier.size, later.size == earlier.size
+  require differs_only_on(number, earlier, later)
+  require every index in number..earlier.size { earlier[index].status is :dropped }
+
+  spec before = earlier[number - 1]
+  spec after = later[number - 1]
+
+  require before.status is :standing, after.status is :standing, after.question == before.question
+  require every given in before.answers { not given.is_correct and given.podium != answer.podium }
+  require after.answers == before.answers + [answer]
+
+  claim every podium: Int {
+    stake = if answer.is_correct {
+      Int(before.question.points)
+    } else {
+      -Int(before.question.penalty)
+    }
+
+    sum = due_score(earlier, podium, stop_at_zero) + if podium == answer.podium { stake } else { 0 }
+    due_score(later, podium, stop_at_zero) == if stop_at_zero { max(sum, 0) } else { sum }
+  }
+
+  going_back_restores_the_scores(earlier[..number], earlier, stop_at_zero)
+  going_back_restores_the_scores(later[..number], later, stop_at_zero)
+  prove identical(later[..number - 1], earlier[..number - 1])
+}
+
+pub proof fn a_score_is_at_most_the_points_won(sheets: [Sheet], podium: Int, stop_at_zero: Bool) {
+  claim due_score(sheets, podium, stop_at_zero) <= points_won(sheets, podium)
+
+  if sheets.last() is some(last) {
+    a_score_is_at_most_the_points_won(sheets[..sheets.size - 1], podium, stop_at_zero)
+    only_the_first_correct_answer_wins(last.answers, last.question, podium)
+  }
+}
+
+proof fn only_the_first_correct_answer_wins(answers: [Answer], question: Question, podium: Int) {
+  claim worth(answers, question, podium)
+    <= if is_first_correct(answers, podium) { Int(question.points) } else { 0 }
+
+  if answers.size > 0 {
+    only_the_first_correct_answer_wins(answers[..answers.size - 1], question, podium)
   }
 }

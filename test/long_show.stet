@@ -1,4 +1,4 @@
-// After 10,000 questions, a ruling, an appeal or an undo has to take well under a frame.
+// After 10,000 questions, a ruling, an appeal, an undo or a record has to take well under a frame.
 import buzzer { Command, Display, Question, Settings, Studio, millisecond, second }
 
 const question_count = 10_000
@@ -12,8 +12,8 @@ fn play(edit studio: Studio, command: Command) -> ignorable Display {
   display
 }
 
-fn ask_and_buzz(edit studio: Studio, podium: Size) {
-  studio.command(:ask(Question { points: 10, penalty: 5, time: second }), studio.now)
+fn ask_and_buzz(edit studio: Studio, podium: Size, points: u32 = 10) {
+  studio.command(:ask(Question { points, penalty: 5, time: second }), studio.now)
   studio.command(:open, studio.now)
   studio.press(podium, studio.now + millisecond, hold: millisecond)
   studio.advance(studio.now + frame)
@@ -73,6 +73,8 @@ fn time_show(podium_count: Size, stop_at_zero: Bool) {
     time_with_undo(edit studio, appeal)
   }
 
+  time_record(studio, question_count)
+
   ask_and_buzz(edit studio, 0)
   for ruling in [Command.correct, :wrong, :scrap] { time_with_undo(edit studio, ruling) }
   time_wipeout(edit studio, podium_count)
@@ -84,8 +86,47 @@ fn time_show(podium_count: Size, stop_at_zero: Bool) {
   }
 }
 
+fn time_record(studio: Studio, number: Int) {
+  var times = List<Duration>()
+  for _ in 0..100 {
+    start = Clock.monotonic()
+    if studio.record(number) is none { panic("question {number} has no record") }
+    times.push(Clock.monotonic() - start)
+  }
+
+  check_times("record({number})", times)
+}
+
+// Podium 0 wins enough on question 1 to pay for its wrong answer on every other, so if scores stop
+// at zero, an appeal on the first changes the gains of them all. Seven more podiums are wrong too.
+fn time_far_reaching_appeal(stop_at_zero: Bool) {
+  Console.print("8 answers a question, stop_at_zero: {stop_at_zero}")
+  var studio = Studio(List.filled(8, u32(333)), Settings { stop_at_zero })
+  ask_and_buzz(edit studio, 0, points: 5 * question_count)
+  play(edit studio, :correct)
+  for _ in 1..question_count {
+    ask_and_buzz(edit studio, 0)
+    play(edit studio, :wrong)
+    for podium in 1..8 {
+      studio.press(podium, studio.now)
+      studio.advance(studio.now + frame)
+      play(edit studio, :wrong)
+    }
+  }
+
+  for appeal in [Command.disallow(1, 0), :strike(1)] { time_with_undo(edit studio, appeal) }
+  for number in [1, question_count] { time_record(studio, number) }
+
+  play(edit studio, :strike(1))
+  last = studio.record(question_count) else panic("the last question has no record")
+  if last.gains[0] != if stop_at_zero { 0 } else { -5 } {
+    panic("the last answer has the wrong cost")
+  }
+}
+
 fn main() {
-  for podium_count in [3, 625] {
-    for stop_at_zero in [false, true] { time_show(podium_count, stop_at_zero) }
+  for stop_at_zero in [false, true] {
+    for podium_count in [3, 625] { time_show(podium_count, stop_at_zero) }
+    time_far_reaching_appeal(stop_at_zero)
   }
 }

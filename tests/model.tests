@@ -485,7 +485,9 @@ test "every press that wins or ties may really have come while the clock was run
 }
 
 // This too shares no rule with the model.
-test "scores add up, and an appeal touches only its question until it's undone" (seed: u32) {
+test "scores add up, and an appeal touches only its question and later costs until it's undone" (
+  seed: u32,
+) {
   var rng = random.new(seed)
   show = random_show(edit rng, stop_at_zero: each(false, true))
   var studio = Studio(show.cables, show.settings)
@@ -506,7 +508,14 @@ test "scores add up, and an appeal touches only its question until it's undone" 
       gains = all_gains(studio)
       expect after.stage == :idle and after.time_left == before.time_left
       expect gains[..number - 1] == gains_before[..number - 1]
-      expect gains[number..] == gains_before[number..]
+      for later in number..gains.size {
+        for podium, gain in gains[later] {
+          gain_before = gains_before[later][podium]
+          is_capped_cost = show.settings.stop_at_zero and gain <= 0 and gain_before <= 0
+          expect gain == gain_before or is_capped_cost
+        }
+      }
+
       for podium, score in after.scores { expect score == gains.sum(row => row[podium]) }
       if show.settings.stop_at_zero { expect after.scores.all(score => score >= 0) }
 

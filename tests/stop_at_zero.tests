@@ -87,7 +87,7 @@ test "a tie passes down its podiums, whose scores go below 0 only by default" {
   expect display.scores == scores and display.lamps == [:wrong, :dark, :wrong]
 }
 
-test "undoing a wrong answer gives back just what it cost, and forgets what was forgiven" {
+test "undoing a wrong answer gives back just what it cost" {
   var studio = second_question(penalty: 15)
   answer(edit studio, 0, :wrong, 12)
   expect rule(edit studio, :undo, 14).scores == [10, 0, 0]
@@ -96,7 +96,7 @@ test "undoing a wrong answer gives back just what it cost, and forgets what was 
 
   ask(edit studio, 10, 5, 20)
   answer(edit studio, 0, :correct, 22)
-  expect rule(edit studio, :disallow(2, 0), 24).scores == [5, 0, 0]
+  expect rule(edit studio, :disallow(2, 0), 24).scores == [10, 0, 0]
 }
 
 // Podium 0 has won 10 on question 1, and been wrong on question 2, which is scrapped.
@@ -119,25 +119,25 @@ test "an appeal gives back only the penalty that was paid" {
   expect record(studio, 2).gains == [gain, 0, 0]
 }
 
-test "an appeal takes only what a podium has, and the rest stays in that question's gains" {
+test "an appeal that takes back points also takes back the penalty that they paid" {
   var studio = after_a_loss(penalty: 4)
   expect rule(edit studio, each(Command.strike(1), :disallow(1, 0)), 20).scores == [0, 0, 0]
   expect last_lines(studio) == ["podium 0 now has 0"]
-  expect record(studio, 1).gains == [4, 0, 0] and record(studio, 2).gains == [-4, 0, 0]
+  expect record(studio, 1).gains == [0, 0, 0] and record(studio, 2).gains == [0, 0, 0]
 
   expect rule(edit studio, :undo, 21).scores == [6, 0, 0]
   expect record(studio, 1).gains == [10, 0, 0]
 }
 
-test "a disallowed answer pays back its points first, and then what it can of the penalty" {
-  (later_points, score) = each((2, 0), (5, 0), (6, 1))
+test "a disallowed answer's penalty doesn't come out of later points, however many" {
+  later_points = each(2, 5, 6)
   var studio = after_a_loss(penalty: 0)
   win(edit studio, 0, u32(later_points), 20)
-  expect rule(edit studio, :disallow(1, 0), 30).scores == [score, 0, 0]
+  expect rule(edit studio, :disallow(1, 0), 30).scores == [later_points, 0, 0]
   expect rule(edit studio, :strike(1), 31).scores == [later_points, 0, 0]
 }
 
-test "points that an appeal couldn't take back are never taken later, or paid twice" {
+test "a later penalty is paid just while the answer that could pay it counts" {
   var studio = after_a_loss(penalty: 4)
   rule(edit studio, :disallow(1, 0), 15)
   expect win(edit studio, 0, 50, 20).scores == [50, 0, 0]
@@ -147,7 +147,7 @@ test "points that an appeal couldn't take back are never taken later, or paid tw
   expect rule(edit studio, :strike(1), 32).scores == [50, 0, 0]
 }
 
-test "a forgiven penalty stays forgiven, whoever's answer is appealed" {
+test "a wrong answer that counts again costs what the podium had at the time" {
   var studio = second_question(penalty: 15)
   answer(edit studio, 2, :wrong, 12)
   answer(edit studio, 0, :wrong, 14)
@@ -160,7 +160,7 @@ test "a forgiven penalty stays forgiven, whoever's answer is appealed" {
   expect rule(edit studio, :disallow(2, podium), 32).scores == [50, 0, 0]
 }
 
-test "a podium that was forgiven only its points still pays a penalty that it can afford" {
+test "a wrong answer that only counts after another's appeal doesn't cost later points" {
   var studio = second_question(penalty: 15)
   answer(edit studio, 2, :wrong, 12)
   answer(edit studio, 1, :correct, 14)
@@ -171,7 +171,7 @@ test "a podium that was forgiven only its points still pays a penalty that it ca
 
   win(edit studio, 1, 50, 30)
   expect rule(edit studio, :disallow(2, 1), 40).scores == [10, 50, 20]
-  expect rule(edit studio, :disallow(2, 2), 41).scores == [10, 35, 0]
+  expect rule(edit studio, :disallow(2, 2), 41).scores == [10, 50, 0]
 }
 
 // The podium wins a question whose penalty is 5.
