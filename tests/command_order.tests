@@ -1,0 +1,32 @@
+import buzzer { Command, Studio, millisecond, second }
+import ./helpers { last_lines, question }
+
+test "a command with a mistyped time shuts out no other, and is judged when its time comes" {
+  var studio = Studio([500, 4000, 4000])
+  studio.command(:ask(question), 0)
+  studio.command(:open, 1000 * second)
+  expect studio.command(:open, second) succeeds
+  studio.press(0, 2 * second)
+  expect studio.command(:correct, 3 * second) succeeds
+  expect studio.advance(4 * second).scores == [10, 0, 0]
+  expect studio.command(:undo, 3500 * millisecond) fails :in_the_past
+
+  studio.advance(1001 * second)
+  expect last_lines(studio) == ["host: open, refused as out of turn"]
+  expect studio.log().last()?.at == 1000 * second
+}
+
+test "commands are judged by time and then as given, but a button's inputs have to be in order" {
+  var studio = Studio([500, 4000, 4000])
+  studio.command(:scrap, 5 * second)
+  for command in [Command.ask(question), :open] { expect studio.command(command, second) succeeds }
+  expect studio.advance(6 * second).refused.is_empty()
+  expect last_lines(studio, 3) == [
+    "host: ask question 1 for +10/-5, with 5.000000000 s left",
+    "host: open, with 5.000000000 s left",
+    "host: scrap, with 1.000000000 s left",
+  ]
+
+  studio.press(0, 8 * second)
+  expect studio.press(0, 7 * second) fails :out_of_order
+}
