@@ -231,12 +231,17 @@ fn Studio.check_contact(self, podium: Podium, at: Nanos) fails BadInput {
 // that are still in the cable, so one that doesn't is refused later, when its time is settled.
 pub fn Studio.command(edit self, command: Command, at: Nanos) fails BadInput {
   claim identical(@chain, old @chain)
-  claim if succeeds {
-    @commands() == (old self).commands() + [board.TimedCommand { at, command }]
-  }
 
-  claim if at >= @now {
-    succeeds or any given in @commands() { given.at > at }
+  // No command that was given before can stop this one.
+  claim succeeds == (at >= @now)
+
+  // It goes after each command with its time or an earlier one, and before the rest.
+  claim if succeeds {
+    given = (old self).commands()
+    any place in 0..=given.size {
+      @commands() == given[..place] + [board.TimedCommand { at, command }] + given[place..]
+        and every index, other in given { (index < place) == (other.at <= at) }
+    }
   }
 
   if at < @now { fail :in_the_past }

@@ -457,6 +457,32 @@ test "a show goes as the plain quiz says, on any cables, however it's advanced" 
   expect studio.log().map(entry => entry.at).is_sorted()
 }
 
+test "a show goes the same, however far ahead and in whatever order the host gives it" (seed: u32) {
+  var rng = random.new(seed)
+  show = random_show(edit rng)
+
+  // Commands for the same time are given together, so they keep their order.
+  var notice = Map<Int, Int>()
+  for input in show.inputs {
+    notice[input.at] = if rng.chance(0.5) { 0 } else { rng.below(input.at) }
+  }
+
+  schedule = show.inputs.map(input => {
+    (if input.action is :command(_) { input.at - notice[input.at] } else { input.at }, input)
+  })
+
+  var studio = Studio(show.cables, show.settings), model = Model(show)
+  for (given_at, input) in schedule.sorted_by(step => step.0) {
+    if given_at >= studio.settle_time() and rng.chance(0.2) {
+      advance_both(edit studio, edit model, given_at)
+    }
+
+    expect give(edit studio, input) succeeds
+  }
+
+  advance_both(edit studio, edit model, 60 * second)
+}
+
 // This reads only the log, as the crew would, so it shares no rule with the model.
 test "every press that wins or ties may really have come while the clock was running" (seed: u32) {
   var rng = random.new(seed)
