@@ -20,6 +20,7 @@ None.
 14. With it off, nothing is forgiven, and every show goes exactly as it would without the setting.
 15. My score and my gains are as if every answer had been ruled as it now stands, whenever and in whatever order the appeals were heard.
 16. I never have more points than my correct answers that count are worth.
+17. A command for a later time never stops me giving one for now.
 
 ## Other rules
 - A press between questions is logged, and brings no lockout, even if an undo then reopens the buzzers.

@@ -43,7 +43,9 @@ The log ends with:
 | `record(number)` | Returns a question's `Record` as settled so far, or none if no question has had that number. It has a `status` (standing, struck or dropped), the `gains` that it now adds to each score, and its `entries` from the log. |
 | `settle_time()` | Returns the longest wait for a verdict: about 1 ms, plus the chain's round trip. |
 
-Give each input before you advance past its time. Each button's inputs have to be in order, and so do the host's. A call that breaks this fails, and changes nothing.
+Give each input before you advance past its time. Each button's inputs have to be in order. A call that breaks this fails, and changes nothing.
+
+The host's commands can be given in any order. They're judged in order of time, and those with the same time in the order given. A command can't be withdrawn, so one with a mistyped time is obeyed or refused when that time comes.
 
 Within one frame, a press is settled and in the log, but may not be on screen yet. A display is up to `settle_time()` behind. So if you advance once a frame, a press late in one frame first shows at the end of the next.
 
@@ -107,7 +109,8 @@ These hold for every studio, whatever its cables and settings, and however it's 
 - The display has the settled scores, question number and countdown. Its `answering` and `tied` lamps are lit for just the podiums that are answering or tied.
 - **The countdown never starts without the `open` cue.** It sounds once for each obeyed `:open`, once for any other command that sets the countdown running, and at no other time.
 - A chain of 1 to 625 podiums is accepted if a frame has room for its round trip, and 2.1 ms more.
-- A press or a contact on a real podium, or a command, is accepted if it's in order, isn't in the past and ends within the studio's 73 years. A call that fails changes nothing.
+- **A command is accepted just if it isn't in the past,** whatever other commands have been given. Commands are judged in order of time, and those with the same time in the order given.
+- A press or a contact on a real podium is accepted if it's in order, isn't in the past and ends within the studio's 73 years. A call that fails changes nothing.
 
 These are proved of the referee, which is the part of the studio that judges each press and command. They're in proved.stet and quiz/.
 

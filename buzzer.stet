@@ -72,7 +72,7 @@ BadInput is Shown {
     match self {
       :no_such_podium => "the chain has no such podium"
       :in_the_past => "the studio has already advanced past that time"
-      :out_of_order => "that button, or the host, already has a later input"
+      :out_of_order => "that button already has a later input"
       :too_far_ahead => "that press would end after the studio's last nanosecond"
     }
   }
@@ -227,8 +227,8 @@ fn Studio.check_contact(self, podium: Podium, at: Nanos) fails BadInput {
   if not @chain.is_in_order(podium, at) { fail :out_of_order }
 }
 
-// Gives one of the host's commands, in order of time. Whether it makes sense can depend on presses
-// that are still in the cable, so one that doesn't is refused later, when its time is settled.
+// Gives one of the host's commands, in any order. Whether it makes sense can depend on presses that
+// are still in the cable, so one that doesn't is refused later, when its time is settled.
 pub fn Studio.command(edit self, command: Command, at: Nanos) fails BadInput {
   claim identical(@chain, old @chain)
 
@@ -245,8 +245,15 @@ pub fn Studio.command(edit self, command: Command, at: Nanos) fails BadInput {
   }
 
   if at < @now { fail :in_the_past }
-  if not @timeline.is_in_order(at) { fail :out_of_order }
+
+  spec given = @commands()
+  spec logged = evidence.commands_in(@referee.log)
+  spec place = logged.size + @timeline.place_for(at)
+  prove every other in logged { other.at <= at }
+  prove every index, other in given { (index < place) == (other.at <= at) }
+
   @timeline.add_command(at, command)
+  prove @commands() == given[..place] + [board.TimedCommand { at, command }] + given[place..]
 }
 
 // Runs the studio up to a time, and returns its display, which is at most `settle_time` behind.

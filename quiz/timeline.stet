@@ -37,16 +37,13 @@ pub fn Timeline.new() -> Timeline { Timeline { presses: [], commands: Deque() } 
 
 pub fn Timeline.add_presses(edit self, presses: [Press]) { @presses.extend(presses) }
 
-// Whether a command at this time would keep the commands in order.
-pub fn Timeline.is_in_order(self, at: Int) -> Bool {
-  last = @commands.last() else return true
-  last.at <= at
+// Where a new command goes among those that are waiting: after any that have the same time.
+pub fn Timeline.place_for(self, at: Int) -> Size {
+  @commands.size.partition_point(index => @commands[index].at <= at)
 }
 
 pub fn Timeline.add_command(edit self, at: Int, command: Command) {
-  require @is_in_order(at)
-
-  @commands.push_back(TimedCommand { at, command })
+  @commands.insert(@place_for(at), TimedCommand { at, command })
 }
 
 // Gives the referee everything that happened up to `end`.

@@ -91,7 +91,6 @@ test "bad input is refused, and leaves no trace" {
   expect studio.press(0, 2 * second) fails :out_of_order
   expect studio.press(1, 2 * second, hold: 1 << 61) fails :too_far_ahead
   expect studio.command(:open, 99) fails :in_the_past
-  expect studio.command(:open, second - 1) fails :out_of_order
   expect studio.advance(99) fails :in_the_past
 
   var untouched = studio_with_question()
