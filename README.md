@@ -72,7 +72,15 @@ With `stop_at_zero` on, an appeal can therefore raise or lower what wrong answer
 
 A press during an answer or a tie is early too, if it's measured `grace` or more after the first press of that win or tie. Any sooner, it has only lost the race, and costs nothing. A podium that's answering, waiting in the tie or already wrong is never early in this way.
 
-A lockout runs from the early press. The default blunts hammering but doesn't stop it, and a show can set a longer one. Against an honest 200 ms reaction, seven blind presses a second win about two in five openings or reopenings at 250 ms, and none at 500 ms. A wrong answer that's ruled within the grace comes before any press can be early.
+A lockout runs from the early press. A wrong answer that's ruled within the grace comes before any press can be early.
+
+**A lockout doesn't stop blind pressing.** It shuts out someone who keeps pressing faster than the lockout. But someone who taps just slower has served each one by the next tap, and wins whenever that tap falls between the opening and an honest press. A longer lockout only makes that rarer. Against an honest 200 ms reaction, of 1,000 openings:
+
+| Lockout | A tap every | Openings won |
+|-|-|-|
+| 250 ms | 260 ms | 770 |
+| 500 ms | 510 ms | 393 |
+| 1 s | 1.01 s | 198 |
 
 The `open` cue sounds at `:open`. It also sounds once, after any `wrong` cue, whenever a wrong answer or an undo leaves the buzzers open with time left.
 

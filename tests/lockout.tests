@@ -95,3 +95,24 @@ test "the default lockout blunts hammering, and one of 500 ms stops it" {
   starts = List.filled_by(300, step => 3 * second + step * (second / 7) / 300)
   expect starts.count(start => does_hammering_win(lockout_ms, is_reopening, start)) == wins
 }
+
+// README.md gives these figures.
+test "tapping just slower than the lockout often beats an honest 200 ms reaction" {
+  (lockout_ms, wins) = each((250, 770), (500, 393), (1000, 198))
+  period = (lockout_ms + 10) * millisecond
+  var won = 0
+  for step in 0..1000 {
+    var studio = Studio([500, 4000], Settings { lockout: lockout_ms * millisecond })
+    studio.command(:ask(question), 0)
+    for tap in 1..=3 { studio.press(1, tap * period) }
+
+    // The openings are spread evenly between two taps, and none falls exactly on one.
+    opened_at = 3 * period - step * period / 1000 - millisecond / 20
+    studio.command(:open, opened_at)
+    studio.press(0, opened_at + 200 * millisecond)
+    studio.advance(4 * second)
+    if leaders(studio.log()) == [1] { won += 1 }
+  }
+
+  expect won == wins
+}
