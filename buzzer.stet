@@ -250,7 +250,6 @@ pub fn Studio.command(edit self, command: Command, at: Nanos) fails BadInput {
   spec logged = evidence.commands_in(@referee.log)
   spec place = logged.size + @timeline.place_for(at)
   prove every other in logged { other.at <= at }
-  prove every index, other in given { (index < place) == (other.at <= at) }
 
   @timeline.add_command(at, command)
   prove @commands() == given[..place] + [board.TimedCommand { at, command }] + given[place..]

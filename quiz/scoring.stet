@@ -46,14 +46,10 @@ pub spec fn counts_as_wrong(sheet: Sheet, podium: Int) -> Bool {
 }
 
 spec fn counts_as_correct(sheet: Sheet, podium: Int) -> Bool {
-  sheet.status is :standing and is_first_correct(sheet.answers, podium)
-}
-
-spec fn is_first_correct(answers: [Answer], podium: Int) -> Bool {
-  any index, answer in answers {
+  sheet.status is :standing and any index, answer in sheet.answers {
     answer.podium == podium
       and answer.is_correct
-      and every earlier in 0..index { not answers[earlier].is_correct }
+      and every earlier in 0..index { not sheet.answers[earlier].is_correct }
   }
 }
 
@@ -134,8 +130,6 @@ pub proof fn one_sheet_moves_a_score_by_its_stake(
   last = later.size - 1
   if number <= last {
     one_sheet_moves_a_score_by_its_stake(earlier[..last], later[..last], number, stop_at_zero)
-  } else {
-    prove identical(later[..last], earlier[..last])
   }
 }
 
@@ -171,7 +165,6 @@ pub proof fn a_new_answer_counts_last(
 
   going_back_restores_the_scores(earlier[..number], earlier, stop_at_zero)
   going_back_restores_the_scores(later[..number], later, stop_at_zero)
-  prove identical(later[..number - 1], earlier[..number - 1])
 }
 
 pub proof fn a_score_is_at_most_the_points_won(sheets: [Sheet], podium: Int, stop_at_zero: Bool) {
@@ -179,15 +172,5 @@ pub proof fn a_score_is_at_most_the_points_won(sheets: [Sheet], podium: Int, sto
 
   if sheets.last() is some(last) {
     a_score_is_at_most_the_points_won(sheets[..sheets.size - 1], podium, stop_at_zero)
-    only_the_first_correct_answer_wins(last.answers, last.question, podium)
-  }
-}
-
-proof fn only_the_first_correct_answer_wins(answers: [Answer], question: Question, podium: Int) {
-  claim worth(answers, question, podium)
-    <= if is_first_correct(answers, podium) { Int(question.points) } else { 0 }
-
-  if answers.size > 0 {
-    only_the_first_correct_answer_wins(answers[..answers.size - 1], question, podium)
   }
 }

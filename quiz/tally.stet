@@ -10,9 +10,7 @@ pub fn scores_stopping_at_zero(sheets: [Sheet], podium_count: Size) -> List<Int>
   claim result.size == podium_count and scoring.are_due(result, sheets, true)
 
   var scores = List.filled(podium_count, 0)
-  for index, sheet in sheets {
-    invariant scores.size == podium_count and scoring.are_due(scores, sheets[..index], true)
-
+  for sheet in sheets {
     sheet.add_face_values(edit scores)
     forgive_debts(sheet, edit scores)
   }
@@ -28,19 +26,7 @@ fn forgive_debts(sheet: Sheet, edit scores: [Int]) {
     score == if scoring.has_answered(sheet.answers, podium) { max(before, 0) } else { before }
   }
 
-  for index, answer in sheet.answers {
-    invariant every podium, score in scores {
-      before = (old scores)[podium]
-      score
-        == if scoring.has_answered(sheet.answers[..index], podium) {
-          max(before, 0)
-        } else {
-          before
-        }
-    }
-
-    scores[answer.podium] = max(scores[answer.podium], 0)
-  }
+  for answer in sheet.answers { scores[answer.podium] = max(scores[answer.podium], 0) }
 }
 
 // Moves the scores by the change in one question's face values. That's all that an appeal does if
