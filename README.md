@@ -41,7 +41,7 @@ The log ends with:
 | `advance(to)` | Runs up to a time, and returns the `Display`: question number, stage, countdown, lamps, scores, new sound cues and newly refused commands. |
 | `log()` | Returns every settled press, command and change of score, as values that also print as lines. Each has the number of the `question` that it belongs to. |
 | `record(number)` | Returns a question's `Record` as settled so far, or none if no question has had that number. It has a `status` (standing, struck or dropped), the `gains` that it now adds to each score, and its `entries` from the log. |
-| `settle_time()` | Returns the longest wait for a verdict: about 1 ms, plus the chain's round trip. |
+| `settle_time()` | Returns the longest wait for a verdict: about 1 ms, plus 1.6 µs for each podium, plus the chain's round trip. On 625 podiums with no cable delay, that's 2 ms. |
 
 Give each input before you advance past its time. Each button's inputs have to be in order. A call that breaks this fails, and changes nothing.
 
@@ -138,7 +138,7 @@ These are proved of the referee too, for every command but `:undo`:
 - Each command is obeyed at just the stage that the table gives, and an appeal just if it's also open to appeal.
 - The countdown starts with the question's whole time, runs only while the buzzers are open, and never jumps.
 
-The proofs are about the emulated chain, which has one clock and no line noise. They cover calls that return: indexes and sums that the compiler doesn't prove safe are checked at run time. Your own `stet prove` repeats the proofs that the package's inner calls require, which takes a few seconds the first time.
+The proofs are about the emulated chain, which has one clock and no line noise. They cover calls that return: indexes and sums that the compiler doesn't prove safe are checked at run time. Your own `stet prove` repeats the proofs that the package's inner calls require, which can take 45 s on four cores the first time.
 
 ## What's only tested
 

@@ -44,3 +44,10 @@ test "a chain is accepted at just the frame rates that its settle time fits" {
   expect Studio([cable], Settings { frames_per_second: fastest }) succeeds
   expect Studio([cable], Settings { frames_per_second: fastest + 1 }) fails :too_slow
 }
+
+// README.md gives these figures.
+test "the longest wait for a verdict is 1 ms, 1.6 µs for each podium, and the round trip" {
+  (podium_count, cable, wait_us) = each((1, 0, 1002), (625, 0, 2000), (625, 4000, 7000))
+  settle_time = Studio(List.filled(podium_count, u32(cable))).settle_time()
+  expect settle_time / microsecond == wait_us
+}
