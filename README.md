@@ -95,7 +95,7 @@ That clock has two limits:
 
 A podium sends 2 bytes a scan, and needs 8 of state: 2 for its counter, 2 for its shift register and 4 for its latch and debouncer. The desk also keeps its delay, score and lockout. The log, the records and the undo history grow in step with the show.
 
-A scan has room for 625 podiums. A chain that couldn't settle a press within a frame is refused, which at 60 frames a second allows about 7 ms of cable. In bench/main.stet, an hour's show takes 0.1 s on 8 podiums, and 4 s and 18 MB on 625, where the slowest frame takes 3 ms. In test/long_show.stet, 10,000 questions on 625 podiums take about 80 MB, and a frame with a ruling, an appeal or an undo then takes about 0.03 ms. With `stop_at_zero` on, an appeal or a `record` adds up the show's answers again, which takes about 0.1 ms for 10,000 questions, or 0.2 ms if each has eight answers.
+A scan has room for 625 podiums. A chain that couldn't settle a press within a frame is refused, which at 60 frames a second allows about 7 ms of cable. In bench/main.stet, an hour's show takes 0.1 s on 8 podiums, and 4 s and 18 MB on 625, where the slowest frame takes 3 ms. In test/long_show.stet, 10,000 questions on 625 podiums take about 60 MB, and a frame with a ruling, an appeal or an undo then takes about 0.03 ms. With `stop_at_zero` on, an appeal or a `record` adds up the show's answers again, which takes about 0.1 ms for 10,000 questions, or 0.2 ms if each has eight answers.
 
 ## What's proved
 
@@ -107,7 +107,7 @@ These hold for every studio, whatever its cables and settings, and however it's 
 - **A lockout is served in full.** A press is early just when it's measured during the reading, or during an answer or a tie once the grace is over, as above. That podium can't win or tie for the whole `lockout` that you set, whatever the host or anyone else does.
 - **Every press is in the log exactly once,** timed to within 150 ns of its first contact. It's there when the studio has advanced `settle_time()` past it, which is never more than a frame. So is every command.
 - **No bounce is logged, and no press is made up.** A contact never counts after a break of up to your `debounce_ms`, and always does after one that's a millisecond longer.
-- **Scores and gains are as if each answer had been ruled as it now stands,** whenever and in whatever order the appeals were heard. Each answer, up to its question's first that's correct, gains the points or loses the penalty. With `stop_at_zero` on, a question takes no more than the podium had from those before it, and with it off, nothing is forgiven. A struck or dropped question gains nothing.
+- **Scores and gains are as if each answer had been ruled as it now stands,** whenever and in whatever order the appeals were heard. Each answer, up to its question's first that's correct, gains the points or loses the penalty. With `stop_at_zero` on, a question takes no more than the podium had from those before it, and with it off, nothing is forgiven. A struck or dropped question gains nothing. That the answers are kept in the order they were ruled is only tested.
 - **Nobody has more points than their correct answers that count are worth.**
 - **A score is the sum of its gains** in all the questions' records.
 - **With `stop_at_zero` on, no score is ever below 0,** on the display or after any command.
@@ -144,10 +144,10 @@ The proofs are about the emulated chain, which has one clock and no line noise. 
 
 - What follows a wrong answer: the rest of a tie, reopened buzzers or the end of the question.
 - That a question's answers are kept as they were ruled, in order, and which question each entry belongs to.
-- That a long show stays quick.
+- That a long show stays quick, and the figures above for blind pressing and `settle_time()`.
 - That an undo is refused when no ruling stands.
 - The rest of the display: its stage, other lamps, other cues, the order of its cues, and refused commands.
 - Which reason a rejected press is given, when several are true.
 - What the log says of delays, scores, the time left, whether a command was obeyed and why it wasn't, and all of its wording.
 
-tests/model.tests compares generated shows with a plain quiz that has no scans or debouncers, on every display, every entry of the log and every record. The shows have 1 to 17 podiums, bounces, appeals, times to the nanosecond, and varied stakes and settings.
+tests/model.tests compares generated shows with a plain quiz that has no scans or debouncers, on every display, every entry of the log and every record. The shows have 1 to 17 podiums, bounces, appeals, times to the nanosecond, and varied stakes and settings. It also gives their commands out of order, and plays appealed shows again with just the answers that count.
