@@ -19,30 +19,55 @@ pub fn studio_with_question(
 // The studio has advanced to 19 s, and the scores are -5, 30 and -10.
 pub fn two_questions(stray_press_at: Int? = none) -> Studio {
   var studio = studio_with_question()
-  studio.press(0, 2 * second)
-  studio.command(:wrong, 3 * second)
-  studio.press(1, 4 * second)
-  studio.command(:correct, 5 * second)
+  answer(edit studio, 0, :wrong, 2)
+  answer(edit studio, 1, :correct, 4)
   if stray_press_at is some(at) { studio.press(2, at) }
 
-  studio.command(:ask(Question { points: 20, penalty: 10, time: 5 * second }), 10 * second)
-  studio.command(:open, 11 * second)
-  studio.press(2, 12 * second)
-  studio.command(:wrong, 13 * second)
-  studio.press(1, 14 * second)
-  studio.command(:correct, 15 * second)
+  ask(edit studio, 20, 10, 10)
+  answer(edit studio, 2, :wrong, 12)
+  answer(edit studio, 1, :correct, 14)
   studio.advance(19 * second)
   studio
-}
-
-pub fn record(studio: Studio, number: Int) -> Record {
-  studio.record(number) else panic("question {number} has no record")
 }
 
 // Gives a command at a whole second, and returns the display half a second later.
 pub fn rule(edit studio: Studio, command: Command, at_second: Int) -> ignorable Display {
   studio.command(command, at_second * second)
   studio.advance(at_second * second + second / 2)
+}
+
+// Asks a question, and opens the buzzers a second later.
+pub fn ask(edit studio: Studio, points: u32, penalty: u32, at_second: Int) {
+  rule(edit studio, :ask(Question { points, penalty, time: 5 * second }), at_second)
+  rule(edit studio, :open, at_second + 1)
+}
+
+// The podium presses, and the host rules a second later.
+pub fn answer(
+  edit studio: Studio,
+  podium: Podium,
+  ruling: Command,
+  at_second: Int,
+) -> ignorable Display {
+  studio.press(podium, at_second * second)
+  studio.advance(at_second * second + second / 2)
+  rule(edit studio, ruling, at_second + 1)
+}
+
+pub fn record(studio: Studio, number: Int) -> Record {
+  studio.record(number) else panic("question {number} has no record")
+}
+
+// Each question's gains, from the first to the last.
+pub fn all_gains(studio: Studio) -> List<List<Int>> {
+  var gains = List<List<Int>>()
+  while studio.record(gains.size + 1) is some(record) { gains.push(record.gains) }
+  gains
+}
+
+// What the podium gains on each question.
+pub fn gains_of(studio: Studio, podium: Podium) -> List<Int> {
+  all_gains(studio).map(gains => gains[podium])
 }
 
 // The log's last lines, without their times.

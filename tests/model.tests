@@ -7,6 +7,7 @@ import buzzer {
   Stage, Studio, millisecond, second,
 }
 import random
+import ./helpers { all_gains }
 
 type Action = press(Size, List<Bounce>) | command(Command)
 data Input { at: Int, action: Action }
@@ -556,12 +557,6 @@ test "scores add up, and an appeal touches only its question and later costs unt
 fn settle(edit studio: Studio, command: Command) -> Display {
   studio.command(command, studio.now)
   studio.advance(studio.now + studio.settle_time())
-}
-
-fn all_gains(studio: Studio) -> List<List<Int>> {
-  var gains = List<List<Int>>()
-  while studio.record(gains.size + 1) is some(record) { gains.push(record.gains) }
-  gains
 }
 
 test "the random shows reach every kind of verdict and ruling" {

@@ -1,23 +1,5 @@
-import buzzer { Command, Display, Podium, Question, Settings, Studio, second }
-import ./helpers { last_lines, record, rule, studio_with_question }
-
-// Asks a question, and opens the buzzers a second later.
-fn ask(edit studio: Studio, points: u32, penalty: u32, at_second: Int) {
-  rule(edit studio, :ask(Question { points, penalty, time: 5 * second }), at_second)
-  rule(edit studio, :open, at_second + 1)
-}
-
-// The podium presses, and the host rules a second later.
-fn answer(
-  edit studio: Studio,
-  podium: Podium,
-  ruling: Command,
-  at_second: Int,
-) -> ignorable Display {
-  studio.press(podium, at_second * second)
-  studio.advance(at_second * second + second / 2)
-  rule(edit studio, ruling, at_second + 1)
-}
+import buzzer { Command, Display, Podium, Settings, Studio, second }
+import ./helpers { answer, ask, gains_of, last_lines, record, rule, studio_with_question }
 
 // Podium 0 has won question 1, for +10/-5. Question 2 is for 20 points, and opened at 11 s.
 fn second_question(penalty: u32, settings: Settings = Settings { stop_at_zero: true }) -> Studio {
@@ -100,15 +82,16 @@ test "undoing a wrong answer gives back just what it cost" {
 }
 
 // Podium 0 has won 10 on question 1, and been wrong on question 2, which is scrapped.
-fn after_a_loss(penalty: u32) -> Studio {
-  var studio = second_question(penalty)
+fn after_a_loss(penalty: u32, stop_at_zero: Bool = true) -> Studio {
+  var studio = second_question(penalty, Settings { stop_at_zero })
   answer(edit studio, 0, :wrong, 12)
   rule(edit studio, :scrap, 14)
   studio
 }
 
+// The podium wins a question whose penalty is 5.
 fn win(edit studio: Studio, podium: Podium, points: u32, at_second: Int) -> ignorable Display {
-  ask(edit studio, points, 0, at_second)
+  ask(edit studio, points, 5, at_second)
   answer(edit studio, podium, :correct, at_second + 2)
 }
 
@@ -174,18 +157,10 @@ test "a wrong answer that only counts after another's appeal doesn't cost later 
   expect rule(edit studio, :disallow(2, 2), 41).scores == [10, 50, 0]
 }
 
-// The podium wins a question whose penalty is 5.
-fn win_at_risk(edit studio: Studio, podium: Podium, points: u32, at_second: Int) {
-  ask(edit studio, points, 5, at_second)
-  answer(edit studio, podium, :correct, at_second + 2)
-}
-
 // Podium 0 has won 10 on question 1 and lost them on question 2. Podium 1 has won 5 on question 3.
 fn three_questions(stop_at_zero: Bool = true) -> Studio {
-  var studio = second_question(15, Settings { stop_at_zero })
-  answer(edit studio, 0, :wrong, 12)
-  rule(edit studio, :scrap, 14)
-  win_at_risk(edit studio, 1, 5, 20)
+  var studio = after_a_loss(15, stop_at_zero)
+  win(edit studio, 1, 5, 20)
   studio
 }
 
@@ -195,13 +170,6 @@ fn scores_logged(studio: Studio, since_second: Int) -> List<(Podium, Int)> {
     :scored(podium, score) = entry.event else return none
     some((podium, score))
   })
-}
-
-// What the podium gains on each question.
-fn gains_of(studio: Studio, podium: Podium) -> List<Int> {
-  var gains = List<Int>()
-  while studio.record(gains.size + 1) is some(next) { gains.push(next.gains[podium]) }
-  gains
 }
 
 test "striking both of a podium's questions leaves it nothing, in either order" {
@@ -228,7 +196,7 @@ test "a strike leaves the points that were won afterward, however late it's hear
   is_late = each(false, true)
   var studio = three_questions()
   if not is_late { rule(edit studio, :strike(1), 25) }
-  win_at_risk(edit studio, 0, 10, 30)
+  win(edit studio, 0, 10, 30)
   if is_late { rule(edit studio, :strike(1), 40) }
   expect studio.advance(41 * second).scores == [10, 5, 0]
   expect gains_of(studio, 0) == [0, 0, 0, 10]
@@ -237,7 +205,7 @@ test "a strike leaves the points that were won afterward, however late it's hear
 
 test "undoing an appeal puts back the gains of later questions too" {
   var studio = three_questions()
-  win_at_risk(edit studio, 0, 10, 30)
+  win(edit studio, 0, 10, 30)
   rule(edit studio, :strike(1), 40)
   expect rule(edit studio, :undo, 41).scores == [10, 5, 0]
   expect gains_of(studio, 0) == [10, -10, 0, 10]
@@ -246,7 +214,7 @@ test "undoing an appeal puts back the gains of later questions too" {
 
 test "a disallowed answer costs no more than the podium had when it answered" {
   var studio = three_questions()
-  win_at_risk(edit studio, 1, 10, 30)
+  win(edit studio, 1, 10, 30)
   expect rule(edit studio, :disallow(3, 1), 40).scores == [0, 10, 0]
   expect scores_logged(studio, since_second: 40) == [(1, 10)]
   expect record(studio, 3).gains == [0, 0, 0]
@@ -259,7 +227,7 @@ test "an allowed answer pays for a later wrong one, and only its own record logs
   ask(edit studio, 20, 4, 10)
   answer(edit studio, 0, :wrong, 12)
   rule(edit studio, :scrap, 14)
-  win_at_risk(edit studio, 1, 5, 20)
+  win(edit studio, 1, 5, 20)
   entries = record(studio, 2).entries
 
   expect rule(edit studio, :allow(1, 0), 40).scores == [6, 5, 0]
@@ -271,7 +239,7 @@ test "an allowed answer pays for a later wrong one, and only its own record logs
 
 test "with the setting off, a late strike changes no other question's gains" {
   var studio = three_questions(stop_at_zero: false)
-  win_at_risk(edit studio, 0, 10, 30)
+  win(edit studio, 0, 10, 30)
   expect rule(edit studio, :strike(1), 40).scores == [-5, 5, 0]
   expect gains_of(studio, 0) == [0, -15, 0, 10]
 }
