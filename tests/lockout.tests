@@ -1,4 +1,4 @@
-import buzzer { Settings, Studio, microsecond, millisecond, second }
+import buzzer { Question, Settings, Studio, microsecond, millisecond, second }
 import ./helpers { leaders, question, rejections, studio_with_question }
 
 const lockout = 250 * millisecond
@@ -15,6 +15,24 @@ test "an early press costs the whole lockout and no more" (cable: Cable, lead: L
   studio.advance(2 * second)
   expect rejections(studio.log())[0].1 is :early(_)
   expect leaders(studio.log()).has(0) == is_served
+}
+
+test "an early press is locked out for as long as the setting says" {
+  length = each(0, 1, 249 * millisecond, 251 * millisecond, 3600 * second)
+  var studio = Studio([700], Settings { lockout: length })
+  studio.command(:ask(question), 0)
+  studio.press(0, second)
+  studio.advance(2 * second)
+  expect rejections(studio.log()) == [(0, :early(second + 150 + length))]
+}
+
+test "the longest lockout and countdown can start at the end of time" {
+  end = 1 << 61
+  var studio = Studio([500], Settings { lockout: end })
+  studio.command(:ask(Question { points: 1, time: end }), 0)
+  studio.press(0, end - 2 * second)
+  studio.command(:open, end - second)
+  expect studio.advance(end).lamps == [:locked_out]
 }
 
 test "a press just as the buzzers open isn't early" (cable: Cable) {

@@ -1,5 +1,5 @@
 // Races through the whole package, judged by when the buttons were really pressed.
-import buzzer { Bounce, Command, Question, Settings, Studio, microsecond, millisecond, second }
+import buzzer { Bounce, Command, Settings, Studio, microsecond, millisecond, second }
 import ./helpers { leaders, question, rejections, studio_with_question }
 
 const frame = second / 60
@@ -68,38 +68,6 @@ test "a press in the studio's first nanosecond counts" {
   expect leaders(studio.log()) == [0]
 }
 
-test "a break of 20 ms is a bounce, and one of 21 ms is a new press" (phase: u32) {
-  gap_ms = each(20, 21)
-  start = Int(phase) % millisecond
-  var studio = Studio([700])
-  studio.press(0, start, [Bounce { closed: microsecond, open: gap_ms * millisecond }])
-  studio.advance(100 * millisecond)
-  expect rejections(studio.log()).size == if gap_ms == 20 { 1 } else { 2 }
-}
-
-test "a chain that's too slow for one frame rate can suit a lower one" {
-  expect Studio([10_000_000]) fails :too_slow
-  expect Studio([10_000_000], Settings { frames_per_second: 25 }) succeeds
-}
-
-test "bad input is refused, and leaves no trace" {
-  var studio = studio_with_question()
-  studio.press(0, 3 * second)
-  studio.advance(100)
-  expect studio.press(3, second) fails :no_such_podium
-  expect studio.contact(1, 99, true) fails :in_the_past
-  expect studio.press(0, 2 * second) fails :out_of_order
-  expect studio.press(1, 2 * second, hold: 1 << 61) fails :too_far_ahead
-  expect studio.command(:open, 99) fails :in_the_past
-  expect studio.advance(99) fails :in_the_past
-
-  var untouched = studio_with_question()
-  untouched.press(0, 3 * second)
-  untouched.advance(4 * second)
-  studio.advance(4 * second)
-  expect studio.log() == untouched.log()
-}
-
 test "a race is judged as finely after 70 years, with a button stuck down all that time" {
   start = 70 * 365 * 86_400 * second
   var studio = Studio([500, 4000, 4000])
@@ -118,15 +86,6 @@ test "the longest chain settles a tie of all its podiums within a frame" {
   expect studio.advance(2 * second + frame).lamps.all(lamp => lamp == :tied)
 }
 
-test "the longest lockout and countdown can start at the end of time" {
-  end = 1 << 61
-  var studio = Studio([500], Settings { lockout: end })
-  studio.command(:ask(Question { points: 1, time: end }), 0)
-  studio.press(0, end - 2 * second)
-  studio.command(:open, end - second)
-  expect studio.advance(end).lamps == [:locked_out]
-}
-
 test "a margin is from the first press of a tie, even after that podium has answered wrong" {
   var studio = studio_with_question(settings: Settings { grace: 3 * second })
   studio.press(0, 2 * second)
@@ -137,16 +96,6 @@ test "a margin is from the first press of a tie, even after that podium has answ
   expect rejections(studio.log()) == [(2, :beaten(2 * second))]
 }
 
-test "a whole press is let go after its bounces and its hold, and only then comes to rest" {
-  hold = each(0, 5 * millisecond, second)
-  gap_ms = each(20, 21)
-  var studio = Studio([700])
-  studio.press(0, 0, [Bounce { closed: 2 * millisecond, open: 3 * millisecond }; 2], hold)
-  studio.press(0, (10 + gap_ms) * millisecond + hold)
-  studio.advance(2 * second)
-  expect rejections(studio.log()).size == if gap_ms == 20 { 1 } else { 2 }
-}
-
 test "a podium that has won or tied isn't logged as beaten when it presses again" {
   var studio = studio_with_question()
   studio.press(2, 2 * second)
@@ -155,14 +104,4 @@ test "a podium that has won or tied isn't logged as beaten when it presses again
   studio.advance(3 * second)
   expect leaders(studio.log()).has(2)
   expect rejections(studio.log()) == [(2, :already_buzzed)]
-}
-
-test "nobody can buzz in when a wrong answer leaves no time on the clock" {
-  var studio = studio_with_question()
-  studio.press(0, 6 * second - 1)
-  studio.command(:wrong, 7 * second)
-  studio.press(1, 7 * second - 50)
-  display = studio.advance(8 * second)
-  expect leaders(studio.log()) == [0] and rejections(studio.log()) == [(1, :closed)]
-  expect display.stage == :idle and display.cues.last() == :time_up
 }

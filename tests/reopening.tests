@@ -45,6 +45,17 @@ test "a press just inside the grace costs nothing, and one at its end is early" 
   expect leaders(studio.log()) == [0, 1]
 }
 
+test "a press is beaten for as long as the grace that's set, and early from then on" {
+  grace = each(0, 1000, 1001, second, 3600 * second, 1 << 61)
+  lag = each(1000, second, 3600 * second)
+  var studio = studio_with_question(settings: Settings { grace })
+  studio.press(0, 2 * second)
+  studio.press(1, 2 * second + lag)
+  studio.advance(3 * second + lag)
+  expect rejections(studio.log())
+    == [(1, if lag < grace { :beaten(lag) } else { :early(2_250_000_150 + lag) })]
+}
+
 test "a second early press during an answer starts the lockout again" {
   var studio = studio_with_question()
   studio.press(0, 2 * second)
@@ -123,6 +134,16 @@ test "an undo that swaps one running countdown for another sounds open" {
 
   studio.command(:undo, 3 * second)
   expect studio.advance(4 * second).cues == [:open]
+}
+
+test "nobody can buzz in when a wrong answer leaves no time on the clock" {
+  var studio = studio_with_question()
+  studio.press(0, 6 * second - 1)
+  studio.command(:wrong, 7 * second)
+  studio.press(1, 7 * second - 50)
+  display = studio.advance(8 * second)
+  expect leaders(studio.log()) == [0] and rejections(studio.log()) == [(1, :closed)]
+  expect display.stage == :idle and display.cues.last() == :time_up
 }
 
 test "a wrong answer doesn't sound open if no time is left" {

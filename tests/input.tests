@@ -1,5 +1,24 @@
+// Which input a studio accepts, and the order in which it judges the host's commands.
 import buzzer { Command, Studio, millisecond, second }
-import ./helpers { last_lines, question }
+import ./helpers { last_lines, question, studio_with_question }
+
+test "bad input is refused, and leaves no trace" {
+  var studio = studio_with_question()
+  studio.press(0, 3 * second)
+  studio.advance(100)
+  expect studio.press(3, second) fails :no_such_podium
+  expect studio.contact(1, 99, true) fails :in_the_past
+  expect studio.press(0, 2 * second) fails :out_of_order
+  expect studio.press(1, 2 * second, hold: 1 << 61) fails :too_far_ahead
+  expect studio.command(:open, 99) fails :in_the_past
+  expect studio.advance(99) fails :in_the_past
+
+  var untouched = studio_with_question()
+  untouched.press(0, 3 * second)
+  untouched.advance(4 * second)
+  studio.advance(4 * second)
+  expect studio.log() == untouched.log()
+}
 
 test "a command with a mistyped time shuts out no other, and is judged when its time comes" {
   var studio = Studio([500, 4000, 4000])
