@@ -1,5 +1,5 @@
 import buzzer { Command, Display, Studio, millisecond, second }
-import ./helpers { question, studio_with_question }
+import ./helpers { answer, ask, question, studio_with_question }
 
 test "the lamps, the clock and the cues follow a question" {
   var studio = studio_with_question([0, 0, 0])
@@ -84,4 +84,15 @@ test "each obeyed ask takes the next number, and a dropped question's isn't used
     "4.000000000 s  host: ask question 2 for +10/-5, with 5.000000000 s left",
     "7.000000000 s  host: ask question 3 for +10/-5, with 5.000000000 s left",
   ]
+}
+
+test "the largest stakes add up" {
+  var studio = Studio([500, 4000, 4000])
+  for start in [0, 10] {
+    ask(edit studio, u32.max_value(), u32.max_value(), start)
+    answer(edit studio, 0, :wrong, start + 2)
+    answer(edit studio, 1, :correct, start + 4)
+  }
+
+  expect studio.advance(16 * second).scores == [-8_589_934_590, 8_589_934_590, 0]
 }

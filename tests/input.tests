@@ -1,6 +1,6 @@
 // Which input a studio accepts, and the order in which it judges the host's commands.
 import buzzer { Command, Studio, millisecond, second }
-import ./helpers { last_lines, question, studio_with_question }
+import ./helpers { answer, ask, last_lines, question, record, studio_with_question }
 
 test "bad input is refused, and leaves no trace" {
   var studio = studio_with_question()
@@ -48,4 +48,28 @@ test "commands are judged by time and then as given, but a button's inputs have 
 
   studio.press(0, 8 * second)
   expect studio.press(0, 7 * second) fails :out_of_order
+}
+
+test "a stray undo is obeyed when its time comes" {
+  var studio = Studio([500, 4000, 4000])
+  studio.command(:undo, 1000 * second)
+  ask(edit studio, 10, 5, 0)
+  answer(edit studio, 0, :correct, 2)
+  expect studio.advance(4 * second).scores == [10, 0, 0]
+
+  display = studio.advance(1001 * second)
+  expect display.scores == [0, 0, 0] and display.lamps == [:answering, :dark, :dark]
+  expect display.cues.is_empty()
+  expect last_lines(studio, 2) == ["host: undo, with 3.999999850 s left", "podium 0 now has 0"]
+  expect studio.log().last_items(2).all(entry => entry.at == 1000 * second)
+}
+
+test "commands for one time aren't rearranged to make sense" {
+  var studio = Studio([500, 4000, 4000])
+  for command in [Command.open, :ask(question)] { studio.command(command, second) }
+  display = studio.advance(2 * second)
+  expect display.stage == :reading and display.question == 1
+  expect display.refused == [:open] and display.cues.is_empty()
+  expect record(studio, 1).entries.map(entry => entry.event)
+    == [:obeyed(:ask(question), 5 * second)]
 }

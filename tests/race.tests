@@ -1,5 +1,5 @@
 // Races through the whole package, judged by when the buttons were really pressed.
-import buzzer { Bounce, Command, Settings, Studio, microsecond, millisecond, second }
+import buzzer { Bounce, Command, Question, Settings, Studio, microsecond, millisecond, second }
 import ./helpers { leaders, question, rejections, studio_with_question }
 
 const frame = second / 60
@@ -104,4 +104,29 @@ test "a podium that has won or tied isn't logged as beaten when it presses again
   studio.advance(3 * second)
   expect leaders(studio.log()).has(2)
   expect rejections(studio.log()) == [(2, :already_buzzed)]
+}
+
+test "nobody wins a question with no time" {
+  var studio = Studio([500, 4000, 4000])
+  studio.command(:ask(Question { ..question, time: 0 }), 0)
+  studio.command(:open, second)
+  studio.press(0, second)
+  display = studio.advance(2 * second)
+  expect display.stage == :idle and display.cues == [:open, :time_up]
+
+  ending = studio.log().last_items(2)
+  expect ending[0].event == :time_up
+  expect ending[1].event is :rejected(press, :closed) and press.podium == 0
+  expect ending.all(entry => entry.at == 1_000_000_150)
+}
+
+test "the seat can decide whether a press 90 ns before the opening wins or is early" {
+  (podium, verdict) = each(
+    (0, "1.000000050 s  first: podium 0"),
+    (1, "1.000000000 s  early, so locked out until 1.250000000 s: podium 1"),
+  )
+  var studio = studio_with_question([500, 4050])
+  studio.press(podium, second - 90)
+  studio.advance(2 * second)
+  expect studio.log().any(entry => "{entry}".starts_with(verdict))
 }

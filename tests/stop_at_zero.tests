@@ -1,5 +1,5 @@
 import buzzer { Command, Display, Podium, Settings, Studio, second }
-import ./helpers { answer, ask, gains_of, last_lines, record, rule, studio_with_question }
+import ./helpers { answer, ask, gains_of, last_lines, question, record, rule, studio_with_question }
 
 // Podium 0 has won question 1, for +10/-5. Question 2 is for 20 points, and opened at 11 s.
 fn second_question(penalty: u32, settings: Settings = Settings { stop_at_zero: true }) -> Studio {
@@ -242,4 +242,21 @@ test "with the setting off, a late strike changes no other question's gains" {
   win(edit studio, 0, 10, 30)
   expect rule(edit studio, :strike(1), 40).scores == [-5, 5, 0]
   expect gains_of(studio, 0) == [0, -15, 0, 10]
+}
+
+test "an appeal reaches past a dropped question" {
+  var studio = studio_with_question(settings: Settings { stop_at_zero: true })
+  answer(edit studio, 0, :wrong, 2)
+  rule(edit studio, :scrap, 4)
+  rule(edit studio, :ask(question), 10)
+  rule(edit studio, :undo, 11)
+  rule(edit studio, :scrap, 12)
+  ask(edit studio, 20, 4, 20)
+  answer(edit studio, 0, :wrong, 22)
+  expect rule(edit studio, :scrap, 24).scores == [0, 0, 0]
+
+  display = rule(edit studio, :allow(1, 0), 30)
+  expect display.scores == [6, 0, 0] and display.lamps[0] == :wrong
+  expect [1, 2, 3].map(number => record(studio, number).status) == [:standing, :dropped, :standing]
+  expect gains_of(studio, 0) == [10, 0, -4]
 }
