@@ -13,13 +13,17 @@ type Action = press(Size, List<Bounce>) | command(Command)
 data Input { at: Int, action: Action }
 data Show { cables: List<u32>, settings: Settings, inputs: List<Input> }
 
-// A question that no undo has dropped. Each answer is a podium, and whether it's now correct.
-data Round { question: Question, answers: List<(Int, Bool)> = [], is_struck: Bool = false }
+type QuizStage = idle | reading | open | buzzed
+
+data Answer { podium: Int, is_correct: Bool }
+
+// A question that no undo has dropped, and its answers as they now stand.
+data Round { question: Question, answers: List<Answer> = [], is_struck: Bool = false }
 
 data Quiz {
   number: Size = 0,
   rounds: Map<Int, Round> = Map(),
-  stage: Text = "idle",
+  stage: QuizStage = :idle,
   question: Question = Question { points: 0, time: 0 },
   time_left: Int = 0,
   scores: List<Int>,
@@ -29,18 +33,21 @@ data Quiz {
   chosen: Int? = none,
 }
 
+data TimedCommand { at: Int, command: Command }
+data Ruling { command: Command, before: Quiz }
+
 // `presses` and `commands` are still to come. `cues` and `refused` are for the next display.
 data Model {
   lockout: Int,
   grace: Int,
   stop_at_zero: Bool,
   presses: List<Press> = [],
-  commands: List<(Int, Command)> = [],
+  commands: List<TimedCommand> = [],
   now: Int = 0,
   time_left_at_command: Int = 0,
   asked: Size = 0,
   quiz: Quiz,
-  past: List<(Command, Quiz)> = [],
+  past: List<Ruling> = [],
   last_early: Map<Int, Int> = Map(),
   log: List<Entry> = [],
   cues: List<Cue> = [],
@@ -62,7 +69,7 @@ fn Model.new(show: Show) -> Model {
   for input in show.inputs {
     match input.action {
       :press(podium, _) => model.presses.push(measure(podium, input.at, delays[podium]))
-      :command(command) => model.commands.push((input.at, command))
+      :command(command) => model.commands.push(TimedCommand { at: input.at, command })
     }
   }
 
@@ -83,12 +90,12 @@ fn Model.note(edit self, take event: Event, appealed: Size? = none) {
 fn Model.play_until(edit self, end: Int) {
   loop {
     press_at = @presses.first()?.at else Int.max_value()
-    command_at = @commands.first().map(next => next.0) else Int.max_value()
+    command_at = @commands.first()?.at else Int.max_value()
     @wait_until(min(end, min(press_at, command_at)))
     if press_at == @now {
       @press(@presses[0])
     } else if command_at == @now {
-      @command(@commands.remove(0).1)
+      @command(@commands.remove(0).command)
     } else {
       return
     }
@@ -96,12 +103,12 @@ fn Model.play_until(edit self, end: Int) {
 }
 
 fn Model.wait_until(edit self, time: Int) {
-  if @quiz.stage == "open" { @quiz.time_left -= time - @now }
+  if @quiz.stage is :open { @quiz.time_left -= time - @now }
   @now = time
   if @quiz.time_left <= -150 {
     @log.push(Entry { at: time + @quiz.time_left + 150, question: @quiz.number, event: :time_up })
     @cues.push(:time_up)
-    @quiz.stage = "idle"
+    @quiz.stage = :idle
     @quiz.time_left = 0
   }
 }
@@ -117,14 +124,14 @@ fn Model.press(edit self, press: Press) {
 }
 
 fn Model.rejection(self, press: Press) -> Rejection? {
-  if @quiz.stage == "idle" { return :closed }
-  if @quiz.stage == "reading" { return :early(press.at + @lockout) }
+  if @quiz.stage is :idle { return :closed }
+  if @quiz.stage is :reading { return :early(press.at + @lockout) }
   if @quiz.was_wrong.has(press.podium) { return :already_answered }
-  is_onlooker = @quiz.stage == "buzzed" and not @quiz.buzzed.has(press.podium)
+  is_onlooker = @quiz.stage is :buzzed and not @quiz.buzzed.has(press.podium)
   if is_onlooker and press.at >= @quiz.buzzed_at + @grace { return :early(press.at + @lockout) }
   if @lockout_end(press.podium, press.at - 150) is some(end) { return :locked_out(end) }
   if @quiz.buzzed.has(press.podium) { return :already_buzzed }
-  if @quiz.stage == "buzzed" {
+  if @quiz.stage is :buzzed {
     margin = press.at - @quiz.buzzed_at
     return if margin < 300 { :closed } else { :beaten(margin) }
   }
@@ -143,7 +150,7 @@ fn Model.race(edit self) {
   @presses.retain(press => not leaders.has(press))
   @note(if leaders.size == 1 { :won(leaders[0]) } else { :tied(leaders) })
   @cues.push(if leaders.size == 1 { :buzz } else { :tie })
-  @quiz.stage = "buzzed"
+  @quiz.stage = :buzzed
   @quiz.buzzed = leaders.map(press => Int(press.podium))
   @quiz.buzzed_at = @now
   @quiz.time_left = max(@quiz.time_left, 0)
@@ -151,10 +158,10 @@ fn Model.race(edit self) {
 
 fn Model.command(edit self, command: Command) {
   scores_before = @quiz.scores
-  subject = if command is :undo and @past.last() is some(last) { last.0 } else { command }
+  subject = if command is :undo and @past.last() is some(last) { last.command } else { command }
   is_appeal = appealed_by(command) is not none
   if not @obey(command) {
-    is_in_turn = is_appeal and @quiz.stage == "idle"
+    is_in_turn = is_appeal and @quiz.stage is :idle
     @note(:refused(command, if is_in_turn { :not_open_to_appeal } else { :out_of_turn }))
     @refused.push(command)
     return
@@ -167,7 +174,7 @@ fn Model.command(edit self, command: Command) {
   if command is :open { @cues.push(:open) }
   if command is :correct { @cues.push(:correct) }
   if command is :wrong { @cues.push(:wrong) }
-  if command is :wrong | :undo and @quiz.stage == "open" and @quiz.time_left > 0 {
+  if command is :wrong | :undo and @quiz.stage is :open and @quiz.time_left > 0 {
     @cues.push(:open)
   }
 
@@ -184,17 +191,17 @@ fn Model.obey(edit self, command: Command) -> Bool {
   before = @quiz
   answering = before.answering()
   match command {
-    :ask(question) if before.stage == "idle" => {
-      @quiz = Quiz { stage: "reading", question, time_left: question.time, scores: before.scores }
+    :ask(question) if before.stage is :idle => {
+      @quiz = Quiz { stage: :reading, question, time_left: question.time, scores: before.scores }
       @asked += 1
       @quiz.number = @asked
       @quiz.rounds = before.rounds
       @quiz.rounds[@asked] = Round { question }
     }
-    :open if before.stage == "reading" => @quiz.stage = "open"
-    :undo => @quiz = (@past.pop() else return false).1
+    :open if before.stage is :reading => @quiz.stage = :open
+    :undo => @quiz = (@past.pop() else return false).before
     :choose(podium) if answering is none and before.buzzed.has(podium) => @quiz.chosen = podium
-    :scrap if before.stage != "idle" => @quiz.end()
+    :scrap if before.stage is not :idle => @quiz.end()
     :correct if answering is some(podium) => {
       @quiz.add_answer(podium, true)
       @quiz.end()
@@ -204,10 +211,10 @@ fn Model.obey(edit self, command: Command) -> Bool {
       @quiz.was_wrong.push(podium)
       @quiz.buzzed.retain(other => other != podium)
       @quiz.chosen = none
-      if @quiz.buzzed.is_empty() { @quiz.stage = "open" }
+      if @quiz.buzzed.is_empty() { @quiz.stage = :open }
       if @quiz.was_wrong.size == @quiz.scores.size { @quiz.end() }
     }
-    _ if appealed_by(command) is some(number) and before.stage == "idle" => {
+    _ if appealed_by(command) is some(number) and before.stage is :idle => {
       if not @quiz.appeal(command, number) { return false }
     }
     else => return false
@@ -215,7 +222,7 @@ fn Model.obey(edit self, command: Command) -> Bool {
 
   @quiz.scores = @scores_after(@asked)
   if command is not :ask(_) | :open | :undo {
-    @past.push((command, Quiz { ..before, time_left: max(before.time_left, 0) }))
+    @past.push(Ruling { command, before: Quiz { ..before, time_left: max(before.time_left, 0) } })
   }
 
   true
@@ -223,7 +230,7 @@ fn Model.obey(edit self, command: Command) -> Bool {
 
 fn Quiz.add_answer(edit self, podium: Int, is_correct: Bool) {
   edit round = @rounds.get(@number) else panic("an answer has a question")
-  round.answers.push((podium, is_correct))
+  round.answers.push(Answer { podium, is_correct })
 }
 
 fn Quiz.appeal(edit self, command: Command, number: Int) -> Bool {
@@ -231,9 +238,9 @@ fn Quiz.appeal(edit self, command: Command, number: Int) -> Bool {
   if round.is_struck { return false }
   if command is :allow(_, podium) | :disallow(_, podium) {
     was_correct = command is :disallow(_, _)
-    if not round.answers.has((podium, was_correct)) { return false }
+    if not round.answers.has(Answer { podium, is_correct: was_correct }) { return false }
     for edit answer in round.answers {
-      if answer.0 == podium { answer.1 = not was_correct }
+      if answer.podium == podium { answer.is_correct = not was_correct }
     }
   } else {
     round.is_struck = true
@@ -253,7 +260,7 @@ fn Model.scores_after(self, last_number: Int) -> List<Int> {
   var scores = List.filled(@quiz.scores.size, 0)
   for number in 1..=last_number {
     round = @quiz.rounds.get(number) else continue
-    for (podium, _) in round.answers {
+    for podium in round.podiums() {
       is_correct = round.verdict(podium) else continue
       penalty = Int(round.question.penalty)
       cost = if @stop_at_zero { min(penalty, scores[podium]) } else { penalty }
@@ -264,12 +271,14 @@ fn Model.scores_after(self, last_number: Int) -> List<Int> {
   scores
 }
 
+fn Round.podiums(self) -> List<Int> { @answers.map(answer => answer.podium) }
+
 // Whether the podium's answer is correct, if it has one that counts.
 fn Round.verdict(self, podium: Int) -> Bool? {
   if @is_struck { return none }
-  for (answerer, is_correct) in @answers {
-    if answerer == podium { return is_correct }
-    if is_correct { break }
+  for answer in @answers {
+    if answer.podium == podium { return answer.is_correct }
+    if answer.is_correct { break }
   }
 
   none
@@ -303,15 +312,23 @@ fn Quiz.end(edit self) {
 }
 
 fn Model.display(edit self) -> Display {
-  stage_of_buzz: Stage = if @quiz.answering() is none { :tied } else { :answering }
   Display {
     question: @quiz.number,
-    stage: Stage.from_name(@quiz.stage) else stage_of_buzz,
+    stage: @quiz.shown_stage(),
     time_left: max(@quiz.time_left, 0),
     lamps: List.filled_by(@quiz.scores.size, podium => @lamp(podium)),
     scores: @quiz.scores,
     cues: replace(edit @cues, []),
     refused: replace(edit @refused, []),
+  }
+}
+
+fn Quiz.shown_stage(self) -> Stage {
+  match @stage {
+    :idle => :idle
+    :reading => :reading
+    :open => :open
+    :buzzed => if @answering() is none { :tied } else { :answering }
   }
 }
 
@@ -322,7 +339,7 @@ fn Model.lamp(self, podium: Int) -> Lamp {
   }
 
   if @lockout_end(podium, @now) is not none { return :locked_out }
-  if @quiz.stage == "open" { :ready } else { :dark }
+  if @quiz.stage is :open { :ready } else { :dark }
 }
 
 // Inputs come in bursts, at most two ticks apart, and lockouts and countdowns end in later bursts.
@@ -382,7 +399,7 @@ fn add_appeals(edit rng: random.Rng, edit show: Show, burst_period: Int) {
   var model = Model(show)
   for burst in 1..=60 {
     model.play_until(burst * burst_period)
-    while rng.chance(if model.quiz.stage == "idle" { 0.8 } else { 0.15 }) {
+    while rng.chance(if model.quiz.stage is :idle { 0.8 } else { 0.15 }) {
       command = random_second_thought(edit rng, model)
       model.command(command)
       show.inputs.push(Input { at: model.now, action: :command(command) })
@@ -396,11 +413,11 @@ fn add_appeals(edit rng: random.Rng, edit show: Show, burst_period: Int) {
 fn random_second_thought(edit rng: random.Rng, model: Model) -> Command {
   any_number = rng.below(model.asked + 2)
   any_podium = rng.below(model.quiz.scores.size + 1)
-  if model.quiz.stage != "idle" and rng.chance(0.7) { return :scrap }
+  if model.quiz.stage is not :idle and rng.chance(0.7) { return :scrap }
 
   var commands: List<Command> = [:undo, :strike(any_number), :allow(any_number, any_podium)]
   for number, round in model.quiz.rounds {
-    for (podium, _) in round.answers {
+    for podium in round.podiums() {
       commands.append([:allow(number, podium), :disallow(number, podium)])
     }
   }
@@ -639,7 +656,7 @@ fn retake(show: Show, model: Model) -> Studio {
     round = model.quiz.rounds.get(number)
       else Round { question: Question { points: 0, time: second } }
     for command in [Command.ask(round.question), :open] { studio.command(command, studio.now) }
-    for (podium, _) in round.answers {
+    for podium in round.podiums() {
       is_correct = round.verdict(podium) else continue
       studio.press(podium, studio.now + millisecond)
       studio.advance(studio.now + 100 * millisecond)
