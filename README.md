@@ -150,4 +150,4 @@ The proofs are about the emulated chain, which has one clock and no line noise. 
 - Which reason a rejected press is given, when several are true.
 - What the log says of delays, scores, the time left, whether a command was obeyed and why it wasn't, and all of its wording.
 
-tests/model.tests compares generated shows with a plain quiz that has no scans or debouncers, on every display, every entry of the log and every record. The shows have 1 to 17 podiums, bounces, appeals, times to the nanosecond, and varied stakes and settings. It also gives their commands out of order, and plays appealed shows again with just the answers that count.
+tests/shows/ compares generated shows with a plain quiz that has no scans or debouncers, on every display, every entry of the log and every record. The shows have 1 to 17 podiums, bounces, appeals, times to the nanosecond, and varied stakes and settings. It also gives their commands out of order, and plays appealed shows again with just the answers that count.
