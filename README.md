@@ -99,7 +99,7 @@ A scan has room for 625 podiums. A chain that couldn't settle a press within a f
 
 ## What's proved
 
-These hold for every studio, whatever its cables and settings, and however it's given input and advanced. Their times are the real ones that you gave it. They're in laws.stet, and on `Studio` in buzzer.stet.
+These hold for every studio, whatever its cables and settings, and however it's given input and advanced. Their times are the real ones that you gave it. They're in studio_laws.stet, and on `Studio` in buzzer.stet.
 
 - **The earliest press wins.** An eligible press is never beaten by one that came after it, or up to 150 ns before it. A press that's 450 ns or more behind the first never ties with it.
 - **Only eligible presses win or tie, and only the others are rejected.** A press is eligible if the buzzers are open with time left, and its podium isn't locked out and hasn't answered wrong. That goes by its measured time, and NOTES.md says who gets the doubt at a boundary.
@@ -120,7 +120,7 @@ These hold for every studio, whatever its cables and settings, and however it's 
 - **A command is accepted just if it isn't in the past,** whatever other commands have been given. Commands are judged in order of time, and those with the same time in the order given.
 - A press or a contact on a real podium is accepted if it's in order, isn't in the past and ends within the studio's 73 years. A call that fails changes nothing.
 
-These are proved of the referee, which is the part of the studio that judges each press and command. They're in proved.stet and quiz/.
+These are proved of the referee, which is the part of the studio that judges each press and command. They're in referee_laws.stet and quiz/.
 
 - **An undo is exact.** Whatever follows a ruling or an appeal, its undo brings back the scores, every question's status and gains, the countdown's reading, the question's stakes, and who was answering, tied or already wrong. Each question asked since is dropped.
 - **An appeal changes only its own question's answers.** It overturns the one that it names, or strikes the question. It changes no verdict on a press, no lockout, no countdown and no stage. Of other questions' gains, it changes only what later wrong answers cost, and only with `stop_at_zero` on. After an appeal on the current question, a podium is marked wrong just if its wrong answer still counts.

@@ -5,7 +5,7 @@
 
 pub module
 
-part laws
+part studio_laws
 
 import ./quiz/board
 import ./quiz/display

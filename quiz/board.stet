@@ -53,7 +53,7 @@ pub data Board {
 
   // The current question's number, or 0 before the first. The referee gives the numbers out.
   number: Size = 0,
-  question: Question = Question { points: 0, time: 0 },
+  stakes: Question = Question { points: 0, time: 0 },
   answered_wrong: List<Podium> = [],
   phase: Phase = :idle,
 
@@ -101,7 +101,12 @@ pub fn Board.obey(edit self, command: Command, now: Int) -> Bool {
   match command {
     :ask(question) => {
       if @phase is not :idle { return false }
-      self = Board { scores: @scores, question, phase: :reading, stopped_clock: question.time }
+      self = Board {
+        scores: @scores,
+        stakes: question,
+        phase: :reading,
+        stopped_clock: question.time,
+      }
     }
     :open => {
       if @phase is not :reading { return false }
@@ -114,13 +119,13 @@ pub fn Board.obey(edit self, command: Command, now: Int) -> Bool {
     }
     :correct => {
       podium = @answering() else return false
-      @scores[podium] += @question.points
+      @scores[podium] += @stakes.points
       @phase = :idle
     }
     :wrong => {
       :buzzed(buzz) = @phase else return false
       podium = buzz.answering else return false
-      @scores[podium] -= @question.penalty
+      @scores[podium] -= @stakes.penalty
       @answered_wrong.push(podium)
       @phase = @phase_after_wrong_answer(buzz, now)
     }

@@ -2,7 +2,7 @@
 fn buzzed(podiums: [Podium]) -> Board {
   Board {
     scores: [0, 0, 0],
-    question: Question { points: 10, penalty: 5, time: 1000 },
+    stakes: Question { points: 10, penalty: 5, time: 1000 },
     phase: :buzzed(Buzz(300, podiums.map(podium => Press { podium, at: 300, stamp: 0 }))),
     stopped_clock: 700,
   }

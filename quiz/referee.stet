@@ -76,7 +76,7 @@ pub type Referee {
   claim every pub method except [command] {
     @board.scores == old @board.scores
       and identical(@sheets, old @sheets)
-      and @board.question == old @board.question
+      and @board.stakes == old @board.stakes
       and @board.answered_wrong == old @board.answered_wrong
   }
 
@@ -136,7 +136,7 @@ pub fn Referee.new(
   for podium, delay in delays {
     invariant every turn in referee.turns { turn.entry.event is :measured(_, _) }
 
-    referee.record(0, :measured(podium, delay))
+    referee.add_entry(0, :measured(podium, delay))
   }
 
   referee
@@ -158,7 +158,7 @@ pub fn Referee.pass_time(edit self, now: Int) {
   claim @board.time_left(now) == (old @board).time_left(now)
 
   if @board.phase is :open(_, deadline) and now >= deadline + uncertainty {
-    @record(deadline + uncertainty, :time_up)
+    @add_entry(deadline + uncertainty, :time_up)
     @board.stop_clock(now, :idle)
   }
 }
@@ -179,10 +179,10 @@ pub fn Referee.command(edit self, command: Command, now: Int) -> ignorable Bool 
   claim if command is not :undo and (not result or command.appealed() is none) {
     @board.scores.size == old @board.scores.size and every podium, score in @board.scores {
       score - (old @board.scores)[podium] == match command {
-        :correct if (old @board).answering() == podium => Int(old @board.question.points)
+        :correct if (old @board).answering() == podium => Int(old @board.stakes.points)
         :wrong if (old @board).answering() == podium and @stop_at_zero =>
-          -min(Int(old @board.question.penalty), (old @board.scores)[podium])
-        :wrong if (old @board).answering() == podium => -Int(old @board.question.penalty)
+          -min(Int(old @board.stakes.penalty), (old @board.scores)[podium])
+        :wrong if (old @board).answering() == podium => -Int(old @board.stakes.penalty)
         else => 0
       }
     }
@@ -191,9 +191,9 @@ pub fn Referee.command(edit self, command: Command, now: Int) -> ignorable Bool 
   // A question's stakes stand until the next is asked, as do its wrong answers unless it's
   // appealed.
   claim if result and command is :ask(question) {
-    @board.question == question and @board.answered_wrong.is_empty()
+    @board.stakes == question and @board.answered_wrong.is_empty()
   } else if command is not :undo {
-    @board.question == old @board.question and every podium: Podium {
+    @board.stakes == old @board.stakes and every podium: Podium {
       is_ruled_wrong = command is :wrong and (old @board).answering() == podium
       (result and command.appealed() == @board.number)
         or @board.answered_wrong.has(podium)
@@ -235,17 +235,17 @@ pub fn Referee.command(edit self, command: Command, now: Int) -> ignorable Bool 
 
   scores_before = @board.scores
   number = @obey(command, now) catch refusal {
-    @record(now, :refused(command, refusal))
+    @add_entry(now, :refused(command, refusal))
     return false
   }
 
-  @record_under(number, now, :obeyed(command, @board.time_left(now)))
+  @add_entry_under(number, now, :obeyed(command, @board.time_left(now)))
   for podium, before in scores_before {
     // The prover can find this for itself, but only by a long search.
     invariant if (old self).is_ready_at(now) { @is_fair() and @is_by(now) }
 
     score = @board.scores[podium]
-    if score != before { @record_under(number, now, :scored(podium, score)) }
+    if score != before { @add_entry_under(number, now, :scored(podium, score)) }
   }
 
   true
@@ -259,7 +259,7 @@ fn Referee.obey(edit self, command: Command, now: Int) -> Size fails Refusal {
   before = @board
   if not @board.obey(command, now) { fail :out_of_turn }
   if command is :ask(question) {
-    @sheets.push(Sheet { question })
+    @sheets.push(Sheet { stakes: question })
     @entry_indexes.push([])
     @board.number = @sheets.size
   }
@@ -426,21 +426,23 @@ pub fn Referee.judge(edit self, waiting: [Press]) -> ignorable List<Press> {
   first = waiting[0]
   if @rejection(first) is some(rejection) {
     if rejection is :early(until) { @locked_until[first.podium] = until }
-    @record(first.at, :rejected(first, rejection))
+    @add_entry(first.at, :rejected(first, rejection))
     return [first]
   }
 
   size = waiting.find_where(press => not is_tie(first.at, press.at)) else waiting.size
   contenders = waiting[..size].filter(press => @rejection(press) is none)
-  @record(first.at, if contenders is [winner] { :won(winner) } else { :tied(contenders) })
+  @add_entry(first.at, if contenders is [winner] { :won(winner) } else { :tied(contenders) })
   @board.stop_clock(first.at, :buzzed(Buzz(first.at, contenders)))
   contenders
 }
 
 // Logs an entry that belongs to the current question.
-fn Referee.record(edit self, at: Int, take event: Event) { @record_under(@board.number, at, event) }
+fn Referee.add_entry(edit self, at: Int, take event: Event) {
+  @add_entry_under(@board.number, at, event)
+}
 
-fn Referee.record_under(edit self, question: Size, at: Int, take event: Event) {
+fn Referee.add_entry_under(edit self, question: Size, at: Int, take event: Event) {
   if event is :obeyed(command, _) and (command is :open or @board.is_counting_down(at)) {
     @openings.add(@log.size)
   }

@@ -21,18 +21,18 @@ pub spec fn due_gain(sheet: Sheet, podium: Int, had: Int, stop_at_zero: Bool) ->
 
 // What it would add if nothing were forgiven.
 pub spec fn face_value(sheet: Sheet, podium: Int) -> Int {
-  if sheet.status is :standing { worth(sheet.answers, sheet.question, podium) } else { 0 }
+  if sheet.status is :standing { worth(sheet.answers, sheet.stakes, podium) } else { 0 }
 }
 
 // An answer is worth the question's points or penalty, unless an earlier one is correct.
-pub spec fn worth(answers: [Answer], question: Question, podium: Int) -> Int {
+pub spec fn worth(answers: [Answer], stakes: Question, podium: Int) -> Int {
   claim result == 0 or has_answered(answers, podium)
 
   last = answers.last() else return 0
   earlier = answers[..answers.size - 1]
-  stake = if last.is_correct { Int(question.points) } else { -Int(question.penalty) }
+  stake = if last.is_correct { Int(stakes.points) } else { -Int(stakes.penalty) }
   counts = last.podium == podium and every answer in earlier { not answer.is_correct }
-  worth(earlier, question, podium) + if counts { stake } else { 0 }
+  worth(earlier, stakes, podium) + if counts { stake } else { 0 }
 }
 
 pub spec fn has_answered(answers: [Answer], podium: Int) -> Bool {
@@ -55,7 +55,7 @@ spec fn counts_as_correct(sheet: Sheet, podium: Int) -> Bool {
 
 // What a podium's correct answers that count are worth.
 pub spec fn points_won(sheets: [Sheet], podium: Int) -> Int {
-  sheets.sum(sheet => if counts_as_correct(sheet, podium) { Int(sheet.question.points) } else { 0 })
+  sheets.sum(sheet => if counts_as_correct(sheet, podium) { Int(sheet.stakes.points) } else { 0 })
 }
 
 pub spec fn are_due(scores: [Int], sheets: [Sheet], stop_at_zero: Bool) -> Bool {
@@ -71,7 +71,7 @@ pub spec fn is_current(board: Board, sheets: [Sheet]) -> Bool {
     and if board.phase is not :idle {
       sheets.get(board.number - 1) is some(sheet)
         and sheet.status is :standing
-        and sheet.question == board.question
+        and sheet.stakes == board.stakes
         and every answer in sheet.answers {
           not answer.is_correct and is_sitting_out(board, answer.podium)
         }
@@ -148,16 +148,12 @@ pub proof fn a_new_answer_counts_last(
   spec before = earlier[number - 1]
   spec after = later[number - 1]
 
-  require before.status is :standing, after.status is :standing, after.question == before.question
+  require before.status is :standing, after.status is :standing, after.stakes == before.stakes
   require every given in before.answers { not given.is_correct and given.podium != answer.podium }
   require after.answers == before.answers + [answer]
 
   claim every podium: Int {
-    stake = if answer.is_correct {
-      Int(before.question.points)
-    } else {
-      -Int(before.question.penalty)
-    }
+    stake = if answer.is_correct { Int(before.stakes.points) } else { -Int(before.stakes.penalty) }
 
     sum = due_score(earlier, podium, stop_at_zero) + if podium == answer.podium { stake } else { 0 }
     due_score(later, podium, stop_at_zero) == if stop_at_zero { max(sum, 0) } else { sum }

@@ -11,7 +11,7 @@ pub type Status =
 pub data Answer { podium: Podium, is_correct: Bool }
 
 // The answers are in the order that they were ruled on.
-pub data Sheet { question: Question, status: Status = :standing, answers: List<Answer> = [] }
+pub data Sheet { stakes: Question, status: Status = :standing, answers: List<Answer> = [] }
 
 // Once an answer is correct, the later ones would never have been given.
 fn Sheet.answers_that_count(self) -> [Answer] {
@@ -29,14 +29,10 @@ pub fn Sheet.add_face_values(self, edit scores: [Int]) {
   counted = @answers_that_count()
   for index, answer in counted {
     invariant every podium, score in scores {
-      score == (old scores)[podium] + scoring.worth(@answers[..index], @question, podium)
+      score == (old scores)[podium] + scoring.worth(@answers[..index], @stakes, podium)
     }
 
-    scores[answer.podium] += if answer.is_correct {
-      @question.points
-    } else {
-      -Int(@question.penalty)
-    }
+    scores[answer.podium] += if answer.is_correct { @stakes.points } else { -Int(@stakes.penalty) }
   }
 
   // The answers that were left out follow a correct one, so they're worth nothing.

@@ -106,7 +106,7 @@ fn does_hammering_win(lockout_ms: Int, is_reopening: Bool, start: Int) -> Bool {
   studio.advance(6 * second).lamps[1] == :answering
 }
 
-test "the default lockout blunts hammering, and one of 500 ms stops it" {
+test "the default lockout blunts seven presses a second, and one of 500 ms shuts them out" {
   // In one of the wins, a press lands on the opening itself.
   (lockout_ms, wins) = each((250, 120), (500, 0))
   is_reopening = each(false, true)

@@ -1,4 +1,6 @@
-// The referee's laws of commands, time, undo and lockouts. This file is only here for its proofs.
+// The laws of commands, time, undo and lockouts, in terms of measured times. Each is proved of
+// every Referee, by making the real calls on it. Nothing imports this file, which is here for its
+// proofs.
 import ./quiz/board { Board, Command }
 import ./quiz/evidence { presses_in }
 import ./quiz/fairness
@@ -68,7 +70,7 @@ pub fn commands_take_turns(edit referee: Referee, command: Command, now: Int) ->
 
 // An obeyed appeal does what it says to its own question, and leaves the rest of the show alone.
 // The scores and gains follow from the sheets, so later wrong answers may still cost more or less.
-pub fn an_appeal_changes_only_its_question(
+pub fn an_appeal_amends_only_its_own_sheet(
   edit referee: Referee,
   appeal: Command,
   number: Int,
@@ -142,7 +144,7 @@ pub fn an_appeal_moves_no_more_than_is_at_stake(
     min(at_stake, 0) <= referee.board.scores[podium] - had <= max(at_stake, 0)
   }
 
-  was_obeyed = an_appeal_changes_only_its_question(edit referee, appeal, number, now)
+  was_obeyed = an_appeal_amends_only_its_own_sheet(edit referee, appeal, number, now)
   proof scoring.one_sheet_moves_a_score_by_its_stake(
     old referee.sheets,
     referee.sheets,
