@@ -95,7 +95,7 @@ pub type Studio {
 
   // Each real press that a scan has reached is in the log, or else is too recent to be settled.
   claim every press: Press {
-    evidence.presses_in(@referee.log).count_of(press) + @timeline.presses.count_of(press)
+    evidence.presses_in(@referee.log.entries).count_of(press) + @timeline.presses.count_of(press)
       == scanning.real_count(press, @chain)
   }
 
@@ -247,7 +247,7 @@ pub fn Studio.command(edit self, command: Command, at: Nanos) fails BadInput {
   if at < @now { fail :in_the_past }
 
   spec given = @commands()
-  spec logged = evidence.commands_in(@referee.log)
+  spec logged = evidence.commands_in(@referee.log.entries)
   spec place = logged.size + @timeline.place_for(at)
   prove every other in logged { other.at <= at }
 
@@ -282,14 +282,14 @@ pub fn Studio.advance(edit self, to: Nanos) -> ignorable Display fails BadInput 
   // The `open` cue sounds once for each opening or reopening, and at no other time.
   claim if succeeds {
     result.cues.count_of(:open)
-      == @referee.turns[old @referee.log.size..].count(turn => turn.is_opening())
+      == @referee.log.turns[old @referee.log.entries.size..].count(turn => turn.is_opening())
   }
 
   if to < @now { fail :in_the_past }
   @now = to
   @timeline.add_presses(@scanner.run_until(edit @chain, to))
 
-  already_shown = @referee.log.size
+  already_shown = @referee.log.entries.size
   settled_until = @scanner.settled_until()
   @timeline.play_until(edit @referee, settled_until)
   display.display_at(@referee, settled_until, already_shown)
@@ -299,7 +299,7 @@ pub fn Studio.advance(edit self, to: Nanos) -> ignorable Display fails BadInput 
 pub fn Studio.settle_time(self) -> Int { @scanner.settle_time() }
 
 // All that has been settled so far, in order of time. Entries are never changed or removed.
-pub fn Studio.log(self) -> [Entry] { @referee.log }
+pub fn Studio.log(self) -> [Entry] { @referee.log.entries }
 
 // A question's record as settled so far, or none if no question has had that number.
 pub fn Studio.record(self, number: Int) -> Record? {

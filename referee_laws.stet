@@ -84,7 +84,8 @@ pub fn an_appeal_amends_only_its_own_sheet(
     index == number - 1 or sheet == before.sheets[index]
   }
 
-  claim before.log.is_prefix_of(referee.log) and presses_in(referee.log) == presses_in(before.log)
+  claim before.log.entries.is_prefix_of(referee.log.entries)
+    and presses_in(referee.log.entries) == presses_in(before.log.entries)
   claim referee.locked_until == before.locked_until
   claim referee.board == Board {
     ..before.board,

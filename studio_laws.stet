@@ -63,8 +63,8 @@ pub proof fn a_command_is_logged_once_within_the_settle_time(
 
 // The log is in order of time, only eligible presses win or tie, and only the others are rejected.
 pub proof fn the_log_is_fair(studio: Studio) {
-  claim studio.referee.turns.map(turn => turn.entry) == studio.log()
-  claim fairness.is_fair(studio.referee.turns, studio.referee.lockout, studio.referee.grace)
+  claim studio.referee.log.turns.map(turn => turn.entry) == studio.log()
+  claim fairness.is_fair(studio.referee.log.turns, studio.referee.lockout, studio.referee.grace)
 }
 
 // The log's entry `race` is a win or a tie, whose first press really came at `first_time`. An
@@ -81,7 +81,7 @@ pub proof fn nobody_is_beaten_unfairly(
   require is_timed(studio.log()[race].at, first_time)
   require studio.was_pressed(podium, time), time <= first_time + 150
   require every press: Press {
-    if is_record_of(press, podium, time) { studio.referee.turns[race].allows(press) }
+    if is_record_of(press, podium, time) { studio.referee.log.turns[race].allows(press) }
   }
 
   claim any entry in studio.log()[..race + 1] {
@@ -89,13 +89,13 @@ pub proof fn nobody_is_beaten_unfairly(
   }
 
   reading = reading_of(podium, time, studio.chain.all_links()[podium].delay)
-  turn = studio.referee.turns[race]
+  turn = studio.referee.log.turns[race]
   prove is_record_of(reading, podium, time) and not turn.precedes(reading)
   a_scanned_press_is_counted_once(studio, podium, time)
   prove presses_in(studio.log()).has(reading)
   prove any entry in studio.log() { entry.presses().has(reading) }
   if studio.log().find_where(entry => entry.presses().has(reading)) is some(index) {
-    prove studio.referee.turns[index].entry.presses().has(reading) and index <= race
+    prove studio.referee.log.turns[index].entry.presses().has(reading) and index <= race
   }
 }
 

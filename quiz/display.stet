@@ -39,7 +39,7 @@ pub fn display_at(referee: Referee, now: Int, already_shown: Size) -> Display {
     lamps: List.filled_by(board.scores.size, podium => lamp_of(referee, podium, now)),
     scores: board.scores,
     cues: cues_since(referee, already_shown),
-    refused: referee.log[already_shown..].filter_map(entry => refused_command(entry.event)),
+    refused: referee.log.entries[already_shown..].filter_map(entry => refused_command(entry.event)),
   }
 }
 
@@ -64,14 +64,15 @@ fn lamp_of(referee: Referee, podium: Podium, now: Int) -> Lamp {
 }
 
 fn cues_since(referee: Referee, first: Size) -> List<Cue> {
-  require first <= referee.log.size
+  require first <= referee.log.entries.size
 
   var cues = List<Cue>()
-  for index in first..referee.log.size {
-    invariant cues.count_of(:open) == referee.turns[first..index].count(turn => turn.is_opening())
+  for index in first..referee.log.entries.size {
+    invariant cues.count_of(:open)
+      == referee.log.turns[first..index].count(turn => turn.is_opening())
 
-    if cue_for(referee.log[index].event) is some(cue) { cues.push(cue) }
-    if referee.openings.has(index) { cues.push(:open) }
+    if cue_for(referee.log.entries[index].event) is some(cue) { cues.push(cue) }
+    if referee.log.openings.has(index) { cues.push(:open) }
   }
 
   cues

@@ -50,24 +50,6 @@ spec fn Entry.commands(self) -> [TimedCommand] {
 
 pub spec fn commands_in(log: [Entry]) -> [TimedCommand] { log.flat_map(entry => entry.commands()) }
 
-// Where in the log a question's entries are.
-pub spec fn indexes_of(log: [Entry], number: Int) -> [Int] {
-  claim every index in result { 0 <= index < log.size and log[index].question == number }
-
-  last = log.last() else return []
-  earlier = indexes_of(log[..log.size - 1], number)
-  if last.question == number { earlier + [log.size - 1] } else { earlier }
-}
-
-pub proof fn indexes_find_every_entry(log: [Entry], number: Int) {
-  spec entries = log.filter(entry => entry.question == number)
-
-  claim indexes_of(log, number).size == entries.size
-  claim every place, index in indexes_of(log, number) { entries.get(place) == log[index] }
-
-  if log.size > 0 { indexes_find_every_entry(log[..log.size - 1], number) }
-}
-
 // One line that the crew can read out.
 pub Entry is Shown {
   fn text(self) -> Text { "{in_seconds(@at)}  {describe_event(@event, @question)}" }

@@ -8,15 +8,10 @@ import ./tally
 pub data Record { status: Status, gains: List<Int>, entries: List<Entry> }
 
 pub fn record_of(referee: Referee, number: Int) -> Record? {
-  claim if result is some(record) {
-    record.entries == referee.log.filter(entry => entry.question == number)
-  }
-
-  proof evidence.indexes_find_every_entry(referee.log, number)
   if not 1 <= number <= referee.sheets.size { return none }
   Record {
     status: referee.sheets[number - 1].status,
     gains: tally.gains(referee.sheets, number, referee.board.scores.size, referee.stop_at_zero),
-    entries: referee.entry_indexes[number - 1].map(index => referee.log[index]),
+    entries: referee.log.entries_of(number),
   }
 }

@@ -4,7 +4,8 @@ import ../wire/scanner { Press }
 import ../wire/timing { Nanos, is_tie, uncertainty }
 import ./board { Board, Buzz, Command, TimedCommand }
 import ./evidence { Entry, Event, Refusal, Rejection, commands_in, presses_in }
-import ./fairness { Turn }
+import ./fairness
+import ./logbook { Logbook }
 import ./scoring
 import ./sheet { Answer, Sheet }
 import ./tally
@@ -31,7 +32,7 @@ spec fn Checkpoint.is_sound(self, stop_at_zero: Bool) -> Bool {
 
 pub type Referee {
   pub readonly board: Board,
-  pub readonly log: List<Entry> = [],
+  pub readonly log: Logbook = Logbook(),
   pub readonly lockout: Nanos,
   pub readonly grace: Nanos,
   pub readonly stop_at_zero: Bool,
@@ -39,20 +40,10 @@ pub type Referee {
   // When each podium's latest lockout ends, if it has had one.
   pub readonly locked_until: List<Int?>,
 
-  // Where in the log the buzzers opened, or reopened with time left.
-  pub readonly openings: Set<Size> = Set(),
-
-  // Each question's sheet, and where its entries are in the log. Question 1's come first.
+  // Each question's sheet. Question 1's comes first.
   pub readonly sheets: List<Sheet> = [],
-  pub readonly entry_indexes: List<List<Size>> = [],
   checkpoints: List<Checkpoint> = [],
-  pub readonly turns: ProofOnly<List<Turn>> = proof_only([]),
 }
-  claim @turns.size == @log.size and every index, turn in @turns { turn.entry == @log[index] }
-  claim every index: Size {
-    @openings.has(index) == (@turns.get(index) is some(turn) and turn.is_opening())
-  }
-
   // Each score is as if every answer had been ruled as it now stands.
   claim scoring.are_due(@board.scores, @sheets, @stop_at_zero)
   claim scoring.is_current(@board, @sheets)
@@ -67,11 +58,6 @@ pub type Referee {
     scoring.differs_only_on(checkpoint.number, checkpoint.all_sheets, @sheets)
   }
 
-  // Each question's indexes find just the entries that belong to it.
-  claim @entry_indexes.size == @sheets.size
-    and every entry in @log { entry.question <= @sheets.size }
-  claim every place, indexes in @entry_indexes { indexes == evidence.indexes_of(@log, place + 1) }
-
   // Only the host changes the scores, the sheets, the stakes or who has answered wrong.
   claim every pub method except [command] {
     @board.scores == old @board.scores
@@ -83,26 +69,26 @@ pub type Referee {
   // A countdown only ever starts at an opening, which a display has to sound.
   claim every pub method {
     if @board.phase != old @board.phase and @board.phase is :open(start, end) and start < end {
-      @turns.get(old @log.size) is some(turn) and turn.is_opening()
+      @log.turns.get(old @log.entries.size) is some(turn) and turn.is_opening()
     }
   }
 
 // The log is fair, its lockouts still stand, and it hasn't gone past the end of a running
 // countdown.
 pub spec fn Referee.is_fair(self) -> Bool {
-  fairness.is_fair(@turns, @lockout, @grace)
-    and (every turn in @turns { turn.has_lockout_in(@locked_until) })
+  fairness.is_fair(@log.turns, @lockout, @grace)
+    and (every turn in @log.turns { turn.has_lockout_in(@locked_until) })
     and if @board.phase is :open(_, deadline) { @is_by(deadline + 150) }
 }
 
 // Whether nothing has been logged after this time.
 pub spec fn Referee.is_by(self, time: Int) -> Bool {
-  every turn in @turns { turn.is_by(time) }
+  every turn in @log.turns { turn.is_by(time) }
 }
 
 // Whether all that's been logged was rightly settled without this press.
 pub spec fn Referee.precedes(self, press: Press) -> Bool {
-  every turn in @turns { turn.precedes(press) }
+  every turn in @log.turns { turn.precedes(press) }
 }
 
 // Whether a press or a command at this time can be the next to be logged.
@@ -112,7 +98,7 @@ pub spec fn Referee.is_ready_at(self, now: Int) -> Bool {
 
 // Whether the log is as it was, with nothing added that's later than `now`.
 pub spec fn Referee.continues(self, before: Referee, now: Int) -> Bool {
-  before.log.is_prefix_of(@log) and every time: Int {
+  before.log.entries.is_prefix_of(@log.entries) and every time: Int {
     if time >= now and before.is_by(time) { @is_by(time) }
   }
 }
@@ -124,7 +110,7 @@ pub fn Referee.new(
   grace: Nanos,
   stop_at_zero: Bool = false,
 ) -> Referee {
-  claim result.is_fair() and every turn in result.turns { turn.entry.event is :measured(_, _) }
+  claim result.is_fair() and every turn in result.log.turns { turn.entry.event is :measured(_, _) }
 
   // Everyone starts level, with no score and no lockout.
   claim result.board.scores.size == delays.size and result.board.scores.all(score => score == 0)
@@ -134,7 +120,7 @@ pub fn Referee.new(
   board = Board { scores: List.filled(delays.size, 0) }
   var referee = Referee { board, lockout, grace, stop_at_zero, locked_until }
   for podium, delay in delays {
-    invariant every turn in referee.turns { turn.entry.event is :measured(_, _) }
+    invariant every turn in referee.log.turns { turn.entry.event is :measured(_, _) }
 
     referee.add_entry(0, :measured(podium, delay))
   }
@@ -146,8 +132,8 @@ pub fn Referee.new(
 // that was really in time can be measured as that much later.
 pub fn Referee.pass_time(edit self, now: Int) {
   claim @locked_until == old @locked_until
-  claim @continues(old self, now) and presses_in(@log) == presses_in(old @log)
-  claim commands_in(@log) == commands_in(old @log)
+  claim @continues(old self, now) and presses_in(@log.entries) == presses_in(old @log.entries)
+  claim commands_in(@log.entries) == commands_in(old @log.entries)
   claim if (old self).is_fair() and (old self).is_by(now) { @is_ready_at(now) }
   claim every press: Press {
     if press.at >= now and (old self).precedes(press) { @precedes(press) }
@@ -167,8 +153,9 @@ pub fn Referee.pass_time(edit self, now: Int) {
 pub fn Referee.command(edit self, command: Command, now: Int) -> ignorable Bool {
   // Nothing that the host does lifts a lockout.
   claim @locked_until == old @locked_until
-  claim @continues(old self, now) and presses_in(@log) == presses_in(old @log)
-  claim commands_in(@log) == commands_in(old @log) + [TimedCommand { at: now, command }]
+  claim @continues(old self, now) and presses_in(@log.entries) == presses_in(old @log.entries)
+  claim commands_in(@log.entries)
+    == commands_in(old @log.entries) + [TimedCommand { at: now, command }]
   claim if (old self).is_ready_at(now) { @is_fair() }
   claim every press: Press {
     if press.at > now and (old self).precedes(press) { @precedes(press) }
@@ -260,7 +247,6 @@ fn Referee.obey(edit self, command: Command, now: Int) -> Size fails Refusal {
   if not @board.obey(command, now) { fail :out_of_turn }
   if command is :ask(question) {
     @sheets.push(Sheet { stakes: question })
-    @entry_indexes.push([])
     @board.number = @sheets.size
   }
 
@@ -377,8 +363,9 @@ pub fn Referee.judge(edit self, waiting: [Press]) -> ignorable List<Press> {
   require waiting.size > 0
 
   claim result.has(waiting[0])
-  claim @continues(old self, waiting[0].at) and presses_in(@log) == presses_in(old @log) + result
-  claim commands_in(@log) == commands_in(old @log)
+  claim @continues(old self, waiting[0].at)
+    and presses_in(@log.entries) == presses_in(old @log.entries) + result
+  claim commands_in(@log.entries) == commands_in(old @log.entries)
 
   // The verdict is fair to the presses that it names, to those left waiting, and to any that are
   // too late to tie.
@@ -443,13 +430,5 @@ fn Referee.add_entry(edit self, at: Int, take event: Event) {
 }
 
 fn Referee.add_entry_under(edit self, question: Size, at: Int, take event: Event) {
-  if event is :obeyed(command, _) and (command is :open or @board.is_counting_down(at)) {
-    @openings.add(@log.size)
-  }
-
-  if question > 0 { @entry_indexes[question - 1].push(@log.size) }
-
-  entry = Entry { at, question, event }
-  @turns = proof_only(@turns + [Turn { entry, board: @board, locked_until: @locked_until }])
-  @log.push(entry)
+  @log.add(Entry { at, question, event }, @board, @locked_until)
 }

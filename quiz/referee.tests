@@ -17,7 +17,7 @@ fn opened() -> Referee {
   referee
 }
 
-fn Referee.last_event(self) -> Event { @log[@log.size - 1].event }
+fn Referee.last_event(self) -> Event { @log.entries[@log.entries.size - 1].event }
 
 test "the first press wins and stops the clock, and the next is told its margin" {
   var referee = opened()
@@ -40,14 +40,14 @@ test "a press that may have beaten the clock wins, and one that can't have doesn
   referee.pass_time(60_100)
   expect referee.judge([press(0, 60_100), press(1, 60_150)]) == [press(0, 60_100)]
   referee.judge([press(1, 60_150)])
-  expect referee.log.last_items(2).map(entry => entry.event)
+  expect referee.log.entries.last_items(2).map(entry => entry.event)
     == [:won(press(0, 60_100)), :rejected(press(1, 60_150), :closed)]
 }
 
 test "the question ends when nobody presses in time" {
   var referee = opened()
   referee.pass_time(each(60_150, 999_999))
-  expect referee.log.last() == Entry { at: 60_150, question: 1, event: :time_up }
+  expect referee.log.entries.last() == Entry { at: 60_150, question: 1, event: :time_up }
   expect referee.board.phase == :idle and referee.board.time_left(999_999) == 0
 }
 
@@ -64,8 +64,8 @@ test "a locked-out press neither wins nor ties, whichever side of the winner it 
   referee.command(:open, 10_000)
   waiting = each([press(0, 11_000), press(1, 11_050)], [press(1, 11_050), press(0, 11_100)])
   for next in 0..2 { expect referee.judge(waiting[next..]) == [waiting[next]] }
-  expect referee.log.any(entry => entry.event == :won(press(1, 11_050)))
-  expect referee.log.any(entry => entry.event is :rejected(_, :locked_out(14_000)))
+  expect referee.log.entries.any(entry => entry.event == :won(press(1, 11_050)))
+  expect referee.log.entries.any(entry => entry.event is :rejected(_, :locked_out(14_000)))
 }
 
 test "undoing a wrong answer takes back the penalty, the time since and a later buzz" {
@@ -77,7 +77,7 @@ test "undoing a wrong answer takes back the penalty, the time since and a later 
   referee.pass_time(500_000)
   expect referee.command(:undo, 500_000)
   expect referee.board == before
-  expect referee.log.last_items(2).map(entry => entry.event)
+  expect referee.log.entries.last_items(2).map(entry => entry.event)
     == [:obeyed(:undo, 40_000), :scored(1, 0)]
 }
 

@@ -30,7 +30,7 @@ pub spec fn Timeline.is_played_until(self, referee: Referee, end: Int) -> Bool {
 
 // Every command that the host has given, whether it's logged or still waiting.
 pub spec fn Timeline.all_commands(self, referee: Referee) -> [TimedCommand] {
-  commands_in(referee.log) + @commands.items()
+  commands_in(referee.log.entries) + @commands.items()
 }
 
 pub fn Timeline.new() -> Timeline { Timeline { presses: [], commands: Deque() } }
@@ -59,11 +59,11 @@ pub fn Timeline.play_until(edit self, edit referee: Referee, end: Int) {
   // No command or press is lost, or judged twice.
   claim @all_commands(referee) == (old self).all_commands(old referee)
   claim every press: Press {
-    presses_in(referee.log).count_of(press) + @presses.count_of(press)
-      == presses_in(old referee.log).count_of(press) + (old @presses).count_of(press)
+    presses_in(referee.log.entries).count_of(press) + @presses.count_of(press)
+      == presses_in(old referee.log.entries).count_of(press) + (old @presses).count_of(press)
   }
 
-  claim (old referee.log).is_prefix_of(referee.log)
+  claim (old referee.log.entries).is_prefix_of(referee.log.entries)
 
   @presses.sort_by(press => (press.at, press.podium))
 
@@ -76,8 +76,8 @@ pub fn Timeline.play_until(edit self, edit referee: Referee, end: Int) {
     }
 
     invariant every each: Press {
-      presses_in(referee.log).count_of(each) + @presses[judged..].count_of(each)
-        == presses_in(old referee.log).count_of(each) + (old @presses).count_of(each)
+      presses_in(referee.log.entries).count_of(each) + @presses[judged..].count_of(each)
+        == presses_in(old referee.log.entries).count_of(each) + (old @presses).count_of(each)
     }
 
     // A press really came before its measured time, so it goes ahead of a command at that time.
@@ -115,17 +115,17 @@ fn play_commands(edit commands: Deque<TimedCommand>, edit referee: Referee, end:
   proved require every next in commands.items() { referee.is_by(next.at) }
 
   claim referee.is_fair() and referee.continues(old referee, end) and are_in_order(commands.items())
-  claim commands_in(referee.log) + commands.items()
-    == commands_in(old referee.log) + (old commands).items()
-  claim presses_in(referee.log) == presses_in(old referee.log)
+  claim commands_in(referee.log.entries) + commands.items()
+    == commands_in(old referee.log.entries) + (old commands).items()
+  claim presses_in(referee.log.entries) == presses_in(old referee.log.entries)
   claim every next in commands.items() { next.at > end and referee.is_by(next.at) }
   claim every press: Press {
     if press.at > end and (old referee).precedes(press) { referee.precedes(press) }
   }
 
   while commands.first() is some(next) and next.at <= end {
-    invariant commands_in(referee.log) + commands.items()
-      == commands_in(old referee.log) + (old commands).items()
+    invariant commands_in(referee.log.entries) + commands.items()
+      == commands_in(old referee.log.entries) + (old commands).items()
     invariant every later in commands.items() { referee.is_by(later.at) }
 
     referee.pass_time(next.at)
