@@ -7,9 +7,9 @@ pub module
 
 part studio_laws
 
-import ./quiz/board
 import ./quiz/display
 import ./quiz/evidence
+import ./quiz/host
 import ./quiz/record as records
 import ./quiz/referee { Referee }
 import ./quiz/scoring
@@ -35,8 +35,8 @@ pub type Podium = podiums.Podium
 pub type DebounceMs = podiums.DebounceMs
 pub type BadChain = scanning.BadChain
 pub type Press = scanning.Press
-pub type Question = board.Question
-pub type Command = board.Command
+pub type Question = host.Question
+pub type Command = host.Command
 pub type Display = display.Display
 pub type Stage = display.Stage
 pub type Lamp = display.Lamp
@@ -44,7 +44,7 @@ pub type Cue = display.Cue
 pub type Entry = evidence.Entry
 pub type Event = evidence.Event
 pub type Rejection = evidence.Rejection
-pub type Refusal = evidence.Refusal
+pub type Refusal = host.Refusal
 pub type Record = records.Record
 pub type Status = sheets.Status
 
@@ -108,7 +108,7 @@ pub type Studio {
   }
 
 // Every command that the host has given.
-spec fn Studio.commands(self) -> [board.TimedCommand] { @timeline.all_commands(@referee) }
+spec fn Studio.commands(self) -> [host.TimedCommand] { @timeline.all_commands(@referee) }
 
 spec fn Studio.has_settings_of(self, other: Studio) -> Bool {
   @referee.lockout == other.referee.lockout
@@ -239,7 +239,7 @@ pub fn Studio.command(edit self, command: Command, at: Nanos) fails BadInput {
   claim if succeeds {
     given = (old self).commands()
     any place in 0..=given.size {
-      @commands() == given[..place] + [board.TimedCommand { at, command }] + given[place..]
+      @commands() == given[..place] + [host.TimedCommand { at, command }] + given[place..]
         and every index, other in given { (index < place) == (other.at <= at) }
     }
   }
@@ -252,7 +252,7 @@ pub fn Studio.command(edit self, command: Command, at: Nanos) fails BadInput {
   prove every other in logged { other.at <= at }
 
   @timeline.add_command(at, command)
-  prove @commands() == given[..place] + [board.TimedCommand { at, command }] + given[place..]
+  prove @commands() == given[..place] + [host.TimedCommand { at, command }] + given[place..]
 }
 
 // Runs the studio up to a time, and returns its display, which is at most `settle_time` behind.

@@ -1,9 +1,10 @@
 // The laws of commands, time, undo and lockouts, in terms of measured times. Each is proved of
 // every Referee, by making the real calls on it. Nothing imports this file, which is here for its
 // proofs.
-import ./quiz/board { Board, Command }
+import ./quiz/board { Board }
 import ./quiz/evidence { presses_in }
 import ./quiz/fairness
+import ./quiz/host { Command }
 import ./quiz/referee { Referee }
 import ./quiz/scoring
 import ./quiz/sheet { Answer, Sheet }

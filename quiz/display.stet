@@ -1,8 +1,9 @@
 // What the studio sees and hears: lamps, the countdown, scores and sound cues.
 import ../wire/podium { Podium }
 import ../wire/timing { second }
-import ./board { Command, Phase }
+import ./board { Phase }
 import ./evidence { Event }
+import ./host { Command }
 import ./referee { Referee }
 
 pub type Stage = idle | reading | open | tied | answering

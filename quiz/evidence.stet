@@ -2,7 +2,7 @@
 import ../wire/podium { Podium }
 import ../wire/scanner { Press }
 import ../wire/timing { second, tie_window, uncertainty }
-import ./board { Command, Question, TimedCommand }
+import ./host { Command, Question, Refusal, TimedCommand }
 
 // Why a press didn't win.
 pub type Rejection =
@@ -12,9 +12,6 @@ pub type Rejection =
   | already_answered
   | already_buzzed  // The podium had won or tied, and was answering or waiting to.
   | beaten(Int)     // It came this long after the first eligible press.
-
-// Why a command wasn't obeyed.
-pub type Refusal = out_of_turn | not_open_to_appeal
 
 pub type Event =
   | measured(Podium, Int)  // The number is the podium's delay from the desk.

@@ -2,12 +2,13 @@
 import ../wire/podium { Podium }
 import ../wire/scanner { Press }
 import ../wire/timing { Nanos, is_tie, uncertainty }
-import ./board { Board, Buzz, Command, TimedCommand }
-import ./evidence { Entry, Event, Refusal, Rejection, commands_in, presses_in }
+import ./board { Board, Buzz }
+import ./evidence { Entry, Event, Rejection, commands_in, presses_in }
 import ./fairness
+import ./host { Command, Question, Refusal, TimedCommand }
 import ./logbook { Logbook }
 import ./scoring
-import ./sheet { Answer, Sheet }
+import ./sheet { Answer, Appeal, Sheet }
 import ./tally
 
 // The board just before a ruling, and the number and sheet of the question that it was on.
@@ -240,27 +241,54 @@ pub fn Referee.command(edit self, command: Command, now: Int) -> ignorable Bool 
 
 // Returns the number of the question that the command belongs to.
 fn Referee.obey(edit self, command: Command, now: Int) -> Size fails Refusal {
-  if command is :undo { return @undo(now) }
-  if command.appealed() is some(number) { return @hear_appeal(command, number, now) }
+  claim if fails { identical(self, old self) }
 
+  // As a tie passes down its podiums, margins and the grace still run from its first press.
+  claim if command is not :undo and @board.phase is :buzzed(buzz) {
+    old @board.phase is :buzzed(before) and buzz.at == before.at
+  }
+
+  match command {
+    :ask(question) => @ask(question)
+    :open => @board.open(now)
+    :choose(podium) => @choose(podium, now)
+    :correct | :wrong => @rule_on_answer(command is :correct, now)
+    :scrap => @scrap(now)
+    :allow(number, podium) => return @hear_appeal(number, :allow(podium), now)
+    :disallow(number, podium) => return @hear_appeal(number, :disallow(podium), now)
+    :strike(number) => return @hear_appeal(number, :strike, now)
+    :undo => return @undo(now)
+  }
+
+  @board.number
+}
+
+fn Referee.ask(edit self, question: Question) fails Refusal {
+  @board.ask(@sheets.size + 1, question)
+  @sheets.push(Sheet { stakes: question })
+}
+
+fn Referee.choose(edit self, podium: Podium, now: Int) fails Refusal {
   before = @board
-  if not @board.obey(command, now) { fail :out_of_turn }
-  if command is :ask(question) {
-    @sheets.push(Sheet { stakes: question })
-    @board.number = @sheets.size
-  }
+  @board.choose(podium)
+  @checkpoints.push(Checkpoint(before, now, @board.number, @sheets))
+}
 
-  number = @board.number
-  if command.is_ruling() { @checkpoints.push(Checkpoint(before, now, number, @sheets)) }
+fn Referee.scrap(edit self, now: Int) fails Refusal {
+  before = @board
+  @board.scrap(now)
+  @checkpoints.push(Checkpoint(before, now, @board.number, @sheets))
+}
 
-  if command is :correct | :wrong and before.answering() is some(podium) {
-    answer = Answer { podium, is_correct: command is :correct }
-    @sheets[number - 1].answers.push(answer)
-    if @stop_at_zero { @board.scores[podium] = max(@board.scores[podium], 0) }
-    proof scoring.a_new_answer_counts_last(old @sheets, @sheets, number, answer, @stop_at_zero)
-  }
+fn Referee.rule_on_answer(edit self, is_correct: Bool, now: Int) fails Refusal {
+  before = @board
+  podium = @board.end_answer(is_correct, now)
+  @checkpoints.push(Checkpoint(before, now, @board.number, @sheets))
 
-  number
+  answer = Answer { podium, is_correct }
+  @sheets[@board.number - 1].answers.push(answer)
+  if @stop_at_zero { @board.scores[podium] = max(@board.scores[podium], 0) }
+  proof scoring.a_new_answer_counts_last(old @sheets, @sheets, @board.number, answer, @stop_at_zero)
 }
 
 fn Referee.undo(edit self, now: Int) -> Size fails Refusal {
@@ -285,12 +313,12 @@ fn Referee.undo(edit self, now: Int) -> Size fails Refusal {
   checkpoint.number
 }
 
-fn Referee.hear_appeal(edit self, appeal: Command, number: Int, now: Int) -> Size fails Refusal {
+fn Referee.hear_appeal(edit self, number: Int, appeal: Appeal, now: Int) -> Size fails Refusal {
   if @board.phase is not :idle { fail :out_of_turn }
   if not 1 <= number <= @sheets.size { fail :not_open_to_appeal }
 
   checkpoint = Checkpoint(@board, now, number, @sheets)
-  if not @sheets[number - 1].amend(appeal) { fail :not_open_to_appeal }
+  @sheets[number - 1].amend(appeal)
 
   amended = @sheets[number - 1]
   if @stop_at_zero {

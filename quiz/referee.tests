@@ -1,5 +1,3 @@
-import ./board { Question }
-
 const question = Question { points: 10, penalty: 5, time: 50_000 }
 
 fn press(podium: Size, at: Int) -> Press { Press { podium, at, stamp: 0 } }

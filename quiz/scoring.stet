@@ -1,6 +1,7 @@
 // What the scores have to be. Only proofs use this, and it shares no logic with the sheets.
 import ../wire/podium { Podium }
-import ./board { Board, Question }
+import ./board { Board }
+import ./host { Question }
 import ./sheet { Answer, Sheet }
 
 // What a podium would have if each answer that now counts had been ruled that way at the time. A

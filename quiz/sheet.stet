@@ -1,6 +1,6 @@
 // One question's score sheet: its answers, and what they're worth.
 import ../wire/podium { Podium }
-import ./board { Command, Question }
+import ./host { Question, Refusal }
 import ./scoring
 
 pub type Status =
@@ -9,6 +9,8 @@ pub type Status =
   | dropped  // An undo went back to before the question was asked.
 
 pub data Answer { podium: Podium, is_correct: Bool }
+
+pub type Appeal = allow(Podium) | disallow(Podium) | strike
 
 // The answers are in the order that they were ruled on.
 pub data Sheet { stakes: Question, status: Status = :standing, answers: List<Answer> = [] }
@@ -60,22 +62,17 @@ pub fn Sheet.answered_wrong(self) -> List<Podium> {
   @answers_that_count().filter(answer => not answer.is_correct).map(answer => answer.podium)
 }
 
-// Returns false, and changes nothing, if the question isn't open to this appeal.
-pub fn Sheet.amend(edit self, appeal: Command) -> Bool {
-  if @status is not :standing { return false }
+// Fails, and changes nothing, if the question isn't open to this appeal.
+pub fn Sheet.amend(edit self, appeal: Appeal) fails Refusal {
+  if @status is not :standing { fail :not_open_to_appeal }
   match appeal {
-    :allow(_, podium) => @overturn(Answer { podium, is_correct: false })
-    :disallow(_, podium) => @overturn(Answer { podium, is_correct: true })
-    :strike(_) => {
-      @status = :struck
-      true
-    }
-    else => panic("only an appeal amends a sheet")
+    :allow(podium) => @overturn(Answer { podium, is_correct: false })
+    :disallow(podium) => @overturn(Answer { podium, is_correct: true })
+    :strike => @status = :struck
   }
 }
 
-fn Sheet.overturn(edit self, answer: Answer) -> Bool {
-  index = @answers.find(answer) else return false
+fn Sheet.overturn(edit self, answer: Answer) fails Refusal {
+  index = @answers.find(answer) else fail :not_open_to_appeal
   @answers[index].is_correct = not answer.is_correct
-  true
 }

@@ -3,8 +3,8 @@
 // A command reaches the desk at once, but a press takes a scan or two. So both wait here until
 // nothing earlier can still be on its way.
 import ../wire/scanner { Press }
-import ./board { Command, TimedCommand }
 import ./evidence { commands_in, presses_in }
+import ./host { Command, TimedCommand }
 import ./referee { Referee, is_in_time_order }
 
 pub type Timeline { pub readonly presses: List<Press>, commands: Deque<TimedCommand> }
