@@ -113,7 +113,7 @@ spec fn Studio.commands(self) -> [host.TimedCommand] { @timeline.all_commands(@r
 spec fn Studio.has_settings_of(self, other: Studio) -> Bool {
   @referee.lockout == other.referee.lockout
     and @referee.grace == other.referee.grace
-    and @referee.stop_at_zero == other.referee.stop_at_zero
+    and @referee.tally.stop_at_zero == other.referee.tally.stop_at_zero
     and @settle_time() == other.settle_time()
     and @chain.is_wired_as(other.chain)
 }
@@ -124,7 +124,7 @@ pub fn Studio.new(cables: [u32], settings: Settings = Settings {}) -> Studio fai
   claim if succeeds {
     result.referee.lockout == settings.lockout
       and result.referee.grace == settings.grace
-      and result.referee.stop_at_zero == settings.stop_at_zero
+      and result.referee.tally.stop_at_zero == settings.stop_at_zero
       and result.settle_time() <= 1_000_000_000 / settings.frames_per_second
       and result.commands().size == 0
       and result.chain.all_links().size == cables.size
@@ -264,7 +264,7 @@ pub fn Studio.advance(edit self, to: Nanos) -> ignorable Display fails BadInput 
   // The display has the referee's scores, question and countdown, and lights up whoever is
   // answering or tied.
   claim if succeeds {
-    result.scores == @referee.board.scores
+    result.scores == @referee.tally.scores
       and result.question == @referee.board.number
       and result.time_left == @referee.board.time_left(@scanner.settled_until())
       and result.lamps.size == result.scores.size
@@ -277,7 +277,7 @@ pub fn Studio.advance(edit self, to: Nanos) -> ignorable Display fails BadInput 
   }
 
   // A show that stops at zero never puts a minus sign on screen.
-  claim if succeeds and @referee.stop_at_zero { result.scores.all(score => score >= 0) }
+  claim if succeeds and @referee.tally.stop_at_zero { result.scores.all(score => score >= 0) }
 
   // The `open` cue sounds once for each opening or reopening, and at no other time.
   claim if succeeds {
@@ -303,16 +303,20 @@ pub fn Studio.log(self) -> [Entry] { @referee.log.entries }
 
 // A question's record as settled so far, or none if no question has had that number.
 pub fn Studio.record(self, number: Int) -> Record? {
-  claim (result is not none) == (1 <= number <= @referee.sheets.size)
+  claim (result is not none) == (1 <= number <= @referee.tally.sheets.size)
   claim if result is some(record) {
-    sheet = @referee.sheets[number - 1]
+    sheet = @referee.tally.sheets[number - 1]
     record.status == sheet.status
       and record.entries == @log().filter(entry => entry.question == number)
-      and record.gains.size == @referee.board.scores.size
+      and record.gains.size == @referee.tally.scores.size
       and every podium, gain in record.gains {
-        had = scoring.due_score(@referee.sheets[..number - 1], podium, @referee.stop_at_zero)
-        gain == scoring.due_gain(sheet, podium, had, @referee.stop_at_zero)
-          and (@referee.stop_at_zero or gain == scoring.face_value(sheet, podium))
+        had = scoring.due_score(
+          @referee.tally.sheets[..number - 1],
+          podium,
+          @referee.tally.stop_at_zero,
+        )
+        gain == scoring.due_gain(sheet, podium, had, @referee.tally.stop_at_zero)
+          and (@referee.tally.stop_at_zero or gain == scoring.face_value(sheet, podium))
       }
   }
 

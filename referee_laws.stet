@@ -28,7 +28,7 @@ fn take_step(edit referee: Referee, step: Step) -> ignorable Bool {
 
 // The sheet of a question that was asked, and is neither dropped nor struck.
 spec fn appealable(referee: Referee, number: Int) -> Sheet? {
-  sheet = try referee.sheets.get(number - 1)
+  sheet = try referee.tally.sheets.get(number - 1)
   if sheet.status is :standing { sheet } else { none }
 }
 
@@ -51,7 +51,7 @@ pub fn commands_take_turns(edit referee: Referee, command: Command, now: Int) ->
     :undo => result
   }
 
-  claim result or (referee.board == before and referee.sheets == old referee.sheets)
+  claim result or (referee.board == before and referee.tally == old referee.tally)
   claim if result {
     match command {
       :ask(_) => referee.board.phase is :reading
@@ -81,27 +81,24 @@ pub fn an_appeal_amends_only_its_own_sheet(
 
   spec before = old referee
 
-  claim referee.sheets.size == before.sheets.size and every index, sheet in referee.sheets {
-    index == number - 1 or sheet == before.sheets[index]
-  }
+  claim referee.tally.sheets.size == before.tally.sheets.size
+    and every index, sheet in referee.tally.sheets {
+      index == number - 1 or sheet == before.tally.sheets[index]
+    }
 
   claim before.log.entries.is_prefix_of(referee.log.entries)
     and presses_in(referee.log.entries) == presses_in(before.log.entries)
   claim referee.locked_until == before.locked_until
-  claim referee.board == Board {
-    ..before.board,
-    scores: referee.board.scores,
-    answered_wrong: referee.board.answered_wrong,
-  }
+  claim referee.board == Board { ..before.board, answered_wrong: referee.board.answered_wrong }
 
   claim if result {
-    is_amended(before.sheets[number - 1], appeal, referee.sheets[number - 1])
+    is_amended(before.tally.sheets[number - 1], appeal, referee.tally.sheets[number - 1])
   }
 
   claim if result and number == before.board.number {
     every podium: Podium {
       referee.board.answered_wrong.has(podium)
-        == scoring.counts_as_wrong(referee.sheets[number - 1], podium)
+        == scoring.counts_as_wrong(referee.tally.sheets[number - 1], podium)
     }
   } else {
     referee.board.answered_wrong == before.board.answered_wrong
@@ -113,7 +110,8 @@ pub fn an_appeal_amends_only_its_own_sheet(
 spec fn is_amended(before: Sheet, appeal: Command, after: Sheet) -> Bool {
   if appeal is :allow(_, podium) | :disallow(_, podium) {
     is_correct = appeal is :allow(_, _)
-    after == Sheet { ..before, answers: after.answers }
+    after.stakes == before.stakes
+      and after.status == before.status
       and after.answers.size == before.answers.size
       and before.answers.find(Answer { podium, is_correct: not is_correct }) is some(appealed)
       and every index, answer in after.answers {
@@ -121,7 +119,7 @@ spec fn is_amended(before: Sheet, appeal: Command, after: Sheet) -> Bool {
           == if index == appealed { Answer { podium, is_correct } } else { before.answers[index] }
       }
   } else {
-    after == Sheet { ..before, status: :struck }
+    after.stakes == before.stakes and after.status is :struck and after.answers == before.answers
   }
 }
 
@@ -135,23 +133,23 @@ pub fn an_appeal_moves_no_more_than_is_at_stake(
   now: Int,
 ) -> Bool {
   require appeal is :allow(named, _) | :disallow(named, _) | :strike(named) and named == number
-  require 1 <= number <= referee.sheets.size, podium < referee.board.scores.size
+  require 1 <= number <= referee.tally.sheets.size, podium < referee.tally.scores.size
 
-  spec before = (old referee).sheets[number - 1]
-  spec had = (old referee).board.scores[podium]
+  spec before = (old referee).tally.sheets[number - 1]
+  spec had = (old referee).tally.scores[podium]
 
   claim if result {
-    at_stake =
-      scoring.face_value(referee.sheets[number - 1], podium) - scoring.face_value(before, podium)
-    min(at_stake, 0) <= referee.board.scores[podium] - had <= max(at_stake, 0)
+    at_stake = scoring.face_value(referee.tally.sheets[number - 1], podium)
+      - scoring.face_value(before, podium)
+    min(at_stake, 0) <= referee.tally.scores[podium] - had <= max(at_stake, 0)
   }
 
   was_obeyed = an_appeal_amends_only_its_own_sheet(edit referee, appeal, number, now)
   proof scoring.one_sheet_moves_a_score_by_its_stake(
-    old referee.sheets,
-    referee.sheets,
+    old referee.tally.sheets,
+    referee.tally.sheets,
     number,
-    referee.stop_at_zero,
+    referee.tally.stop_at_zero,
   )
   was_obeyed
 }
@@ -177,7 +175,7 @@ fn is_same_but_for_countdown(board: Board, other: Board) -> Bool {
 fn can_be_undone(command: Command) -> Bool { command is not :ask(_) | :open | :undo }
 
 // Whatever follows a ruling, including other rulings that are undone first, its own undo is obeyed.
-// It brings back the time that was left and the whole board: the scores, the stakes, and who was
+// It brings back the time that was left, the scores and the whole board: the question, and who was
 // answering, tied or already wrong. Each question's sheet is as it was, or else is new and dropped.
 pub fn undo_is_exact(edit referee: Referee, ruling: Command, at: Int, steps: [Step]) -> Bool {
   require can_be_undone(ruling)
@@ -185,7 +183,9 @@ pub fn undo_is_exact(edit referee: Referee, ruling: Command, at: Int, steps: [St
   claim result
 
   before = referee
-  if not referee.command(ruling, at) { return referee.board == before.board }
+  if not referee.command(ruling, at) {
+    return referee.board == before.board and referee.tally == before.tally
+  }
 
   var later_rulings = 0
   for step in steps {
@@ -197,8 +197,11 @@ pub fn undo_is_exact(edit referee: Referee, ruling: Command, at: Int, steps: [St
         return was_obeyed
           and is_same_but_for_countdown(referee.board, before.board)
           and referee.board.time_left(now) == before.board.time_left(at)
-          and referee.sheets[..before.sheets.size] == before.sheets
-          and referee.sheets[before.sheets.size..].all(sheet => sheet.status is :dropped)
+          and referee.tally.scores == before.tally.scores
+          and referee.tally.sheets[..before.tally.sheets.size] == before.tally.sheets
+          and referee.tally.sheets[before.tally.sheets.size..].all(
+            sheet => sheet.status is :dropped
+          )
       }
 
       later_rulings -= 1
@@ -241,5 +244,7 @@ pub fn losing_a_race_costs_nothing(edit referee: Referee, race: [Press], loser: 
   referee.judge(race)
   before = referee
   referee.judge([loser])
-  referee.board == before.board and referee.locked_until == before.locked_until
+  referee.board == before.board
+    and referee.tally == before.tally
+    and referee.locked_until == before.locked_until
 }

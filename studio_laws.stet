@@ -137,12 +137,13 @@ pub proof fn a_score_is_the_sum_of_its_gains(
   podium: Podium,
 ) {
   require every index, record in records { studio.record(index + 1) == record }
-  require records.size == studio.referee.sheets.size, podium < studio.referee.board.scores.size
+  require records.size == studio.referee.tally.sheets.size,
+    podium < studio.referee.tally.scores.size
 
-  claim studio.referee.board.scores[podium]
+  claim studio.referee.tally.scores[podium]
     == records.sum(record => record.gains.get(podium) else 0)
 
-  gains_add_up(studio.referee.sheets, records, podium, studio.referee.stop_at_zero)
+  gains_add_up(studio.referee.tally.sheets, records, podium, studio.referee.tally.stop_at_zero)
 }
 
 // A record's gains follow from how the answers now stand, up to its own. Only a wrong answer that
@@ -155,9 +156,9 @@ pub proof fn a_gain_is_as_if_ruled_at_the_time(
 ) {
   require studio.record(number) == record, podium < record.gains.size
 
-  spec sheet = studio.referee.sheets[number - 1]
-  spec stop_at_zero = studio.referee.stop_at_zero
-  spec had = scoring.due_score(studio.referee.sheets[..number - 1], podium, stop_at_zero)
+  spec sheet = studio.referee.tally.sheets[number - 1]
+  spec stop_at_zero = studio.referee.tally.stop_at_zero
+  spec had = scoring.due_score(studio.referee.tally.sheets[..number - 1], podium, stop_at_zero)
 
   claim record.gains[podium] == scoring.due_gain(sheet, podium, had, stop_at_zero)
   claim if record.status is not :standing { record.gains[podium] == 0 }
@@ -166,12 +167,15 @@ pub proof fn a_gain_is_as_if_ruled_at_the_time(
 }
 
 pub proof fn nobody_has_points_that_no_answer_earned(studio: Studio, podium: Podium) {
-  require podium < studio.referee.board.scores.size
+  require podium < studio.referee.tally.scores.size
 
-  claim studio.referee.board.scores[podium] <= scoring.points_won(studio.referee.sheets, podium)
+  claim studio.referee.tally.scores[podium]
+    <= scoring.points_won(studio.referee.tally.sheets, podium)
 
   referee = studio.referee
-  scoring.a_score_is_at_most_the_points_won(referee.sheets, podium, referee.stop_at_zero)
+  scoring.a_score_is_at_most_the_points_won(
+    referee.tally.sheets, podium, referee.tally.stop_at_zero,
+  )
 }
 
 // The rest of this file is steps toward those laws.

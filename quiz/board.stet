@@ -1,7 +1,8 @@
-// Where the quiz stands, and how the host's commands change that.
+// Where the current question stands, and how the host's commands change that.
 import ../wire/podium { Podium }
 import ../wire/scanner { Press }
-import ./host { Question, Refusal }
+import ../wire/timing { Nanos }
+import ./host { Refusal }
 
 // The presses that won the race, and which of them is answering. In a tie, none is yet.
 pub data Buzz { at: Int, contenders: List<Press>, answering: Podium? }
@@ -15,11 +16,10 @@ pub type Phase =
 pub type TimeLeft = Int where it >= 0
 
 pub data Board {
-  scores: List<Int>,
+  podium_count: Size,
 
   // The current question's number, or 0 before the first.
   number: Size = 0,
-  stakes: Question = Question { points: 0, time: 0 },
   answered_wrong: List<Podium> = [],
   phase: Phase = :idle,
 
@@ -59,15 +59,9 @@ pub fn Board.resume(edit self, paused_at: Int, now: Int) {
 
 // Each of the host's moves fails, and changes nothing, if it makes no sense in this phase.
 
-pub fn Board.ask(edit self, number: Size, question: Question) fails Refusal {
+pub fn Board.ask(edit self, number: Size, time: Nanos) fails Refusal {
   if @phase is not :idle { fail :out_of_turn }
-  self = Board {
-    scores: @scores,
-    number,
-    stakes: question,
-    phase: :reading,
-    stopped_clock: question.time,
-  }
+  self = Board { podium_count: @podium_count, number, phase: :reading, stopped_clock: time }
 }
 
 pub fn Board.open(edit self, now: Int) fails Refusal {
@@ -91,10 +85,8 @@ pub fn Board.end_answer(edit self, is_correct: Bool, now: Int) -> Podium fails R
   :buzzed(buzz) = @phase else fail :out_of_turn
   podium = buzz.answering else fail :out_of_turn
   if is_correct {
-    @scores[podium] += @stakes.points
     @phase = :idle
   } else {
-    @scores[podium] -= @stakes.penalty
     @answered_wrong.push(podium)
     @phase = @phase_after_wrong_answer(buzz, now)
   }
@@ -106,5 +98,5 @@ pub fn Board.end_answer(edit self, is_correct: Bool, now: Int) -> Podium fails R
 fn Board.phase_after_wrong_answer(self, buzz: Buzz, now: Int) -> Phase {
   others = buzz.contenders.filter(press => press.podium != buzz.answering)
   if not others.is_empty() { return :buzzed(Buzz(buzz.at, others)) }
-  if @answered_wrong.size == @scores.size { :idle } else { :open(now, now + @stopped_clock) }
+  if @answered_wrong.size == @podium_count { :idle } else { :open(now, now + @stopped_clock) }
 }

@@ -37,8 +37,8 @@ pub fn display_at(referee: Referee, now: Int, already_shown: Size) -> Display {
     question: board.number,
     stage: stage_of(board.phase),
     time_left: board.time_left(now),
-    lamps: List.filled_by(board.scores.size, podium => lamp_of(referee, podium, now)),
-    scores: board.scores,
+    lamps: List.filled_by(referee.tally.scores.size, podium => lamp_of(referee, podium, now)),
+    scores: referee.tally.scores,
     cues: cues_since(referee, already_shown),
     refused: referee.log.entries[already_shown..].filter_map(entry => refused_command(entry.event)),
   }

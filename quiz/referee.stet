@@ -8,62 +8,39 @@ import ./fairness
 import ./host { Command, Question, Refusal, TimedCommand }
 import ./logbook { Logbook }
 import ./scoring
-import ./sheet { Answer, Appeal, Sheet }
-import ./tally
+import ./sheet { Answer, Appeal }
+import ./tally { Snapshot, Tally }
 
-// The board just before a ruling, and the number and sheet of the question that it was on.
-data Checkpoint {
-  board: Board,
-  at: Int,
-  number: Size,
-  sheet: Sheet,
-  all_sheets: ProofOnly<List<Sheet>>,
-}
-
-fn Checkpoint.new(take board: Board, at: Int, number: Size, sheets: [Sheet]) -> Checkpoint {
-  Checkpoint { board, at, number, sheet: sheets[number - 1], all_sheets: proof_only(sheets) }
-}
-
-spec fn Checkpoint.is_sound(self, stop_at_zero: Bool) -> Bool {
-  scoring.are_due(@board.scores, @all_sheets, stop_at_zero)
-    and scoring.is_current(@board, @all_sheets)
-    and @all_sheets.get(@number - 1) is some(sheet)
-    and identical(sheet, @sheet)
-}
+// How things stood just before a ruling.
+data Checkpoint { at: Int, board: Board, snapshot: Snapshot }
 
 pub type Referee {
   pub readonly board: Board,
+  pub readonly tally: Tally,
   pub readonly log: Logbook = Logbook(),
   pub readonly lockout: Nanos,
   pub readonly grace: Nanos,
-  pub readonly stop_at_zero: Bool,
 
   // When each podium's latest lockout ends, if it has had one.
   pub readonly locked_until: List<Int?>,
 
-  // Each question's sheet. Question 1's comes first.
-  pub readonly sheets: List<Sheet> = [],
   checkpoints: List<Checkpoint> = [],
 }
-  // Each score is as if every answer had been ruled as it now stands.
-  claim scoring.are_due(@board.scores, @sheets, @stop_at_zero)
-  claim scoring.is_current(@board, @sheets)
+  claim scoring.is_current(@board, @tally.sheets)
 
   // Saving one sheet is enough, since no other changes until the next checkpoint.
-  claim every checkpoint in @checkpoints { checkpoint.is_sound(@stop_at_zero) }
+  claim every checkpoint in @checkpoints {
+    scoring.is_current(checkpoint.board, checkpoint.snapshot.whole.sheets)
+  }
   claim every next in 1..@checkpoints.size {
-    checkpoint = @checkpoints[next - 1]
-    scoring.differs_only_on(checkpoint.number, checkpoint.all_sheets, @checkpoints[next].all_sheets)
+    @checkpoints[next - 1].snapshot.can_restore(@checkpoints[next].snapshot.whole)
   }
-  claim if @checkpoints.last() is some(checkpoint) {
-    scoring.differs_only_on(checkpoint.number, checkpoint.all_sheets, @sheets)
-  }
+  claim if @checkpoints.last() is some(checkpoint) { checkpoint.snapshot.can_restore(@tally) }
 
-  // Only the host changes the scores, the sheets, the stakes or who has answered wrong.
+  // Only the host changes the scores, the sheets, the current question or who has answered wrong.
   claim every pub method except [command] {
-    @board.scores == old @board.scores
-      and identical(@sheets, old @sheets)
-      and @board.stakes == old @board.stakes
+    identical(@tally, old @tally)
+      and @board.number == old @board.number
       and @board.answered_wrong == old @board.answered_wrong
   }
 
@@ -73,6 +50,11 @@ pub type Referee {
       @log.turns.get(old @log.entries.size) is some(turn) and turn.is_opening()
     }
   }
+
+// What the current question is for. Before the first, nothing is at stake.
+pub spec fn Referee.stakes(self) -> Question {
+  @tally.sheets.get(@board.number - 1)?.stakes else Question { points: 0, time: 0 }
+}
 
 // The log is fair, its lockouts still stand, and it hasn't gone past the end of a running
 // countdown.
@@ -114,12 +96,13 @@ pub fn Referee.new(
   claim result.is_fair() and every turn in result.log.turns { turn.entry.event is :measured(_, _) }
 
   // Everyone starts level, with no score and no lockout.
-  claim result.board.scores.size == delays.size and result.board.scores.all(score => score == 0)
+  claim result.tally.scores.size == delays.size and result.tally.scores.all(score => score == 0)
   claim result.locked_until.all(until => until is none)
 
   locked_until = List<Int?>.filled(delays.size, none)
-  board = Board { scores: List.filled(delays.size, 0) }
-  var referee = Referee { board, lockout, grace, stop_at_zero, locked_until }
+  board = Board { podium_count: delays.size }
+  tally = Tally(delays.size, stop_at_zero)
+  var referee = Referee { board, tally, lockout, grace, locked_until }
   for podium, delay in delays {
     invariant every turn in referee.log.turns { turn.entry.event is :measured(_, _) }
 
@@ -165,12 +148,12 @@ pub fn Referee.command(edit self, command: Command, now: Int) -> ignorable Bool 
   // Appeals aside, only the answering podium gains or loses, and only by the question's stakes. If
   // scores stop at zero, it loses no more than it has.
   claim if command is not :undo and (not result or command.appealed() is none) {
-    @board.scores.size == old @board.scores.size and every podium, score in @board.scores {
-      score - (old @board.scores)[podium] == match command {
-        :correct if (old @board).answering() == podium => Int(old @board.stakes.points)
-        :wrong if (old @board).answering() == podium and @stop_at_zero =>
-          -min(Int(old @board.stakes.penalty), (old @board.scores)[podium])
-        :wrong if (old @board).answering() == podium => -Int(old @board.stakes.penalty)
+    @tally.scores.size == old @tally.scores.size and every podium, score in @tally.scores {
+      score - (old @tally.scores)[podium] == match command {
+        :correct if (old @board).answering() == podium => Int((old self).stakes().points)
+        :wrong if (old @board).answering() == podium and @tally.stop_at_zero =>
+          -min(Int((old self).stakes().penalty), (old @tally.scores)[podium])
+        :wrong if (old @board).answering() == podium => -Int((old self).stakes().penalty)
         else => 0
       }
     }
@@ -179,9 +162,9 @@ pub fn Referee.command(edit self, command: Command, now: Int) -> ignorable Bool 
   // A question's stakes stand until the next is asked, as do its wrong answers unless it's
   // appealed.
   claim if result and command is :ask(question) {
-    @board.stakes == question and @board.answered_wrong.is_empty()
+    @stakes() == question and @board.answered_wrong.is_empty()
   } else if command is not :undo {
-    @board.stakes == old @board.stakes and every podium: Podium {
+    @stakes() == (old self).stakes() and every podium: Podium {
       is_ruled_wrong = command is :wrong and (old @board).answering() == podium
       (result and command.appealed() == @board.number)
         or @board.answered_wrong.has(podium)
@@ -191,9 +174,9 @@ pub fn Referee.command(edit self, command: Command, now: Int) -> ignorable Bool 
 
   // Each ask takes a number that no question has had.
   claim if result and command is :ask(_) {
-    @board.number == @sheets.size and @sheets.size == old @sheets.size + 1
+    @board.number == @tally.sheets.size and @tally.sheets.size == old @tally.sheets.size + 1
   } else {
-    @sheets.size == old @sheets.size
+    @tally.sheets.size == old @tally.sheets.size
   }
 
   // A question starts with its whole time, and nothing else but an undo moves the countdown.
@@ -218,10 +201,10 @@ pub fn Referee.command(edit self, command: Command, now: Int) -> ignorable Bool 
 
   // An undo goes back to that checkpoint's sheets.
   claim if command is :undo and (old @checkpoints).last() is some(checkpoint) {
-    result and scoring.is_back_to(checkpoint.all_sheets, @sheets)
+    result and scoring.is_back_to(checkpoint.snapshot.whole.sheets, @tally.sheets)
   }
 
-  scores_before = @board.scores
+  scores_before = @tally.scores
   number = @obey(command, now) catch refusal {
     @add_entry(now, :refused(command, refusal))
     return false
@@ -232,7 +215,7 @@ pub fn Referee.command(edit self, command: Command, now: Int) -> ignorable Bool 
     // The prover can find this for itself, but only by a long search.
     invariant if (old self).is_ready_at(now) { @is_fair() and @is_by(now) }
 
-    score = @board.scores[podium]
+    score = @tally.scores[podium]
     if score != before { @add_entry_under(number, now, :scored(podium, score)) }
   }
 
@@ -264,72 +247,48 @@ fn Referee.obey(edit self, command: Command, now: Int) -> Size fails Refusal {
 }
 
 fn Referee.ask(edit self, question: Question) fails Refusal {
-  @board.ask(@sheets.size + 1, question)
-  @sheets.push(Sheet { stakes: question })
+  @board.ask(@tally.sheets.size + 1, question.time)
+  @tally.add_question(question)
 }
 
 fn Referee.choose(edit self, podium: Podium, now: Int) fails Refusal {
   before = @board
   @board.choose(podium)
-  @checkpoints.push(Checkpoint(before, now, @board.number, @sheets))
+  @checkpoints.push(Checkpoint { at: now, board: before, snapshot: @tally.snapshot(@board.number) })
 }
 
 fn Referee.scrap(edit self, now: Int) fails Refusal {
   before = @board
   @board.scrap(now)
-  @checkpoints.push(Checkpoint(before, now, @board.number, @sheets))
+  @checkpoints.push(Checkpoint { at: now, board: before, snapshot: @tally.snapshot(@board.number) })
 }
 
 fn Referee.rule_on_answer(edit self, is_correct: Bool, now: Int) fails Refusal {
   before = @board
   podium = @board.end_answer(is_correct, now)
-  @checkpoints.push(Checkpoint(before, now, @board.number, @sheets))
-
-  answer = Answer { podium, is_correct }
-  @sheets[@board.number - 1].answers.push(answer)
-  if @stop_at_zero { @board.scores[podium] = max(@board.scores[podium], 0) }
-  proof scoring.a_new_answer_counts_last(old @sheets, @sheets, @board.number, answer, @stop_at_zero)
+  @checkpoints.push(Checkpoint { at: now, board: before, snapshot: @tally.snapshot(@board.number) })
+  @tally.add_answer(@board.number, Answer { podium, is_correct })
 }
 
 fn Referee.undo(edit self, now: Int) -> Size fails Refusal {
   checkpoint = @checkpoints.pop() else fail :out_of_turn
-  spec earlier = checkpoint.all_sheets
-  for index in checkpoint.board.number..@board.number {
-    invariant @sheets.size == old @sheets.size and every place, sheet in @sheets {
-      if checkpoint.board.number <= place < index {
-        identical(sheet, Sheet { ..(old @sheets)[place], status: :dropped })
-      } else {
-        identical(sheet, (old @sheets)[place])
-      }
-    }
-
-    @sheets[index].status = :dropped
-  }
-
-  @sheets[checkpoint.number - 1] = checkpoint.sheet
+  number = checkpoint.snapshot.number
+  @tally.restore(checkpoint.snapshot, last_kept: checkpoint.board.number, current: @board.number)
   @board = checkpoint.board
   @board.resume(checkpoint.at, now)
-  proof scoring.going_back_restores_the_scores(earlier, @sheets, @stop_at_zero)
-  checkpoint.number
+  number
 }
 
 fn Referee.hear_appeal(edit self, number: Int, appeal: Appeal, now: Int) -> Size fails Refusal {
   if @board.phase is not :idle { fail :out_of_turn }
-  if not 1 <= number <= @sheets.size { fail :not_open_to_appeal }
+  if not 1 <= number <= @tally.sheets.size { fail :not_open_to_appeal }
 
-  checkpoint = Checkpoint(@board, now, number, @sheets)
-  @sheets[number - 1].amend(appeal)
+  var sheet = copy @tally.sheets[number - 1]
+  sheet.amend(appeal)
 
-  amended = @sheets[number - 1]
-  if @stop_at_zero {
-    @board.scores = tally.scores_stopping_at_zero(@sheets, @board.scores.size)
-  } else {
-    tally.exchange_face_values(edit @board.scores, checkpoint.sheet, amended)
-    proof scoring.one_sheet_moves_a_score_by_its_stake(old @sheets, @sheets, number, false)
-  }
-
-  if number == @board.number { @board.answered_wrong = amended.answered_wrong() }
-  @checkpoints.push(checkpoint)
+  @checkpoints.push(Checkpoint { at: now, board: @board, snapshot: @tally.snapshot(number) })
+  if number == @board.number { @board.answered_wrong = sheet.answered_wrong() }
+  @tally.replace_sheet(number, sheet)
   number
 }
 
@@ -338,7 +297,7 @@ pub spec fn Referee.can_go_back_to(self, before: Referee, at: Int, later_rulings
   index = @checkpoints.size - 1 - later_rulings
   0 <= index < @checkpoints.size
     and @checkpoints[index].board == before.board
-    and identical(@checkpoints[index].all_sheets, before.sheets)
+    and identical(@checkpoints[index].snapshot.whole, before.tally)
     and @checkpoints[index].at == at
 }
 

@@ -96,9 +96,9 @@ test "rulings are undone latest first, across questions, until none is left" {
   expect not referee.command(:wrong, 40_000)
 
   expect referee.command(:undo, 50_000)
-  expect referee.board.scores == [0, 10, 0] and referee.board.time_left(50_000) == 49_000
+  expect referee.tally.scores == [0, 10, 0] and referee.board.time_left(50_000) == 49_000
   expect referee.command(:undo, 50_000)
-  expect referee.board.scores == [0, 0, 0] and referee.board.time_left(50_000) == 40_000
+  expect referee.tally.scores == [0, 0, 0] and referee.board.time_left(50_000) == 40_000
   expect not referee.command(:undo, 50_000)
 }
 
@@ -111,7 +111,7 @@ test "a ruling that's undone from a later question, and given again, has its own
     expect referee.command(command, 30_000)
   }
 
-  expect referee.board.scores == [0, score, 0]
+  expect referee.tally.scores == [0, score, 0]
 }
 
 test "an undo from a later question brings back who was tied, and who had answered wrong" {
@@ -123,4 +123,53 @@ test "an undo from a later question brings back who was tied, and who had answer
 
   expect referee.board.answered_wrong == [1]
   expect referee.board.phase == :buzzed(Buzz(20_000, [press(0, 20_000), press(2, 20_100)]))
+}
+
+// These podiums of three have buzzed, with 700 left on the clock.
+fn buzzed(podiums: [Podium]) -> Referee {
+  var referee = opened()
+  referee.judge(podiums.map(podium => press(podium, 59_300)))
+  referee
+}
+
+test "a correct answer scores once, and ends the question" {
+  var referee = buzzed([1])
+  expect referee.command(:correct, 65_000)
+  expect not referee.command(:correct, 65_001)
+  expect referee.tally.scores == [0, 10, 0] and referee.board.phase == :idle
+}
+
+test "a wrong answer costs the penalty, and the countdown goes on from where it stopped" {
+  var referee = buzzed([1])
+  expect referee.command(:wrong, 65_000)
+  expect referee.tally.scores == [0, -5, 0] and referee.board.time_left(65_100) == 600
+}
+
+test "a tie waits for the host to choose one of the tied podiums" {
+  var referee = buzzed([0, 2])
+  expect not referee.command(each(Command.correct, :wrong, :open, :choose(1), :choose(99)), 65_000)
+  expect referee.command(:choose(2), 65_000)
+  expect not referee.command(:choose(0), 65_000)
+  expect referee.board.answering() == 2
+}
+
+test "a tie passes down its podiums, and the question ends when all have been wrong" {
+  var referee = buzzed([0, 1, 2])
+  for command in [Command.choose(2), :wrong, :choose(0), :wrong] {
+    expect referee.command(command, 65_000)
+  }
+
+  expect referee.board.answering() == 1
+  expect referee.command(:wrong, 65_000)
+  expect referee.board.phase == :idle and referee.tally.scores == [-5, -5, -5]
+}
+
+test "a new question keeps the scores, and lets everyone answer again" {
+  var referee = buzzed([1])
+  for command in [Command.wrong, :scrap, :ask(Question { points: 1, time: 9 })] {
+    expect referee.command(command, 65_000)
+  }
+
+  expect referee.tally.scores == [0, -5, 0] and referee.board.answered_wrong.is_empty()
+  expect referee.board.time_left(66_000) == 9
 }

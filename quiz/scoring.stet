@@ -63,16 +63,20 @@ pub spec fn are_due(scores: [Int], sheets: [Sheet], stop_at_zero: Bool) -> Bool 
   every podium, score in scores { score == due_score(sheets, podium, stop_at_zero) }
 }
 
-// Whether the board is on the latest question that isn't dropped, which nobody has won if it's
-// still going on. Nobody who has answered it can then answer again.
+// Whether this is the latest question that isn't dropped, or 0 if there's none.
+pub spec fn is_latest(number: Int, sheets: [Sheet]) -> Bool {
+  0 <= number <= sheets.size
+    and (every index in number..sheets.size { sheets[index].status is :dropped })
+    and (number == 0 or sheets[number - 1].status is not :dropped)
+}
+
+// Whether the board is on the latest question, which nobody has won if it's still going on. Nobody
+// who has answered it can then answer again.
 pub spec fn is_current(board: Board, sheets: [Sheet]) -> Bool {
-  board.number <= sheets.size
-    and (every index in board.number..sheets.size { sheets[index].status is :dropped })
-    and (board.number == 0 or sheets[board.number - 1].status is not :dropped)
+  is_latest(board.number, sheets)
     and if board.phase is not :idle {
       sheets.get(board.number - 1) is some(sheet)
         and sheet.status is :standing
-        and sheet.stakes == board.stakes
         and every answer in sheet.answers {
           not answer.is_correct and is_sitting_out(board, answer.podium)
         }
@@ -84,6 +88,14 @@ spec fn is_sitting_out(board: Board, podium: Podium) -> Bool {
     and if board.phase is :buzzed(buzz) {
       buzz.answering != podium and every press in buzz.contenders { press.podium != podium }
     }
+}
+
+// Whether this is the latest question, and still stands with no winner and no answer by the podium.
+pub spec fn can_answer(sheets: [Sheet], number: Int, podium: Podium) -> Bool {
+  is_latest(number, sheets)
+    and sheets.get(number - 1) is some(sheet)
+    and sheet.status is :standing
+    and every given in sheet.answers { not given.is_correct and given.podium != podium }
 }
 
 // Whether the earlier sheets are unchanged, apart from this question's.
@@ -144,13 +156,12 @@ pub proof fn a_new_answer_counts_last(
 ) {
   require 1 <= number <= earlier.size, later.size == earlier.size
   require differs_only_on(number, earlier, later)
-  require every index in number..earlier.size { earlier[index].status is :dropped }
+  require can_answer(earlier, number, answer.podium)
 
   spec before = earlier[number - 1]
   spec after = later[number - 1]
 
-  require before.status is :standing, after.status is :standing, after.stakes == before.stakes
-  require every given in before.answers { not given.is_correct and given.podium != answer.podium }
+  require after.status is :standing, after.stakes == before.stakes
   require after.answers == before.answers + [answer]
 
   claim every podium: Int {

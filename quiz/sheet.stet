@@ -1,4 +1,4 @@
-// One question's score sheet: its answers, and what they're worth.
+// One question's score sheet: its answers, and which of them count.
 import ../wire/podium { Podium }
 import ./host { Question, Refusal }
 import ./scoring
@@ -12,47 +12,33 @@ pub data Answer { podium: Podium, is_correct: Bool }
 
 pub type Appeal = allow(Podium) | disallow(Podium) | strike
 
-// The answers are in the order that they were ruled on.
-pub data Sheet { stakes: Question, status: Status = :standing, answers: List<Answer> = [] }
+pub type Sheet {
+  pub readonly stakes: Question,
+  pub readonly status: Status = :standing,
+
+  // These are in the order that they were ruled on.
+  pub readonly answers: List<Answer> = [],
+}
+  // No podium answers twice.
+  claim every later, answer in @answers {
+    every earlier in 0..later { @answers[earlier].podium != answer.podium }
+  }
+
+pub fn Sheet.new(stakes: Question) -> Sheet { Sheet { stakes } }
+
+pub fn Sheet.add_answer(edit self, answer: Answer) {
+  proved require not scoring.has_answered(@answers, answer.podium)
+
+  @answers.push(answer)
+}
+
+pub fn Sheet.mark_dropped(edit self) { @status = :dropped }
 
 // Once an answer is correct, the later ones would never have been given.
-fn Sheet.answers_that_count(self) -> [Answer] {
+pub fn Sheet.answers_that_count(self) -> [Answer] {
   if @status is not :standing { return [] }
   first_correct = @answers.find_where(answer => answer.is_correct) else return @answers
   @answers[..first_correct + 1]
-}
-
-// Adds the points or takes the whole penalty of each answer that counts.
-pub fn Sheet.add_face_values(self, edit scores: [Int]) {
-  claim every podium, score in scores {
-    score == (old scores)[podium] + scoring.face_value(self, podium)
-  }
-
-  counted = @answers_that_count()
-  for index, answer in counted {
-    invariant every podium, score in scores {
-      score == (old scores)[podium] + scoring.worth(@answers[..index], @stakes, podium)
-    }
-
-    scores[answer.podium] += if answer.is_correct { @stakes.points } else { -Int(@stakes.penalty) }
-  }
-
-  // The answers that were left out follow a correct one, so they're worth nothing.
-  prove if 0 < counted.size < @answers.size {
-    every podium, score in scores {
-      score == (old scores)[podium] + scoring.face_value(self, podium)
-    }
-  }
-}
-
-// What the question would add to each podium's score if nothing were forgiven.
-pub fn Sheet.face_values(self, podium_count: Size) -> List<Int> {
-  claim result.size == podium_count
-  claim every podium, value in result { value == scoring.face_value(self, podium) }
-
-  var values = List.filled(podium_count, 0)
-  @add_face_values(edit values)
-  values
 }
 
 // The podiums whose wrong answers count.

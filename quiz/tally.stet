@@ -1,58 +1,152 @@
-// Works out scores and gains from the sheets.
-//
-// If scores stop at zero, what a wrong answer costs depends on every question before it. So that's
-// never stored, where an appeal could leave it out of date. The show is added up again instead.
+// Keeps the scores. This is the only running code that knows what an answer gains or costs.
+import ./host { Question }
 import ./scoring
-import ./sheet { Sheet }
+import ./sheet { Answer, Sheet }
 
-// The scores after these questions, in a show that stops at zero.
-pub fn scores_stopping_at_zero(sheets: [Sheet], podium_count: Size) -> List<Int> {
-  claim result.size == podium_count and scoring.are_due(result, sheets, true)
+pub type Tally {
+  pub readonly stop_at_zero: Bool,
+  pub readonly scores: List<Int>,
+
+  // Each question's sheet. Question 1's comes first.
+  pub readonly sheets: List<Sheet> = [],
+}
+  // Each score is as if every answer had been ruled as it now stands.
+  claim scoring.are_due(@scores, @sheets, @stop_at_zero)
+
+pub fn Tally.new(podium_count: Size, stop_at_zero: Bool) -> Tally {
+  Tally { stop_at_zero, scores: List.filled(podium_count, 0) }
+}
+
+// What a podium has after an answer that counts. Every score and gain comes from this rule.
+fn score_after(had: Int, answer: Answer, stakes: Question, stop_at_zero: Bool) -> Int {
+  if answer.is_correct { return had + stakes.points }
+
+  // If scores stop at zero, whatever the podium can't pay is forgiven.
+  penalty = Int(stakes.penalty)
+  had - if stop_at_zero { min(penalty, had) } else { penalty }
+}
+
+// The scores that these questions would leave, if they were the whole show.
+fn add_up(sheets: [Sheet], podium_count: Size, stop_at_zero: Bool) -> List<Int> {
+  claim result.size == podium_count and scoring.are_due(result, sheets, stop_at_zero)
 
   var scores = List.filled(podium_count, 0)
-  for sheet in sheets {
-    sheet.add_face_values(edit scores)
-    forgive_debts(sheet, edit scores)
-  }
-
+  for sheet in sheets { add_sheet(edit scores, sheet, stop_at_zero) }
   scores
 }
 
-// Brings each score that this question took below 0 back up to 0. It looks only at the podiums that
-// answered, since going through them all for every question of a long show would take too long.
-fn forgive_debts(sheet: Sheet, edit scores: [Int]) {
+fn add_sheet(edit scores: [Int], sheet: Sheet, stop_at_zero: Bool) {
   claim every podium, score in scores {
-    before = (old scores)[podium]
-    score == if scoring.has_answered(sheet.answers, podium) { max(before, 0) } else { before }
+    had = (old scores)[podium]
+    if had >= 0 or not stop_at_zero {
+      score == had + scoring.due_gain(sheet, podium, had, stop_at_zero)
+    }
   }
 
-  for answer in sheet.answers { scores[answer.podium] = max(scores[answer.podium], 0) }
+  for answer in sheet.answers_that_count() {
+    scores[answer.podium] = score_after(scores[answer.podium], answer, sheet.stakes, stop_at_zero)
+  }
 }
 
-// Moves the scores by the change in one question's face values. That's all that an appeal does if
-// scores don't stop at zero.
-pub fn exchange_face_values(edit scores: [Int], before: Sheet, after: Sheet) {
-  claim every podium, score in scores {
-    score - (old scores)[podium]
-      == scoring.face_value(after, podium) - scoring.face_value(before, podium)
+// What a question now adds to each podium's score. That's never stored, since an appeal on an
+// earlier question could leave it out of date.
+pub fn Tally.gains(self, number: Int) -> List<Int> {
+  require 1 <= number <= @sheets.size
+
+  claim result.size == @scores.size and every podium, gain in result {
+    had = scoring.due_score(@sheets[..number - 1], podium, @stop_at_zero)
+    gain == scoring.due_gain(@sheets[number - 1], podium, had, @stop_at_zero)
   }
 
-  for podium, value in before.face_values(scores.size) { scores[podium] -= value }
-  after.add_face_values(edit scores)
+  // Earlier questions only matter if scores stop at zero.
+  if not @stop_at_zero { return face_values(@sheets[number - 1], @scores.size) }
+
+  before = add_up(@sheets[..number - 1], @scores.size, @stop_at_zero)
+  var gains = copy before
+  add_sheet(edit gains, @sheets[number - 1], @stop_at_zero)
+  for podium, had in before { gains[podium] -= had }
+  gains
 }
 
-// What a question adds to each podium's score.
-pub fn gains(sheets: [Sheet], number: Int, podium_count: Size, stop_at_zero: Bool) -> List<Int> {
-  require 1 <= number <= sheets.size
+// What a question adds to each podium's score if nothing is forgiven.
+fn face_values(sheet: Sheet, podium_count: Size) -> List<Int> {
+  claim result.size == podium_count
+  claim every podium, value in result { value == scoring.face_value(sheet, podium) }
 
-  claim result.size == podium_count and every podium, gain in result {
-    had = scoring.due_score(sheets[..number - 1], podium, stop_at_zero)
-    gain == scoring.due_gain(sheets[number - 1], podium, had, stop_at_zero)
+  var values = List.filled(podium_count, 0)
+  add_sheet(edit values, sheet, stop_at_zero: false)
+  values
+}
+
+pub fn Tally.add_question(edit self, stakes: Question) { @sheets.push(Sheet(stakes)) }
+
+// Scores an answer to the question that's going on, which comes after every other that counts.
+pub fn Tally.add_answer(edit self, number: Size, answer: Answer) {
+  proved require scoring.can_answer(@sheets, number, answer.podium)
+
+  edit sheet = @sheets[number - 1]
+  sheet.add_answer(answer)
+  @scores[answer.podium] = score_after(@scores[answer.podium], answer, sheet.stakes, @stop_at_zero)
+  proof scoring.a_new_answer_counts_last(old @sheets, @sheets, number, answer, @stop_at_zero)
+}
+
+// Puts an appealed question's new sheet in place of its old one.
+pub fn Tally.replace_sheet(edit self, number: Size, take amended: Sheet) {
+  original = replace(edit @sheets[number - 1], amended)
+  if @stop_at_zero {
+    // Any later wrong answer may now cost more or less, so the whole show is added up again.
+    @scores = add_up(@sheets, @scores.size, @stop_at_zero)
+  } else {
+    // That would be right here too, but no other question's gains can change, and this is quicker.
+    for podium, value in face_values(original, @scores.size) { @scores[podium] -= value }
+    add_sheet(edit @scores, @sheets[number - 1], @stop_at_zero)
+    proof scoring.one_sheet_moves_a_score_by_its_stake(old @sheets, @sheets, number, false)
+  }
+}
+
+// As much of a tally as a ruling on one question can change.
+pub type Snapshot {
+  pub readonly number: Size,
+  sheet: Sheet,
+  scores: List<Int>,
+
+  // The tally that it was taken of.
+  pub readonly whole: ProofOnly<Tally>,
+}
+  claim @scores == @whole.scores
+  claim @whole.sheets.get(@number - 1) is some(sheet) and identical(sheet, @sheet)
+
+pub fn Tally.snapshot(self, number: Size) -> Snapshot {
+  Snapshot { number, sheet: @sheets[number - 1], scores: @scores, whole: proof_only(self) }
+}
+
+// Whether a later tally has changed in no way that the snapshot can't put back.
+pub spec fn Snapshot.can_restore(self, later: Tally) -> Bool {
+  @whole.stop_at_zero == later.stop_at_zero
+    and scoring.differs_only_on(@number, @whole.sheets, later.sheets)
+}
+
+// Goes back to a snapshot, and drops the questions after `last_kept`, up to the current one.
+pub fn Tally.restore(edit self, take snapshot: Snapshot, last_kept: Size, current: Size) {
+  proved require snapshot.can_restore(self)
+  proved require scoring.is_latest(last_kept, snapshot.whole.sheets),
+    scoring.is_latest(current, @sheets)
+
+  claim scoring.is_back_to(snapshot.whole.sheets, @sheets) and @scores == snapshot.whole.scores
+
+  spec earlier = snapshot.whole.sheets
+  for index in last_kept..current {
+    invariant @sheets.size == old @sheets.size and every place, sheet in @sheets {
+      before = (old @sheets)[place]
+      sheet.stakes == before.stakes
+        and sheet.answers == before.answers
+        and sheet.status == if last_kept <= place < index { :dropped } else { before.status }
+    }
+
+    @sheets[index].mark_dropped()
   }
 
-  face_values = sheets[number - 1].face_values(podium_count)
-  if not stop_at_zero { return face_values }
-
-  scores_before = scores_stopping_at_zero(sheets[..number - 1], podium_count)
-  List.filled_by(podium_count, podium => max(face_values[podium], -scores_before[podium]))
+  @sheets[snapshot.number - 1] = snapshot.sheet
+  @scores = snapshot.scores
+  proof scoring.going_back_restores_the_scores(earlier, @sheets, @stop_at_zero)
 }
