@@ -5,14 +5,12 @@ import ../wire/timing { Nanos, is_tie, uncertainty }
 import ./board { Board, Buzz }
 import ./evidence { Entry, Event, Rejection, commands_in, presses_in }
 import ./fairness
+import ./history { History }
 import ./host { Command, Question, Refusal, TimedCommand }
 import ./logbook { Logbook }
 import ./scoring
 import ./sheet { Answer, Appeal }
-import ./tally { Snapshot, Tally }
-
-// How things stood just before a ruling.
-data Checkpoint { at: Int, board: Board, snapshot: Snapshot }
+import ./tally { Tally }
 
 pub type Referee {
   pub readonly board: Board,
@@ -24,18 +22,10 @@ pub type Referee {
   // When each podium's latest lockout ends, if it has had one.
   pub readonly locked_until: List<Int?>,
 
-  checkpoints: List<Checkpoint> = [],
+  history: History = History(),
 }
   claim scoring.is_current(@board, @tally.sheets)
-
-  // Saving one sheet is enough, since no other changes until the next checkpoint.
-  claim every checkpoint in @checkpoints {
-    scoring.is_current(checkpoint.board, checkpoint.snapshot.whole.sheets)
-  }
-  claim every next in 1..@checkpoints.size {
-    @checkpoints[next - 1].snapshot.can_restore(@checkpoints[next].snapshot.whole)
-  }
-  claim if @checkpoints.last() is some(checkpoint) { checkpoint.snapshot.can_restore(@tally) }
+  claim @history.leads_to(@tally)
 
   // Only the host changes the scores, the sheets, the current question or who has answered wrong.
   claim every pub method except [command] {
@@ -188,19 +178,19 @@ pub fn Referee.command(edit self, command: Command, now: Int) -> ignorable Bool 
 
   // An undo takes the latest checkpoint, a ruling adds one, and the rest stay as they are.
   claim if result and command is :undo {
-    @checkpoints.size == old @checkpoints.size - 1
+    @history.checkpoints.size == old @history.checkpoints.size - 1
   } else {
-    @checkpoints.size == old @checkpoints.size + Int(result and command.is_ruling())
+    @history.checkpoints.size == old @history.checkpoints.size + Int(result and command.is_ruling())
   }
 
-  claim every index in 0..min(@checkpoints.size, old @checkpoints.size) {
-    identical(@checkpoints[index], (old @checkpoints)[index])
+  claim every index in 0..min(@history.checkpoints.size, old @history.checkpoints.size) {
+    identical(@history.checkpoints[index], (old @history.checkpoints)[index])
   }
 
   claim if result and command.is_ruling() { @can_go_back_to(old self, now, 0) }
 
   // An undo goes back to that checkpoint's sheets.
-  claim if command is :undo and (old @checkpoints).last() is some(checkpoint) {
+  claim if command is :undo and (old @history.checkpoints).last() is some(checkpoint) {
     result and scoring.is_back_to(checkpoint.snapshot.whole.sheets, @tally.sheets)
   }
 
@@ -240,7 +230,7 @@ fn Referee.obey(edit self, command: Command, now: Int) -> Size fails Refusal {
     :allow(number, podium) => return @hear_appeal(number, :allow(podium), now)
     :disallow(number, podium) => return @hear_appeal(number, :disallow(podium), now)
     :strike(number) => return @hear_appeal(number, :strike, now)
-    :undo => return @undo(now)
+    :undo => return @history.undo(edit @board, edit @tally, now)
   }
 
   @board.number
@@ -254,29 +244,20 @@ fn Referee.ask(edit self, question: Question) fails Refusal {
 fn Referee.choose(edit self, podium: Podium, now: Int) fails Refusal {
   before = @board
   @board.choose(podium)
-  @checkpoints.push(Checkpoint { at: now, board: before, snapshot: @tally.snapshot(@board.number) })
+  @history.save(before, @tally, @board.number, now)
 }
 
 fn Referee.scrap(edit self, now: Int) fails Refusal {
   before = @board
   @board.scrap(now)
-  @checkpoints.push(Checkpoint { at: now, board: before, snapshot: @tally.snapshot(@board.number) })
+  @history.save(before, @tally, @board.number, now)
 }
 
 fn Referee.rule_on_answer(edit self, is_correct: Bool, now: Int) fails Refusal {
   before = @board
   podium = @board.end_answer(is_correct, now)
-  @checkpoints.push(Checkpoint { at: now, board: before, snapshot: @tally.snapshot(@board.number) })
+  @history.save(before, @tally, @board.number, now)
   @tally.add_answer(@board.number, Answer { podium, is_correct })
-}
-
-fn Referee.undo(edit self, now: Int) -> Size fails Refusal {
-  checkpoint = @checkpoints.pop() else fail :out_of_turn
-  number = checkpoint.snapshot.number
-  @tally.restore(checkpoint.snapshot, last_kept: checkpoint.board.number, current: @board.number)
-  @board = checkpoint.board
-  @board.resume(checkpoint.at, now)
-  number
 }
 
 fn Referee.hear_appeal(edit self, number: Int, appeal: Appeal, now: Int) -> Size fails Refusal {
@@ -286,7 +267,7 @@ fn Referee.hear_appeal(edit self, number: Int, appeal: Appeal, now: Int) -> Size
   var sheet = copy @tally.sheets[number - 1]
   sheet.amend(appeal)
 
-  @checkpoints.push(Checkpoint { at: now, board: @board, snapshot: @tally.snapshot(number) })
+  @history.save(@board, @tally, number, now)
   if number == @board.number { @board.answered_wrong = sheet.answered_wrong() }
   @tally.replace_sheet(number, sheet)
   number
@@ -294,11 +275,11 @@ fn Referee.hear_appeal(edit self, number: Int, appeal: Appeal, now: Int) -> Size
 
 // Whether there's a checkpoint of that referee at this time, under this many later ones.
 pub spec fn Referee.can_go_back_to(self, before: Referee, at: Int, later_rulings: Int) -> Bool {
-  index = @checkpoints.size - 1 - later_rulings
-  0 <= index < @checkpoints.size
-    and @checkpoints[index].board == before.board
-    and identical(@checkpoints[index].snapshot.whole, before.tally)
-    and @checkpoints[index].at == at
+  index = @history.checkpoints.size - 1 - later_rulings
+  0 <= index < @history.checkpoints.size
+    and @history.checkpoints[index].board == before.board
+    and identical(@history.checkpoints[index].snapshot.whole, before.tally)
+    and @history.checkpoints[index].at == at
 }
 
 pub fn Referee.is_locked_out(self, podium: Podium, time: Int) -> Bool {
