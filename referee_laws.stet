@@ -4,7 +4,7 @@
 import ./quiz/board { Board }
 import ./quiz/evidence { presses_in }
 import ./quiz/fairness
-import ./quiz/host { Command }
+import ./quiz/host { Command, Question }
 import ./quiz/referee { Referee }
 import ./quiz/scoring
 import ./quiz/sheet { Answer, Sheet }
@@ -65,6 +65,67 @@ pub fn commands_take_turns(edit referee: Referee, command: Command, now: Int) ->
   }
 
   claim if result and referee.board.phase is :open(opened_at, _) { opened_at == now }
+
+  referee.command(command, now)
+}
+
+// What the current question is for. Before the first, nothing is at stake.
+spec fn stakes_of(referee: Referee) -> Question {
+  referee.tally.sheets.get(referee.board.number - 1)?.stakes else Question { points: 0, time: 0 }
+}
+
+// Appeals and undos aside, only the answering podium gains or loses, and only by the question's
+// stakes. If scores stop at zero, it loses no more than it has.
+pub fn only_an_answer_scores(edit referee: Referee, command: Command, now: Int) -> Bool {
+  spec before = old referee
+  spec stakes = stakes_of(before)
+
+  claim if command is not :undo and (not result or command.appealed() is none) {
+    scores = referee.tally.scores
+    scores.size == before.tally.scores.size and every podium, had in before.tally.scores {
+      scores[podium] - had == match command {
+        _ if before.board.answering() != podium => 0
+        :correct => Int(stakes.points)
+        :wrong if referee.tally.stop_at_zero => -min(Int(stakes.penalty), had)
+        :wrong => -Int(stakes.penalty)
+        else => 0
+      }
+    }
+  }
+
+  referee.command(command, now)
+}
+
+// Undos aside, what an ask sets up lasts until the next.
+pub fn only_an_ask_starts_a_question(edit referee: Referee, command: Command, now: Int) -> Bool {
+  spec before = old referee
+
+  // Each ask takes a number that no question has had.
+  claim if result and command is :ask(_) {
+    referee.board.number == referee.tally.sheets.size
+      and referee.tally.sheets.size == before.tally.sheets.size + 1
+  } else {
+    referee.tally.sheets.size == before.tally.sheets.size
+  }
+
+  // A question's stakes stand, as do its wrong answers unless it's appealed.
+  claim if result and command is :ask(question) {
+    stakes_of(referee) == question and referee.board.answered_wrong.is_empty()
+  } else if command is not :undo {
+    stakes_of(referee) == stakes_of(before) and every podium: Podium {
+      is_ruled_wrong = command is :wrong and before.board.answering() == podium
+      (result and command.appealed() == referee.board.number)
+        or referee.board.answered_wrong.has(podium)
+          == (before.board.answered_wrong.has(podium) or is_ruled_wrong)
+    }
+  }
+
+  // A question starts with its whole time, and no other command moves the countdown.
+  claim if result and command is :ask(question) {
+    referee.board.time_left(now) == question.time
+  } else if command is not :undo {
+    referee.board.time_left(now) == before.board.time_left(now)
+  }
 
   referee.command(command, now)
 }

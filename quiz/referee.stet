@@ -41,11 +41,6 @@ pub type Referee {
     }
   }
 
-// What the current question is for. Before the first, nothing is at stake.
-pub spec fn Referee.stakes(self) -> Question {
-  @tally.sheets.get(@board.number - 1)?.stakes else Question { points: 0, time: 0 }
-}
-
 // The log is fair, its lockouts still stand, and it hasn't gone past the end of a running
 // countdown.
 pub spec fn Referee.is_fair(self) -> Bool {
@@ -133,47 +128,6 @@ pub fn Referee.command(edit self, command: Command, now: Int) -> ignorable Bool 
   claim if (old self).is_ready_at(now) { @is_fair() }
   claim every press: Press {
     if press.at > now and (old self).precedes(press) { @precedes(press) }
-  }
-
-  // Appeals aside, only the answering podium gains or loses, and only by the question's stakes. If
-  // scores stop at zero, it loses no more than it has.
-  claim if command is not :undo and (not result or command.appealed() is none) {
-    @tally.scores.size == old @tally.scores.size and every podium, score in @tally.scores {
-      score - (old @tally.scores)[podium] == match command {
-        :correct if (old @board).answering() == podium => Int((old self).stakes().points)
-        :wrong if (old @board).answering() == podium and @tally.stop_at_zero =>
-          -min(Int((old self).stakes().penalty), (old @tally.scores)[podium])
-        :wrong if (old @board).answering() == podium => -Int((old self).stakes().penalty)
-        else => 0
-      }
-    }
-  }
-
-  // A question's stakes stand until the next is asked, as do its wrong answers unless it's
-  // appealed.
-  claim if result and command is :ask(question) {
-    @stakes() == question and @board.answered_wrong.is_empty()
-  } else if command is not :undo {
-    @stakes() == (old self).stakes() and every podium: Podium {
-      is_ruled_wrong = command is :wrong and (old @board).answering() == podium
-      (result and command.appealed() == @board.number)
-        or @board.answered_wrong.has(podium)
-          == ((old @board.answered_wrong).has(podium) or is_ruled_wrong)
-    }
-  }
-
-  // Each ask takes a number that no question has had.
-  claim if result and command is :ask(_) {
-    @board.number == @tally.sheets.size and @tally.sheets.size == old @tally.sheets.size + 1
-  } else {
-    @tally.sheets.size == old @tally.sheets.size
-  }
-
-  // A question starts with its whole time, and nothing else but an undo moves the countdown.
-  claim if result and command is :ask(question) {
-    @board.time_left(now) == question.time
-  } else if command is not :undo {
-    @board.time_left(now) == (old @board).time_left(now)
   }
 
   // An undo takes the latest checkpoint, a ruling adds one, and the rest stay as they are.
