@@ -113,7 +113,7 @@ spec fn Studio.commands(self) -> [host.TimedCommand] { @timeline.all_commands(@r
 spec fn Studio.has_settings_of(self, other: Studio) -> Bool {
   @referee.lockout == other.referee.lockout
     and @referee.grace == other.referee.grace
-    and @referee.tally.stop_at_zero == other.referee.tally.stop_at_zero
+    and @referee.game.tally.stop_at_zero == other.referee.game.tally.stop_at_zero
     and @settle_time() == other.settle_time()
     and @chain.is_wired_as(other.chain)
 }
@@ -124,7 +124,7 @@ pub fn Studio.new(cables: [u32], settings: Settings = Settings {}) -> Studio fai
   claim if succeeds {
     result.referee.lockout == settings.lockout
       and result.referee.grace == settings.grace
-      and result.referee.tally.stop_at_zero == settings.stop_at_zero
+      and result.referee.game.tally.stop_at_zero == settings.stop_at_zero
       and result.settle_time() <= 1_000_000_000 / settings.frames_per_second
       and result.commands().size == 0
       and result.chain.all_links().size == cables.size
@@ -264,20 +264,20 @@ pub fn Studio.advance(edit self, to: Nanos) -> ignorable Display fails BadInput 
   // The display has the referee's scores, question and countdown, and lights up whoever is
   // answering or tied.
   claim if succeeds {
-    result.scores == @referee.tally.scores
-      and result.question == @referee.board.number
-      and result.time_left == @referee.board.time_left(@scanner.settled_until())
+    result.scores == @referee.game.tally.scores
+      and result.question == @referee.game.board.number
+      and result.time_left == @referee.game.board.time_left(@scanner.settled_until())
       and result.lamps.size == result.scores.size
       and every podium, lamp in result.lamps {
-        is_contender = @referee.board.phase is :buzzed(buzz)
+        is_contender = @referee.game.board.phase is :buzzed(buzz)
           and buzz.contenders.any(press => press.podium == podium)
-        (lamp is :answering) == (@referee.board.answering() == podium)
+        (lamp is :answering) == (@referee.game.board.answering() == podium)
           and (lamp is :tied) == (is_contender and lamp is not :answering)
       }
   }
 
   // A show that stops at zero never puts a minus sign on screen.
-  claim if succeeds and @referee.tally.stop_at_zero { result.scores.all(score => score >= 0) }
+  claim if succeeds and @referee.game.tally.stop_at_zero { result.scores.all(score => score >= 0) }
 
   // The `open` cue sounds once for each opening or reopening, and at no other time.
   claim if succeeds {
@@ -303,22 +303,22 @@ pub fn Studio.log(self) -> [Entry] { @referee.log.entries }
 
 // A question's record as settled so far, or none if no question has had that number.
 pub fn Studio.record(self, number: Int) -> Record? {
-  claim (result is not none) == (1 <= number <= @referee.tally.sheets.size)
+  claim (result is not none) == (1 <= number <= @referee.game.tally.sheets.size)
   claim if result is some(record) {
-    sheet = @referee.tally.sheets[number - 1]
+    sheet = @referee.game.tally.sheets[number - 1]
     record.status == sheet.status
       and record.entries == @log().filter(entry => entry.question == number)
-      and record.gains.size == @referee.tally.scores.size
+      and record.gains.size == @referee.game.tally.scores.size
       and every podium, gain in record.gains {
         had = scoring.due_score(
-          @referee.tally.sheets[..number - 1],
+          @referee.game.tally.sheets[..number - 1],
           podium,
-          @referee.tally.stop_at_zero,
+          @referee.game.tally.stop_at_zero,
         )
-        gain == scoring.due_gain(sheet, podium, had, @referee.tally.stop_at_zero)
-          and (@referee.tally.stop_at_zero or gain == scoring.face_value(sheet, podium))
+        gain == scoring.due_gain(sheet, podium, had, @referee.game.tally.stop_at_zero)
+          and (@referee.game.tally.stop_at_zero or gain == scoring.face_value(sheet, podium))
       }
   }
 
-  records.record_of(@referee, number)
+  records.record_of(@referee.game.tally, @referee.log, number)
 }

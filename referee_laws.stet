@@ -4,6 +4,7 @@
 import ./quiz/board { Board }
 import ./quiz/evidence { presses_in }
 import ./quiz/fairness
+import ./quiz/game { Game }
 import ./quiz/host { Command, Question }
 import ./quiz/referee { Referee }
 import ./quiz/scoring
@@ -28,13 +29,13 @@ fn take_step(edit referee: Referee, step: Step) -> ignorable Bool {
 
 // The sheet of a question that was asked, and is neither dropped nor struck.
 spec fn appealable(referee: Referee, number: Int) -> Sheet? {
-  sheet = try referee.tally.sheets.get(number - 1)
+  sheet = try referee.game.tally.sheets.get(number - 1)
   if sheet.status is :standing { sheet } else { none }
 }
 
 // Each command is obeyed at just its own stage, and leads on to the next. Undo has its own law.
 pub fn commands_take_turns(edit referee: Referee, command: Command, now: Int) -> Bool {
-  spec before = old referee.board
+  spec before = old referee.game.board
 
   claim result == match command {
     :ask(_) => before.phase is :idle
@@ -51,42 +52,42 @@ pub fn commands_take_turns(edit referee: Referee, command: Command, now: Int) ->
     :undo => result
   }
 
-  claim result or (referee.board == before and referee.tally == old referee.tally)
+  claim result or (referee.game.board == before and referee.game.tally == old referee.game.tally)
   claim if result {
     match command {
-      :ask(_) => referee.board.phase is :reading
-      :open => referee.board.phase is :open(_, _)
-      :choose(podium) => referee.board.answering() == podium
+      :ask(_) => referee.game.board.phase is :reading
+      :open => referee.game.board.phase is :open(_, _)
+      :choose(podium) => referee.game.board.answering() == podium
       :correct | :scrap | :allow(_, _) | :disallow(_, _) | :strike(_) =>
-        referee.board.phase is :idle
-      :wrong => referee.board.answering() != before.answering()
+        referee.game.board.phase is :idle
+      :wrong => referee.game.board.answering() != before.answering()
       :undo => true
     }
   }
 
-  claim if result and referee.board.phase is :open(opened_at, _) { opened_at == now }
+  claim if result and referee.game.board.phase is :open(opened_at, _) { opened_at == now }
 
   referee.command(command, now)
 }
 
 // What the current question is for. Before the first, nothing is at stake.
-spec fn stakes_of(referee: Referee) -> Question {
-  referee.tally.sheets.get(referee.board.number - 1)?.stakes else Question { points: 0, time: 0 }
+spec fn stakes_of(game: Game) -> Question {
+  game.tally.sheets.get(game.board.number - 1)?.stakes else Question { points: 0, time: 0 }
 }
 
 // Appeals and undos aside, only the answering podium gains or loses, and only by the question's
 // stakes. If scores stop at zero, it loses no more than it has.
 pub fn only_an_answer_scores(edit referee: Referee, command: Command, now: Int) -> Bool {
-  spec before = old referee
+  spec before = old referee.game
   spec stakes = stakes_of(before)
 
   claim if command is not :undo and (not result or command.appealed() is none) {
-    scores = referee.tally.scores
+    scores = referee.game.tally.scores
     scores.size == before.tally.scores.size and every podium, had in before.tally.scores {
       scores[podium] - had == match command {
         _ if before.board.answering() != podium => 0
         :correct => Int(stakes.points)
-        :wrong if referee.tally.stop_at_zero => -min(Int(stakes.penalty), had)
+        :wrong if referee.game.tally.stop_at_zero => -min(Int(stakes.penalty), had)
         :wrong => -Int(stakes.penalty)
         else => 0
       }
@@ -98,33 +99,33 @@ pub fn only_an_answer_scores(edit referee: Referee, command: Command, now: Int) 
 
 // Undos aside, what an ask sets up lasts until the next.
 pub fn only_an_ask_starts_a_question(edit referee: Referee, command: Command, now: Int) -> Bool {
-  spec before = old referee
+  spec before = old referee.game
 
   // Each ask takes a number that no question has had.
   claim if result and command is :ask(_) {
-    referee.board.number == referee.tally.sheets.size
-      and referee.tally.sheets.size == before.tally.sheets.size + 1
+    referee.game.board.number == referee.game.tally.sheets.size
+      and referee.game.tally.sheets.size == before.tally.sheets.size + 1
   } else {
-    referee.tally.sheets.size == before.tally.sheets.size
+    referee.game.tally.sheets.size == before.tally.sheets.size
   }
 
   // A question's stakes stand, as do its wrong answers unless it's appealed.
   claim if result and command is :ask(question) {
-    stakes_of(referee) == question and referee.board.answered_wrong.is_empty()
+    stakes_of(referee.game) == question and referee.game.board.answered_wrong.is_empty()
   } else if command is not :undo {
-    stakes_of(referee) == stakes_of(before) and every podium: Podium {
+    stakes_of(referee.game) == stakes_of(before) and every podium: Podium {
       is_ruled_wrong = command is :wrong and before.board.answering() == podium
-      (result and command.appealed() == referee.board.number)
-        or referee.board.answered_wrong.has(podium)
+      (result and command.appealed() == referee.game.board.number)
+        or referee.game.board.answered_wrong.has(podium)
           == (before.board.answered_wrong.has(podium) or is_ruled_wrong)
     }
   }
 
   // A question starts with its whole time, and no other command moves the countdown.
   claim if result and command is :ask(question) {
-    referee.board.time_left(now) == question.time
+    referee.game.board.time_left(now) == question.time
   } else if command is not :undo {
-    referee.board.time_left(now) == before.board.time_left(now)
+    referee.game.board.time_left(now) == before.board.time_left(now)
   }
 
   referee.command(command, now)
@@ -140,29 +141,30 @@ pub fn an_appeal_amends_only_its_own_sheet(
 ) -> Bool {
   require appeal is :allow(named, _) | :disallow(named, _) | :strike(named) and named == number
 
-  spec before = old referee
+  spec before = old referee.game
 
-  claim referee.tally.sheets.size == before.tally.sheets.size
-    and every index, sheet in referee.tally.sheets {
+  claim referee.game.tally.sheets.size == before.tally.sheets.size
+    and every index, sheet in referee.game.tally.sheets {
       index == number - 1 or sheet == before.tally.sheets[index]
     }
 
-  claim before.log.entries.is_prefix_of(referee.log.entries)
-    and presses_in(referee.log.entries) == presses_in(before.log.entries)
-  claim referee.locked_until == before.locked_until
-  claim referee.board == Board { ..before.board, answered_wrong: referee.board.answered_wrong }
+  claim (old referee.log.entries).is_prefix_of(referee.log.entries)
+    and presses_in(referee.log.entries) == presses_in(old referee.log.entries)
+  claim referee.locked_until == old referee.locked_until
+  claim referee.game.board
+    == Board { ..before.board, answered_wrong: referee.game.board.answered_wrong }
 
   claim if result {
-    is_amended(before.tally.sheets[number - 1], appeal, referee.tally.sheets[number - 1])
+    is_amended(before.tally.sheets[number - 1], appeal, referee.game.tally.sheets[number - 1])
   }
 
   claim if result and number == before.board.number {
     every podium: Podium {
-      referee.board.answered_wrong.has(podium)
-        == scoring.counts_as_wrong(referee.tally.sheets[number - 1], podium)
+      referee.game.board.answered_wrong.has(podium)
+        == scoring.counts_as_wrong(referee.game.tally.sheets[number - 1], podium)
     }
   } else {
-    referee.board.answered_wrong == before.board.answered_wrong
+    referee.game.board.answered_wrong == before.board.answered_wrong
   }
 
   referee.command(appeal, now)
@@ -194,23 +196,23 @@ pub fn an_appeal_moves_no_more_than_is_at_stake(
   now: Int,
 ) -> Bool {
   require appeal is :allow(named, _) | :disallow(named, _) | :strike(named) and named == number
-  require 1 <= number <= referee.tally.sheets.size, podium < referee.tally.scores.size
+  require 1 <= number <= referee.game.tally.sheets.size, podium < referee.game.tally.scores.size
 
-  spec before = (old referee).tally.sheets[number - 1]
-  spec had = (old referee).tally.scores[podium]
+  spec before = (old referee).game.tally.sheets[number - 1]
+  spec had = (old referee).game.tally.scores[podium]
 
   claim if result {
-    at_stake = scoring.face_value(referee.tally.sheets[number - 1], podium)
+    at_stake = scoring.face_value(referee.game.tally.sheets[number - 1], podium)
       - scoring.face_value(before, podium)
-    min(at_stake, 0) <= referee.tally.scores[podium] - had <= max(at_stake, 0)
+    min(at_stake, 0) <= referee.game.tally.scores[podium] - had <= max(at_stake, 0)
   }
 
   was_obeyed = an_appeal_amends_only_its_own_sheet(edit referee, appeal, number, now)
   proof scoring.one_sheet_moves_a_score_by_its_stake(
-    old referee.tally.sheets,
-    referee.tally.sheets,
+    old referee.game.tally.sheets,
+    referee.game.tally.sheets,
     number,
-    referee.tally.stop_at_zero,
+    referee.game.tally.stop_at_zero,
   )
   was_obeyed
 }
@@ -243,24 +245,24 @@ pub fn undo_is_exact(edit referee: Referee, ruling: Command, at: Int, steps: [St
 
   claim result
 
-  before = referee
+  before = referee.game
   if not referee.command(ruling, at) {
-    return referee.board == before.board and referee.tally == before.tally
+    return referee.game.board == before.board and referee.game.tally == before.tally
   }
 
   var later_rulings = 0
   for step in steps {
-    invariant referee.can_go_back_to(before, at, later_rulings)
+    invariant referee.game.can_go_back_to(before, at, later_rulings)
 
     was_obeyed = take_step(edit referee, step)
     if step is :command(:undo, now) {
       if later_rulings == 0 {
         return was_obeyed
-          and is_same_but_for_countdown(referee.board, before.board)
-          and referee.board.time_left(now) == before.board.time_left(at)
-          and referee.tally.scores == before.tally.scores
-          and referee.tally.sheets[..before.tally.sheets.size] == before.tally.sheets
-          and referee.tally.sheets[before.tally.sheets.size..].all(
+          and is_same_but_for_countdown(referee.game.board, before.board)
+          and referee.game.board.time_left(now) == before.board.time_left(at)
+          and referee.game.tally.scores == before.tally.scores
+          and referee.game.tally.sheets[..before.tally.sheets.size] == before.tally.sheets
+          and referee.game.tally.sheets[before.tally.sheets.size..].all(
             sheet => sheet.status is :dropped
           )
       }
@@ -277,7 +279,7 @@ pub fn undo_is_exact(edit referee: Referee, ruling: Command, at: Int, steps: [St
 // Whatever follows an early press, its podium isn't eligible until the whole lockout has passed,
 // even if the next press is measured 150 ns late.
 pub fn lockout_is_served(edit referee: Referee, early: Press, steps: [Step], next: Press) -> Bool {
-  proved require fairness.is_early(early, referee.board, referee.grace)
+  proved require fairness.is_early(early, referee.game.board, referee.grace)
   require next.podium == early.podium, next.at - 150 < early.at + referee.lockout
   require every step in steps {
     if step is :judge(waiting) { waiting.size > 0 and waiting[0].at >= early.at }
@@ -295,7 +297,7 @@ pub fn lockout_is_served(edit referee: Referee, early: Press, steps: [Step], nex
   referee.rejection(next) is not none
 }
 
-// A press that only lost the race, within the grace, leaves the board and every lockout alone.
+// A press that only lost the race, within the grace, changes no turn, score or lockout.
 pub fn losing_a_race_costs_nothing(edit referee: Referee, race: [Press], loser: Press) -> Bool {
   require race.size > 0, referee.rejection(race[0]) is none
   require loser.at < race[0].at + referee.grace
@@ -305,7 +307,7 @@ pub fn losing_a_race_costs_nothing(edit referee: Referee, race: [Press], loser: 
   referee.judge(race)
   before = referee
   referee.judge([loser])
-  referee.board == before.board
-    and referee.tally == before.tally
+  referee.game.board == before.game.board
+    and referee.game.tally == before.game.tally
     and referee.locked_until == before.locked_until
 }

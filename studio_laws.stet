@@ -137,13 +137,15 @@ pub proof fn a_score_is_the_sum_of_its_gains(
   podium: Podium,
 ) {
   require every index, record in records { studio.record(index + 1) == record }
-  require records.size == studio.referee.tally.sheets.size,
-    podium < studio.referee.tally.scores.size
+  require records.size == studio.referee.game.tally.sheets.size,
+    podium < studio.referee.game.tally.scores.size
 
-  claim studio.referee.tally.scores[podium]
+  claim studio.referee.game.tally.scores[podium]
     == records.sum(record => record.gains.get(podium) else 0)
 
-  gains_add_up(studio.referee.tally.sheets, records, podium, studio.referee.tally.stop_at_zero)
+  gains_add_up(
+    studio.referee.game.tally.sheets, records, podium, studio.referee.game.tally.stop_at_zero,
+  )
 }
 
 // A record's gains follow from how the answers now stand, up to its own. Only a wrong answer that
@@ -156,9 +158,9 @@ pub proof fn a_gain_is_as_if_ruled_at_the_time(
 ) {
   require studio.record(number) == record, podium < record.gains.size
 
-  spec sheet = studio.referee.tally.sheets[number - 1]
-  spec stop_at_zero = studio.referee.tally.stop_at_zero
-  spec had = scoring.due_score(studio.referee.tally.sheets[..number - 1], podium, stop_at_zero)
+  spec sheet = studio.referee.game.tally.sheets[number - 1]
+  spec stop_at_zero = studio.referee.game.tally.stop_at_zero
+  spec had = scoring.due_score(studio.referee.game.tally.sheets[..number - 1], podium, stop_at_zero)
 
   claim record.gains[podium] == scoring.due_gain(sheet, podium, had, stop_at_zero)
   claim if record.status is not :standing { record.gains[podium] == 0 }
@@ -167,14 +169,14 @@ pub proof fn a_gain_is_as_if_ruled_at_the_time(
 }
 
 pub proof fn nobody_has_points_that_no_answer_earned(studio: Studio, podium: Podium) {
-  require podium < studio.referee.tally.scores.size
+  require podium < studio.referee.game.tally.scores.size
 
-  claim studio.referee.tally.scores[podium]
-    <= scoring.points_won(studio.referee.tally.sheets, podium)
+  claim studio.referee.game.tally.scores[podium]
+    <= scoring.points_won(studio.referee.game.tally.sheets, podium)
 
   referee = studio.referee
   scoring.a_score_is_at_most_the_points_won(
-    referee.tally.sheets, podium, referee.tally.stop_at_zero,
+    referee.game.tally.sheets, podium, referee.game.tally.stop_at_zero,
   )
 }
 

@@ -32,13 +32,14 @@ pub data Display {
 
 // Earlier displays have shown the log's first `already_shown` entries.
 pub fn display_at(referee: Referee, now: Int, already_shown: Size) -> Display {
-  board = referee.board
+  board = referee.game.board
+  scores = referee.game.tally.scores
   Display {
     question: board.number,
     stage: stage_of(board.phase),
     time_left: board.time_left(now),
-    lamps: List.filled_by(referee.tally.scores.size, podium => lamp_of(referee, podium, now)),
-    scores: referee.tally.scores,
+    lamps: List.filled_by(scores.size, podium => lamp_of(referee, podium, now)),
+    scores,
     cues: cues_since(referee, already_shown),
     refused: referee.log.entries[already_shown..].filter_map(entry => refused_command(entry.event)),
   }
@@ -54,9 +55,9 @@ fn stage_of(phase: Phase) -> Stage {
 }
 
 fn lamp_of(referee: Referee, podium: Podium, now: Int) -> Lamp {
-  claim (result is :answering) == (referee.board.answering() == podium)
+  claim (result is :answering) == (referee.game.board.answering() == podium)
 
-  board = referee.board
+  board = referee.game.board
   if board.answering() == podium { return :answering }
   if board.phase is :buzzed(buzz) and buzz.has(podium) { return :tied }
   if board.answered_wrong.has(podium) { return :wrong }

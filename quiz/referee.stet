@@ -1,42 +1,35 @@
-// Decides what each press and command means. It has to be given them in order of time.
+// Judges each press, hands each command to the game, and logs what came of it. It has to be given
+// them in order of time.
 import ../wire/podium { Podium }
 import ../wire/scanner { Press }
 import ../wire/timing { Nanos, is_tie, uncertainty }
-import ./board { Board, Buzz }
 import ./evidence { Entry, Event, Rejection, commands_in, presses_in }
 import ./fairness
-import ./history { History }
-import ./host { Command, Question, Refusal, TimedCommand }
+import ./game { Game }
+import ./host { Command, TimedCommand }
 import ./logbook { Logbook }
-import ./scoring
-import ./sheet { Answer, Appeal }
-import ./tally { Tally }
 
 pub type Referee {
-  pub readonly board: Board,
-  pub readonly tally: Tally,
+  pub readonly game: Game,
   pub readonly log: Logbook = Logbook(),
   pub readonly lockout: Nanos,
   pub readonly grace: Nanos,
 
   // When each podium's latest lockout ends, if it has had one.
   pub readonly locked_until: List<Int?>,
-
-  history: History = History(),
 }
-  claim scoring.is_current(@board, @tally.sheets)
-  claim @history.leads_to(@tally)
-
   // Only the host changes the scores, the sheets, the current question or who has answered wrong.
   claim every pub method except [command] {
-    identical(@tally, old @tally)
-      and @board.number == old @board.number
-      and @board.answered_wrong == old @board.answered_wrong
+    identical(@game.tally, old @game.tally)
+      and @game.board.number == old @game.board.number
+      and @game.board.answered_wrong == old @game.board.answered_wrong
   }
 
   // A countdown only ever starts at an opening, which a display has to sound.
   claim every pub method {
-    if @board.phase != old @board.phase and @board.phase is :open(start, end) and start < end {
+    if @game.board.phase != old @game.board.phase
+        and @game.board.phase is :open(start, end)
+        and start < end {
       @log.turns.get(old @log.entries.size) is some(turn) and turn.is_opening()
     }
   }
@@ -46,7 +39,7 @@ pub type Referee {
 pub spec fn Referee.is_fair(self) -> Bool {
   fairness.is_fair(@log.turns, @lockout, @grace)
     and (every turn in @log.turns { turn.has_lockout_in(@locked_until) })
-    and if @board.phase is :open(_, deadline) { @is_by(deadline + 150) }
+    and if @game.board.phase is :open(_, deadline) { @is_by(deadline + 150) }
 }
 
 // Whether nothing has been logged after this time.
@@ -61,7 +54,7 @@ pub spec fn Referee.precedes(self, press: Press) -> Bool {
 
 // Whether a press or a command at this time can be the next to be logged.
 pub spec fn Referee.is_ready_at(self, now: Int) -> Bool {
-  @is_fair() and @is_by(now) and if @board.phase is :open(_, deadline) { now < deadline + 150 }
+  @is_fair() and @is_by(now) and if @game.board.phase is :open(_, deadline) { now < deadline + 150 }
 }
 
 // Whether the log is as it was, with nothing added that's later than `now`.
@@ -81,13 +74,12 @@ pub fn Referee.new(
   claim result.is_fair() and every turn in result.log.turns { turn.entry.event is :measured(_, _) }
 
   // Everyone starts level, with no score and no lockout.
-  claim result.tally.scores.size == delays.size and result.tally.scores.all(score => score == 0)
+  claim result.game.tally.scores.size == delays.size
+    and result.game.tally.scores.all(score => score == 0)
   claim result.locked_until.all(until => until is none)
 
   locked_until = List<Int?>.filled(delays.size, none)
-  board = Board { podium_count: delays.size }
-  tally = Tally(delays.size, stop_at_zero)
-  var referee = Referee { board, tally, lockout, grace, locked_until }
+  var referee = Referee { game: Game(delays.size, stop_at_zero), lockout, grace, locked_until }
   for podium, delay in delays {
     invariant every turn in referee.log.turns { turn.entry.event is :measured(_, _) }
 
@@ -109,12 +101,13 @@ pub fn Referee.pass_time(edit self, now: Int) {
   }
 
   // Only a countdown runs out, so waiting never costs a podium its turn.
-  claim @board == old @board or (old @board.phase is :open(_, deadline) and now >= deadline + 150)
-  claim @board.time_left(now) == (old @board).time_left(now)
+  claim @game.board == old @game.board
+    or (old @game.board.phase is :open(_, deadline) and now >= deadline + 150)
+  claim @game.board.time_left(now) == (old @game.board).time_left(now)
 
-  if @board.phase is :open(_, deadline) and now >= deadline + uncertainty {
+  if @game.board.phase is :open(_, deadline) and now >= deadline + uncertainty {
     @add_entry(deadline + uncertainty, :time_up)
-    @board.stop_clock(now, :idle)
+    @game.run_out_of_time(now)
   }
 }
 
@@ -130,110 +123,25 @@ pub fn Referee.command(edit self, command: Command, now: Int) -> ignorable Bool 
     if press.at > now and (old self).precedes(press) { @precedes(press) }
   }
 
-  // An undo takes the latest checkpoint, a ruling adds one, and the rest stay as they are.
-  claim if result and command is :undo {
-    @history.checkpoints.size == old @history.checkpoints.size - 1
-  } else {
-    @history.checkpoints.size == old @history.checkpoints.size + Int(result and command.is_ruling())
-  }
+  // The proof that an undo is exact goes by this, one command at a time.
+  claim @game.keeps_history(old @game, command, now, result)
 
-  claim every index in 0..min(@history.checkpoints.size, old @history.checkpoints.size) {
-    identical(@history.checkpoints[index], (old @history.checkpoints)[index])
-  }
-
-  claim if result and command.is_ruling() { @can_go_back_to(old self, now, 0) }
-
-  // An undo goes back to that checkpoint's sheets.
-  claim if command is :undo and (old @history.checkpoints).last() is some(checkpoint) {
-    result and scoring.is_back_to(checkpoint.snapshot.whole.sheets, @tally.sheets)
-  }
-
-  scores_before = @tally.scores
-  number = @obey(command, now) catch refusal {
+  scores_before = @game.tally.scores
+  number = @game.obey(command, now) catch refusal {
     @add_entry(now, :refused(command, refusal))
     return false
   }
 
-  @add_entry_under(number, now, :obeyed(command, @board.time_left(now)))
+  @add_entry_under(number, now, :obeyed(command, @game.board.time_left(now)))
   for podium, before in scores_before {
     // The prover can find this for itself, but only by a long search.
     invariant if (old self).is_ready_at(now) { @is_fair() and @is_by(now) }
 
-    score = @tally.scores[podium]
+    score = @game.tally.scores[podium]
     if score != before { @add_entry_under(number, now, :scored(podium, score)) }
   }
 
   true
-}
-
-// Returns the number of the question that the command belongs to.
-fn Referee.obey(edit self, command: Command, now: Int) -> Size fails Refusal {
-  claim if fails { identical(self, old self) }
-
-  // As a tie passes down its podiums, margins and the grace still run from its first press.
-  claim if command is not :undo and @board.phase is :buzzed(buzz) {
-    old @board.phase is :buzzed(before) and buzz.at == before.at
-  }
-
-  match command {
-    :ask(question) => @ask(question)
-    :open => @board.open(now)
-    :choose(podium) => @choose(podium, now)
-    :correct | :wrong => @rule_on_answer(command is :correct, now)
-    :scrap => @scrap(now)
-    :allow(number, podium) => return @hear_appeal(number, :allow(podium), now)
-    :disallow(number, podium) => return @hear_appeal(number, :disallow(podium), now)
-    :strike(number) => return @hear_appeal(number, :strike, now)
-    :undo => return @history.undo(edit @board, edit @tally, now)
-  }
-
-  @board.number
-}
-
-fn Referee.ask(edit self, question: Question) fails Refusal {
-  @board.ask(@tally.sheets.size + 1, question.time)
-  @tally.add_question(question)
-}
-
-fn Referee.choose(edit self, podium: Podium, now: Int) fails Refusal {
-  before = @board
-  @board.choose(podium)
-  @history.save(before, @tally, @board.number, now)
-}
-
-fn Referee.scrap(edit self, now: Int) fails Refusal {
-  before = @board
-  @board.scrap(now)
-  @history.save(before, @tally, @board.number, now)
-}
-
-fn Referee.rule_on_answer(edit self, is_correct: Bool, now: Int) fails Refusal {
-  before = @board
-  podium = @board.end_answer(is_correct, now)
-  @history.save(before, @tally, @board.number, now)
-  @tally.add_answer(@board.number, Answer { podium, is_correct })
-}
-
-fn Referee.hear_appeal(edit self, number: Int, appeal: Appeal, now: Int) -> Size fails Refusal {
-  if @board.phase is not :idle { fail :out_of_turn }
-  if not 1 <= number <= @tally.sheets.size { fail :not_open_to_appeal }
-
-  var sheet = copy @tally.sheets[number - 1]
-  sheet.amend(appeal)
-
-  @history.save(@board, @tally, number, now)
-  if number == @board.number { @board.answered_wrong = sheet.answered_wrong() }
-  @tally.replace_sheet(number, sheet)
-  number
-}
-
-// Whether there's a checkpoint of that referee at this time, under this many later ones.
-pub spec fn Referee.can_go_back_to(self, before: Referee, at: Int, later_rulings: Int) -> Bool {
-  index = @history.checkpoints.size - 1 - later_rulings
-  0 <= index < @history.checkpoints.size
-    and @history.checkpoints[index].board == before.board
-    and identical(@history.checkpoints[index].snapshot.whole, before.tally)
-    and @history.checkpoints[index].at == at
 }
 
 pub fn Referee.is_locked_out(self, podium: Podium, time: Int) -> Bool {
@@ -243,22 +151,22 @@ pub fn Referee.is_locked_out(self, podium: Podium, time: Int) -> Bool {
 // Why a press can't win, or none if it's eligible.
 pub fn Referee.rejection(self, press: Press) -> Rejection? {
   claim (result is none)
-    == (@board.phase is :open(opened_at, deadline)
+    == (@game.board.phase is :open(opened_at, deadline)
       and opened_at < deadline
       and press.at - 150 < deadline
-      and not @board.answered_wrong.has(press.podium)
+      and not @game.board.answered_wrong.has(press.podium)
       and not @is_locked_out(press.podium, press.at - 150))
 
   // A margin is from the press that stopped the clock, and is never one that's too close to call.
   claim if result is some(:beaten(margin)) {
-    @board.phase is :buzzed(buzz) and margin == press.at - buzz.at and margin >= 300
+    @game.board.phase is :buzzed(buzz) and margin == press.at - buzz.at and margin >= 300
   }
 
   earliest = press.at - uncertainty
-  match @board.phase {
+  match @game.board.phase {
     :idle => :closed
     :reading => :early(press.at + @lockout)
-    _ if @board.answered_wrong.has(press.podium) => :already_answered
+    _ if @game.board.answered_wrong.has(press.podium) => :already_answered
     // This comes before the lockout, since an early press starts that again.
     :buzzed(buzz) if press.at - buzz.at >= @grace and not buzz.has(press.podium) =>
       :early(press.at + @lockout)
@@ -304,7 +212,7 @@ pub fn Referee.judge(edit self, waiting: [Press]) -> ignorable List<Press> {
 
   // The contenders are exactly the eligible presses that can't be told from the first.
   claim if is_in_time_order(waiting) and (old self).rejection(waiting[0]) is none {
-    @board.phase is :buzzed(buzz) and every press: Press {
+    @game.board.phase is :buzzed(buzz) and every press: Press {
       buzz.contenders.has(press)
         == (waiting.has(press)
           and press.at < waiting[0].at + 300
@@ -314,7 +222,7 @@ pub fn Referee.judge(edit self, waiting: [Press]) -> ignorable List<Press> {
 
   // The first press stops the clock. A lone contender gets to answer, and in a tie nobody does yet.
   claim if (old self).rejection(waiting[0]) is none {
-    @board.phase is :buzzed(buzz)
+    @game.board.phase is :buzzed(buzz)
       and buzz.at == waiting[0].at
       and buzz.answering == if buzz.contenders.size == 1 { some(waiting[0].podium) } else { none }
   }
@@ -322,15 +230,15 @@ pub fn Referee.judge(edit self, waiting: [Press]) -> ignorable List<Press> {
   // An early press starts a whole lockout for its podium, and no other press changes any.
   claim @locked_until.size == old @locked_until.size
   claim every podium, until in @locked_until {
-    if fairness.is_early(waiting[0], old @board, @grace) and podium == waiting[0].podium {
+    if fairness.is_early(waiting[0], old @game.board, @grace) and podium == waiting[0].podium {
       until is some(end) and end == waiting[0].at + @lockout
     } else {
       until == (old @locked_until)[podium]
     }
   }
 
-  claim if (old self).rejection(waiting[0]) is not none { @board == old @board }
-  claim @board.time_left(waiting[0].at) == (old @board).time_left(waiting[0].at)
+  claim if (old self).rejection(waiting[0]) is not none { @game.board == old @game.board }
+  claim @game.board.time_left(waiting[0].at) == (old @game.board).time_left(waiting[0].at)
 
   first = waiting[0]
   if @rejection(first) is some(rejection) {
@@ -342,15 +250,15 @@ pub fn Referee.judge(edit self, waiting: [Press]) -> ignorable List<Press> {
   size = waiting.find_where(press => not is_tie(first.at, press.at)) else waiting.size
   contenders = waiting[..size].filter(press => @rejection(press) is none)
   @add_entry(first.at, if contenders is [winner] { :won(winner) } else { :tied(contenders) })
-  @board.stop_clock(first.at, :buzzed(Buzz(first.at, contenders)))
+  @game.buzz_in(first.at, contenders)
   contenders
 }
 
 // Logs an entry that belongs to the current question.
 fn Referee.add_entry(edit self, at: Int, take event: Event) {
-  @add_entry_under(@board.number, at, event)
+  @add_entry_under(@game.board.number, at, event)
 }
 
 fn Referee.add_entry_under(edit self, question: Size, at: Int, take event: Event) {
-  @log.add(Entry { at, question, event }, @board, @locked_until)
+  @log.add(Entry { at, question, event }, @game.board, @locked_until)
 }

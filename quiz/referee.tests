@@ -1,3 +1,6 @@
+import ./board { Buzz }
+import ./host { Question }
+
 const question = Question { points: 10, penalty: 5, time: 50_000 }
 
 fn press(podium: Size, at: Int) -> Press { Press { podium, at, stamp: 0 } }
@@ -23,14 +26,14 @@ test "the first press wins and stops the clock, and the next is told its margin"
   expect referee.last_event() == :won(press(2, 20_000))
   expect referee.judge([press(0, 20_300)]) == [press(0, 20_300)]
   expect referee.last_event() == :rejected(press(0, 20_300), :beaten(300))
-  expect referee.board.time_left(999_999) == 40_000
+  expect referee.game.board.time_left(999_999) == 40_000
 }
 
 test "a tie is measured from the first press, and doesn't chain on to later ones" {
   var referee = opened()
   expect referee.judge([press(2, 20_000), press(0, 20_250), press(1, 20_500)]).size == 2
   expect referee.last_event() == :tied([press(2, 20_000), press(0, 20_250)])
-  expect referee.board.phase is :buzzed(Buzz { answering: none, .. })
+  expect referee.game.board.phase is :buzzed(Buzz { answering: none, .. })
 }
 
 test "a press that may have beaten the clock wins, and one that can't have doesn't tie with it" {
@@ -46,14 +49,15 @@ test "the question ends when nobody presses in time" {
   var referee = opened()
   referee.pass_time(each(60_150, 999_999))
   expect referee.log.entries.last() == Entry { at: 60_150, question: 1, event: :time_up }
-  expect referee.board.phase == :idle and referee.board.time_left(999_999) == 0
+  expect referee.game.board.phase == :idle and referee.game.board.time_left(999_999) == 0
 }
 
 test "a command out of turn is logged as refused" {
   var referee = opened()
   command = each(Command.open, :ask(question))
   referee.command(command, 11_000)
-  expect referee.last_event() == :refused(command, :out_of_turn) and referee.board == opened().board
+  expect referee.last_event() == :refused(command, :out_of_turn)
+    and referee.game.board == opened().game.board
 }
 
 test "a locked-out press neither wins nor ties, whichever side of the winner it falls" {
@@ -69,12 +73,12 @@ test "a locked-out press neither wins nor ties, whichever side of the winner it 
 test "undoing a wrong answer takes back the penalty, the time since and a later buzz" {
   var referee = opened()
   referee.judge([press(1, 20_000)])
-  before = referee.board
+  before = referee.game.board
   referee.command(:wrong, 30_000)
   if each(false, true) { referee.judge([press(2, 45_000)]) }
   referee.pass_time(500_000)
   expect referee.command(:undo, 500_000)
-  expect referee.board == before
+  expect referee.game.board == before
   expect referee.log.entries.last_items(2).map(entry => entry.event)
     == [:obeyed(:undo, 40_000), :scored(1, 0)]
 }
@@ -83,8 +87,8 @@ test "undoing a scrap restarts the countdown from where it was" {
   var referee = opened()
   referee.command(:scrap, 22_345)
   referee.command(:undo, 900_000)
-  expect referee.board.time_left(900_000) == 37_655
-  expect referee.board.time_left(900_005) == 37_650
+  expect referee.game.board.time_left(900_000) == 37_655
+  expect referee.game.board.time_left(900_005) == 37_650
 }
 
 test "rulings are undone latest first, across questions, until none is left" {
@@ -96,9 +100,9 @@ test "rulings are undone latest first, across questions, until none is left" {
   expect not referee.command(:wrong, 40_000)
 
   expect referee.command(:undo, 50_000)
-  expect referee.tally.scores == [0, 10, 0] and referee.board.time_left(50_000) == 49_000
+  expect referee.game.tally.scores == [0, 10, 0] and referee.game.board.time_left(50_000) == 49_000
   expect referee.command(:undo, 50_000)
-  expect referee.tally.scores == [0, 0, 0] and referee.board.time_left(50_000) == 40_000
+  expect referee.game.tally.scores == [0, 0, 0] and referee.game.board.time_left(50_000) == 40_000
   expect not referee.command(:undo, 50_000)
 }
 
@@ -111,7 +115,7 @@ test "a ruling that's undone from a later question, and given again, has its own
     expect referee.command(command, 30_000)
   }
 
-  expect referee.tally.scores == [0, score, 0]
+  expect referee.game.tally.scores == [0, score, 0]
 }
 
 test "an undo from a later question brings back who was tied, and who had answered wrong" {
@@ -121,8 +125,8 @@ test "an undo from a later question brings back who was tied, and who had answer
     expect referee.command(command, 30_000)
   }
 
-  expect referee.board.answered_wrong == [1]
-  expect referee.board.phase == :buzzed(Buzz(20_000, [press(0, 20_000), press(2, 20_100)]))
+  expect referee.game.board.answered_wrong == [1]
+  expect referee.game.board.phase == :buzzed(Buzz(20_000, [press(0, 20_000), press(2, 20_100)]))
 }
 
 // These podiums of three have buzzed, with 700 left on the clock.
@@ -136,13 +140,13 @@ test "a correct answer scores once, and ends the question" {
   var referee = buzzed([1])
   expect referee.command(:correct, 65_000)
   expect not referee.command(:correct, 65_001)
-  expect referee.tally.scores == [0, 10, 0] and referee.board.phase == :idle
+  expect referee.game.tally.scores == [0, 10, 0] and referee.game.board.phase == :idle
 }
 
 test "a wrong answer costs the penalty, and the countdown goes on from where it stopped" {
   var referee = buzzed([1])
   expect referee.command(:wrong, 65_000)
-  expect referee.tally.scores == [0, -5, 0] and referee.board.time_left(65_100) == 600
+  expect referee.game.tally.scores == [0, -5, 0] and referee.game.board.time_left(65_100) == 600
 }
 
 test "a tie waits for the host to choose one of the tied podiums" {
@@ -150,7 +154,7 @@ test "a tie waits for the host to choose one of the tied podiums" {
   expect not referee.command(each(Command.correct, :wrong, :open, :choose(1), :choose(99)), 65_000)
   expect referee.command(:choose(2), 65_000)
   expect not referee.command(:choose(0), 65_000)
-  expect referee.board.answering() == 2
+  expect referee.game.board.answering() == 2
 }
 
 test "a tie passes down its podiums, and the question ends when all have been wrong" {
@@ -159,9 +163,9 @@ test "a tie passes down its podiums, and the question ends when all have been wr
     expect referee.command(command, 65_000)
   }
 
-  expect referee.board.answering() == 1
+  expect referee.game.board.answering() == 1
   expect referee.command(:wrong, 65_000)
-  expect referee.board.phase == :idle and referee.tally.scores == [-5, -5, -5]
+  expect referee.game.board.phase == :idle and referee.game.tally.scores == [-5, -5, -5]
 }
 
 test "a new question keeps the scores, and lets everyone answer again" {
@@ -170,6 +174,6 @@ test "a new question keeps the scores, and lets everyone answer again" {
     expect referee.command(command, 65_000)
   }
 
-  expect referee.tally.scores == [0, -5, 0] and referee.board.answered_wrong.is_empty()
-  expect referee.board.time_left(66_000) == 9
+  expect referee.game.tally.scores == [0, -5, 0] and referee.game.board.answered_wrong.is_empty()
+  expect referee.game.board.time_left(66_000) == 9
 }

@@ -1,0 +1,119 @@
+// Carries out the host's commands, and keeps the board, the tally and the undo history in step.
+import ../wire/podium { Podium }
+import ../wire/scanner { Press }
+import ./board { Board, Buzz }
+import ./history { History }
+import ./host { Command, Question, Refusal }
+import ./scoring
+import ./sheet { Answer, Appeal }
+import ./tally { Tally }
+
+pub type Game { pub readonly board: Board, pub readonly tally: Tally, history: History = History() }
+  claim scoring.is_current(@board, @tally.sheets)
+  claim @history.leads_to(@tally)
+
+pub fn Game.new(podium_count: Size, stop_at_zero: Bool) -> Game {
+  Game { board: Board { podium_count }, tally: Tally(podium_count, stop_at_zero) }
+}
+
+// Stops the clock for the presses that won the race.
+pub fn Game.buzz_in(edit self, at: Int, take contenders: List<Press>) {
+  proved require @board.phase is :open(_, _)
+  proved require every press in contenders { not @board.answered_wrong.has(press.podium) }
+
+  @board.stop_clock(at, :buzzed(Buzz(at, contenders)))
+}
+
+pub fn Game.run_out_of_time(edit self, now: Int) { @board.stop_clock(now, :idle) }
+
+// Returns the number of the question that the command belongs to.
+pub fn Game.obey(edit self, command: Command, now: Int) -> Size fails Refusal {
+  claim if fails { identical(self, old self) }
+
+  // As a tie passes down its podiums, margins and the grace still run from its first press.
+  claim if command is not :undo and @board.phase is :buzzed(buzz) {
+    old @board.phase is :buzzed(before) and buzz.at == before.at
+  }
+
+  match command {
+    :ask(question) => @ask(question)
+    :open => @board.open(now)
+    :choose(podium) => @choose(podium, now)
+    :correct | :wrong => @rule_on_answer(command is :correct, now)
+    :scrap => @scrap(now)
+    :allow(number, podium) => return @hear_appeal(number, :allow(podium), now)
+    :disallow(number, podium) => return @hear_appeal(number, :disallow(podium), now)
+    :strike(number) => return @hear_appeal(number, :strike, now)
+    :undo => return @history.undo(edit @board, edit @tally, now)
+  }
+
+  @board.number
+}
+
+fn Game.ask(edit self, question: Question) fails Refusal {
+  @board.ask(@tally.sheets.size + 1, question.time)
+  @tally.add_question(question)
+}
+
+fn Game.choose(edit self, podium: Podium, now: Int) fails Refusal {
+  before = @board
+  @board.choose(podium)
+  @history.save(before, @tally, @board.number, now)
+}
+
+fn Game.scrap(edit self, now: Int) fails Refusal {
+  before = @board
+  @board.scrap(now)
+  @history.save(before, @tally, @board.number, now)
+}
+
+fn Game.rule_on_answer(edit self, is_correct: Bool, now: Int) fails Refusal {
+  before = @board
+  podium = @board.end_answer(is_correct, now)
+  @history.save(before, @tally, @board.number, now)
+  @tally.add_answer(@board.number, Answer { podium, is_correct })
+}
+
+fn Game.hear_appeal(edit self, number: Int, appeal: Appeal, now: Int) -> Size fails Refusal {
+  if @board.phase is not :idle { fail :out_of_turn }
+  if not 1 <= number <= @tally.sheets.size { fail :not_open_to_appeal }
+
+  var sheet = copy @tally.sheets[number - 1]
+  sheet.amend(appeal)
+
+  @history.save(@board, @tally, number, now)
+  if number == @board.number { @board.answered_wrong = sheet.answered_wrong() }
+  @tally.replace_sheet(number, sheet)
+  number
+}
+
+// Whether a command left the history as it should. A ruling adds a checkpoint, an undo takes the
+// latest and goes back to its sheets, and the rest stay as they are.
+pub spec fn Game.keeps_history(
+  self,
+  before: Game,
+  command: Command,
+  now: Int,
+  was_obeyed: Bool,
+) -> Bool {
+  earlier = before.history.checkpoints
+  later = @history.checkpoints
+  growth = if not was_obeyed { 0 } else if command is :undo { -1 } else { Int(command.is_ruling()) }
+  later.size == earlier.size + growth
+    and (every index in 0..min(later.size, earlier.size) {
+      identical(later[index], earlier[index])
+    })
+    and (if was_obeyed and command.is_ruling() { @can_go_back_to(before, now, 0) })
+    and if command is :undo and earlier.last() is some(checkpoint) {
+      was_obeyed and scoring.is_back_to(checkpoint.snapshot.whole.sheets, @tally.sheets)
+    }
+}
+
+// Whether there's a checkpoint of that game at this time, under this many later ones.
+pub spec fn Game.can_go_back_to(self, before: Game, at: Int, later_rulings: Int) -> Bool {
+  checkpoints = @history.checkpoints
+  checkpoints.get(checkpoints.size - 1 - later_rulings) is some(checkpoint)
+    and checkpoint.at == at
+    and checkpoint.board == before.board
+    and identical(checkpoint.snapshot.whole, before.tally)
+}
