@@ -29,6 +29,12 @@ pub fn Game.run_out_of_time(edit self, now: Int) { @board.stop_clock(now, :idle)
 // Returns the number of the question that the command belongs to.
 pub fn Game.obey(edit self, command: Command, now: Int) -> Size fails Refusal {
   claim if fails { identical(self, old self) }
+  claim @keeps_history(old self, command, now, succeeds)
+
+  // A countdown that this starts runs from now.
+  claim if @board.phase != old @board.phase and @board.phase is :open(start, end) {
+    start == now and now <= end
+  }
 
   // As a tie passes down its podiums, margins and the grace still run from its first press.
   claim if command is not :undo and @board.phase is :buzzed(buzz) {
@@ -75,6 +81,11 @@ fn Game.rule_on_answer(edit self, is_correct: Bool, now: Int) fails Refusal {
 }
 
 fn Game.hear_appeal(edit self, number: Int, appeal: Appeal, now: Int) -> Size fails Refusal {
+  claim @tally.sheets.size == old @tally.sheets.size and every index, sheet in @tally.sheets {
+    before = (old @tally.sheets)[index]
+    sheet.stakes == before.stakes and (index == number - 1 or identical(sheet, before))
+  }
+
   if @board.phase is not :idle { fail :out_of_turn }
   if not 1 <= number <= @tally.sheets.size { fail :not_open_to_appeal }
 
@@ -88,7 +99,7 @@ fn Game.hear_appeal(edit self, number: Int, appeal: Appeal, now: Int) -> Size fa
 }
 
 // Whether a command left the history as it should. A ruling adds a checkpoint, an undo takes the
-// latest and goes back to its sheets, and the rest stay as they are.
+// latest and goes back to it, and the rest stay as they are.
 pub spec fn Game.keeps_history(
   self,
   before: Game,
@@ -105,7 +116,7 @@ pub spec fn Game.keeps_history(
     })
     and (if was_obeyed and command.is_ruling() { @can_go_back_to(before, now, 0) })
     and if command is :undo and earlier.last() is some(checkpoint) {
-      was_obeyed and scoring.is_back_to(checkpoint.snapshot.whole.sheets, @tally.sheets)
+      was_obeyed and checkpoint.is_restored_in(@board, @tally, now)
     }
 }
 

@@ -6,6 +6,18 @@ import ./tally { Snapshot, Tally }
 
 pub data Checkpoint { at: Int, board: Board, snapshot: Snapshot }
 
+// Whether a board and a tally are as they were at the checkpoint, with any countdown resumed now.
+pub spec fn Checkpoint.is_restored_in(self, board: Board, tally: Tally, now: Int) -> Bool {
+  scoring.is_back_to(@snapshot.whole.sheets, tally.sheets)
+    and tally.scores == @snapshot.whole.scores
+    and board == Board { ..@board, phase: board.phase }
+    and if @board.phase is :open(_, deadline) {
+      board.phase is :open(start, end) and start == now and end == now + max(deadline - @at, 0)
+    } else {
+      board.phase == @board.phase
+    }
+}
+
 pub type History { pub readonly checkpoints: List<Checkpoint> = [] }
   claim every checkpoint in @checkpoints {
     scoring.is_current(checkpoint.board, checkpoint.snapshot.whole.sheets)
