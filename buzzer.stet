@@ -303,20 +303,17 @@ pub fn Studio.log(self) -> [Entry] { @referee.log.entries }
 
 // A question's record as settled so far, or none if no question has had that number.
 pub fn Studio.record(self, number: Int) -> Record? {
-  claim (result is not none) == (1 <= number <= @referee.game.tally.sheets.size)
+  spec tally = @referee.game.tally
+
+  claim (result is not none) == (1 <= number <= tally.sheets.size)
   claim if result is some(record) {
-    sheet = @referee.game.tally.sheets[number - 1]
+    sheet = tally.sheets[number - 1]
     record.status == sheet.status
       and record.entries == @log().filter(entry => entry.question == number)
-      and record.gains.size == @referee.game.tally.scores.size
+      and record.gains.size == tally.scores.size
       and every podium, gain in record.gains {
-        had = scoring.due_score(
-          @referee.game.tally.sheets[..number - 1],
-          podium,
-          @referee.game.tally.stop_at_zero,
-        )
-        gain == scoring.due_gain(sheet, podium, had, @referee.game.tally.stop_at_zero)
-          and (@referee.game.tally.stop_at_zero or gain == scoring.face_value(sheet, podium))
+        gain == scoring.due_gain(tally.sheets, number, podium, tally.stop_at_zero)
+          and (tally.stop_at_zero or gain == scoring.face_value(sheet, podium))
       }
   }
 

@@ -278,6 +278,10 @@ pub fn undo_is_exact(edit referee: Referee, ruling: Command, at: Int, steps: [St
 
 // Whatever follows an early press, its podium isn't eligible until the whole lockout has passed,
 // even if the next press is measured 150 ns late.
+//
+// The studio's `a_lockout_is_served_in_full` and `the_log_is_fair` don't cover this. They're about
+// presses that were logged, and take each turn's word for how the board stood. This goes by the
+// real board and lockouts, so it would also catch a referee that noted the wrong board in a turn.
 pub fn lockout_is_served(edit referee: Referee, early: Press, steps: [Step], next: Press) -> Bool {
   proved require fairness.is_early(early, referee.game.board, referee.grace)
   require next.podium == early.podium, next.at - 150 < early.at + referee.lockout

@@ -136,16 +136,14 @@ pub proof fn a_score_is_the_sum_of_its_gains(
   records: List<Record>,
   podium: Podium,
 ) {
+  spec tally = studio.referee.game.tally
+
   require every index, record in records { studio.record(index + 1) == record }
-  require records.size == studio.referee.game.tally.sheets.size,
-    podium < studio.referee.game.tally.scores.size
+  require records.size == tally.sheets.size, podium < tally.scores.size
 
-  claim studio.referee.game.tally.scores[podium]
-    == records.sum(record => record.gains.get(podium) else 0)
+  claim tally.scores[podium] == records.sum(record => record.gains.get(podium) else 0)
 
-  gains_add_up(
-    studio.referee.game.tally.sheets, records, podium, studio.referee.game.tally.stop_at_zero,
-  )
+  gains_add_up(tally.sheets, records, podium, tally.stop_at_zero)
 }
 
 // A record's gains follow from how the answers now stand, up to its own. Only a wrong answer that
@@ -158,26 +156,23 @@ pub proof fn a_gain_is_as_if_ruled_at_the_time(
 ) {
   require studio.record(number) == record, podium < record.gains.size
 
-  spec sheet = studio.referee.game.tally.sheets[number - 1]
-  spec stop_at_zero = studio.referee.game.tally.stop_at_zero
-  spec had = scoring.due_score(studio.referee.game.tally.sheets[..number - 1], podium, stop_at_zero)
+  spec tally = studio.referee.game.tally
+  spec sheet = tally.sheets[number - 1]
 
-  claim record.gains[podium] == scoring.due_gain(sheet, podium, had, stop_at_zero)
+  claim record.gains[podium] == scoring.due_gain(tally.sheets, number, podium, tally.stop_at_zero)
   claim if record.status is not :standing { record.gains[podium] == 0 }
   claim record.gains[podium] == scoring.face_value(sheet, podium)
-    or (stop_at_zero and scoring.counts_as_wrong(sheet, podium))
+    or (tally.stop_at_zero and scoring.counts_as_wrong(sheet, podium))
 }
 
 pub proof fn nobody_has_points_that_no_answer_earned(studio: Studio, podium: Podium) {
-  require podium < studio.referee.game.tally.scores.size
+  spec tally = studio.referee.game.tally
 
-  claim studio.referee.game.tally.scores[podium]
-    <= scoring.points_won(studio.referee.game.tally.sheets, podium)
+  require podium < tally.scores.size
 
-  referee = studio.referee
-  scoring.a_score_is_at_most_the_points_won(
-    referee.game.tally.sheets, podium, referee.game.tally.stop_at_zero,
-  )
+  claim tally.scores[podium] <= scoring.points_won(tally.sheets, podium)
+
+  scoring.a_score_is_at_most_the_points_won(tally.sheets, podium, tally.stop_at_zero)
 }
 
 // The rest of this file is steps toward those laws.
@@ -218,9 +213,8 @@ proof fn a_logged_press_was_caught(studio: Studio, press: Press) {
 proof fn gains_add_up(asked: [sheets.Sheet], found: [Record], podium: Podium, stop_at_zero: Bool) {
   require found.size == asked.size
   require every index, record in found {
-    had = scoring.due_score(asked[..index], podium, stop_at_zero)
     record.gains.get(podium) is some(gain)
-      and gain == scoring.due_gain(asked[index], podium, had, stop_at_zero)
+      and gain == scoring.due_gain(asked, index + 1, podium, stop_at_zero)
   }
 
   claim scoring.due_score(asked, podium, stop_at_zero)

@@ -1,4 +1,4 @@
-// What the scores have to be. Only proofs use this, and it shares no logic with the sheets.
+// What the scores have to be. Only proofs use this, and it shares no logic with the tally.
 import ../wire/podium { Podium }
 import ./board { Board }
 import ./host { Question }
@@ -11,11 +11,17 @@ pub spec fn due_score(sheets: [Sheet], podium: Int, stop_at_zero: Bool) -> Int {
 
   last = sheets.last() else return 0
   had = due_score(sheets[..sheets.size - 1], podium, stop_at_zero)
-  had + due_gain(last, podium, had, stop_at_zero)
+  had + gain_from(last, podium, had, stop_at_zero)
+}
+
+// What the question with this number adds to that score.
+pub spec fn due_gain(sheets: [Sheet], number: Int, podium: Int, stop_at_zero: Bool) -> Int {
+  sheet = sheets.get(number - 1) else return 0
+  gain_from(sheet, podium, due_score(sheets[..number - 1], podium, stop_at_zero), stop_at_zero)
 }
 
 // What a question adds to the score of a podium that had this much before it.
-pub spec fn due_gain(sheet: Sheet, podium: Int, had: Int, stop_at_zero: Bool) -> Int {
+pub spec fn gain_from(sheet: Sheet, podium: Int, had: Int, stop_at_zero: Bool) -> Int {
   value = face_value(sheet, podium)
   if stop_at_zero and value < 0 { -min(-value, had) } else { value }
 }

@@ -39,7 +39,7 @@ fn add_sheet(edit scores: [Int], sheet: Sheet, stop_at_zero: Bool) {
   claim every podium, score in scores {
     had = (old scores)[podium]
     if had >= 0 or not stop_at_zero {
-      score == had + scoring.due_gain(sheet, podium, had, stop_at_zero)
+      score == had + scoring.gain_from(sheet, podium, had, stop_at_zero)
     }
   }
 
@@ -54,8 +54,7 @@ pub fn Tally.gains(self, number: Int) -> List<Int> {
   require 1 <= number <= @sheets.size
 
   claim result.size == @scores.size and every podium, gain in result {
-    had = scoring.due_score(@sheets[..number - 1], podium, @stop_at_zero)
-    gain == scoring.due_gain(@sheets[number - 1], podium, had, @stop_at_zero)
+    gain == scoring.due_gain(@sheets, number, podium, @stop_at_zero)
   }
 
   // Earlier questions only matter if scores stop at zero.

@@ -2,6 +2,20 @@
 //
 // The desk sends one clock down the chain, and each podium counts its ticks. So the counters never
 // drift apart, but each runs behind the desk's by the delay of the cable that leads to it.
+//
+// Throughout the package, claims and spec functions spell out their numbers on purpose. If they
+// used the code's constants, a slip in one would change what's proved to match. The numbers are:
+//
+//   100        A tick of the chain's clock.
+//   50         Half a tick, which is how finely an echo measures a delay.
+//   150        The timing uncertainty, which is those two together.
+//   300        The tie window, which is twice the uncertainty.
+//   450        A real lead that never ties: the tie window and the uncertainty.
+//   550        The settle time's margin: the tie window, the uncertainty and a tick for the echo.
+//   1600       The time to shift out one podium's 16 bits, at a tick each.
+//   1_000_000  The time from one scan to the next.
+//   625        How many podiums' bits fit in that time.
+//   32_768     How many stamps a 15-bit counter has.
 
 pub const microsecond = 1000
 pub const millisecond = 1000 * microsecond
