@@ -64,19 +64,19 @@ fn Game.ask(edit self, question: Question) fails Refusal {
 fn Game.choose(edit self, podium: Podium, now: Int) fails Refusal {
   before = @board
   @board.choose(podium)
-  @history.save(before, @tally, @board.number, now)
+  @history.save(before, @tally.snapshot(@board.number), now)
 }
 
 fn Game.scrap(edit self, now: Int) fails Refusal {
   before = @board
   @board.scrap(now)
-  @history.save(before, @tally, @board.number, now)
+  @history.save(before, @tally.snapshot(@board.number), now)
 }
 
 fn Game.rule_on_answer(edit self, is_correct: Bool, now: Int) fails Refusal {
   before = @board
   podium = @board.end_answer(is_correct, now)
-  @history.save(before, @tally, @board.number, now)
+  @history.save(before, @tally.snapshot(@board.number), now)
   @tally.add_answer(@board.number, Answer { podium, is_correct })
 }
 
@@ -89,12 +89,12 @@ fn Game.hear_appeal(edit self, number: Int, appeal: Appeal, now: Int) -> Size fa
   if @board.phase is not :idle { fail :out_of_turn }
   if not 1 <= number <= @tally.sheets.size { fail :not_open_to_appeal }
 
-  var sheet = copy @tally.sheets[number - 1]
-  sheet.amend(appeal)
+  snapshot = @tally.amend(number, appeal)
+  @history.save(@board, snapshot, now)
+  if number == @board.number {
+    @board.answered_wrong = @tally.sheets[number - 1].answered_wrong()
+  }
 
-  @history.save(@board, @tally, number, now)
-  if number == @board.number { @board.answered_wrong = sheet.answered_wrong() }
-  @tally.replace_sheet(number, sheet)
   number
 }
 

@@ -35,11 +35,11 @@ pub spec fn History.leads_to(self, tally: Tally) -> Bool {
 
 pub fn History.new() -> History { History {} }
 
-// Saves the board and the tally from just before a ruling on this question.
-pub fn History.save(edit self, take board: Board, tally: Tally, number: Size, now: Int) {
-  proved require @leads_to(tally), scoring.is_current(board, tally.sheets)
+// Saves the board and the tally's snapshot from just before a ruling.
+pub fn History.save(edit self, take board: Board, take snapshot: Snapshot, now: Int) {
+  proved require @leads_to(snapshot.whole), scoring.is_current(board, snapshot.whole.sheets)
 
-  @checkpoints.push(Checkpoint { at: now, board, snapshot: tally.snapshot(number) })
+  @checkpoints.push(Checkpoint { at: now, board, snapshot })
 }
 
 // Takes back the latest ruling, and returns the number of the question that it was on.

@@ -1,7 +1,7 @@
 // Keeps the scores. This is the only running code that knows what an answer gains or costs.
-import ./host { Question }
+import ./host { Question, Refusal }
 import ./scoring
-import ./sheet { Answer, Sheet }
+import ./sheet { Answer, Appeal, Sheet }
 
 pub type Tally {
   pub readonly stop_at_zero: Bool,
@@ -89,18 +89,21 @@ pub fn Tally.add_answer(edit self, number: Size, answer: Answer) {
   proof scoring.a_new_answer_counts_last(old @sheets, @sheets, number, answer, @stop_at_zero)
 }
 
-// Puts an appealed question's new sheet in place of its old one.
-pub fn Tally.replace_sheet(edit self, number: Size, take amended: Sheet) {
-  original = replace(edit @sheets[number - 1], amended)
+// Amends a question's sheet and the scores, and returns a snapshot of how they were.
+pub fn Tally.amend(edit self, number: Size, appeal: Appeal) -> Snapshot fails Refusal {
+  before = @snapshot(number)
+  @sheets[number - 1].amend(appeal)
   if @stop_at_zero {
     // Any later wrong answer may now cost more or less, so the whole show is added up again.
     @scores = add_up(@sheets, @scores.size, @stop_at_zero)
   } else {
     // That would be right here too, but no other question's gains can change, and this is quicker.
-    for podium, value in face_values(original, @scores.size) { @scores[podium] -= value }
+    for podium, value in face_values(before.sheet, @scores.size) { @scores[podium] -= value }
     add_sheet(edit @scores, @sheets[number - 1], @stop_at_zero)
     proof scoring.one_sheet_moves_a_score_by_its_stake(old @sheets, @sheets, number, false)
   }
+
+  before
 }
 
 // As much of a tally as a ruling on one question can change.
