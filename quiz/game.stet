@@ -81,6 +81,12 @@ fn Game.rule_on_answer(edit self, is_correct: Bool, now: Int) fails Refusal {
 }
 
 fn Game.hear_appeal(edit self, number: Int, appeal: Appeal, now: Int) -> Size fails Refusal {
+  // These spare the referee's laws a long search through the tally.
+  claim succeeds
+    == (old @board.phase is :idle
+      and (old @tally.sheets).get(number - 1) is some(sheet)
+      and scoring.is_open_to(sheet, appeal))
+  claim @board == Board { ..old @board, answered_wrong: @board.answered_wrong }
   claim @tally.sheets.size == old @tally.sheets.size and every index, sheet in @tally.sheets {
     before = (old @tally.sheets)[index]
     sheet.stakes == before.stakes and (index == number - 1 or identical(sheet, before))

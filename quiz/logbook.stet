@@ -28,6 +28,9 @@ pub type Logbook {
 pub fn Logbook.new() -> Logbook { Logbook {} }
 
 pub fn Logbook.add(edit self, take entry: Entry, board: Board, locked_until: [Int?]) {
+  claim @entries == old @entries + [entry]
+  claim identical(@turns, old @turns + [Turn { entry, board, locked_until }])
+
   if entry.event is :obeyed(command, _) and (command is :open or board.is_counting_down(entry.at)) {
     @openings.add(@entries.size)
   }

@@ -2,7 +2,7 @@
 import ../wire/podium { Podium }
 import ./board { Board }
 import ./host { Question }
-import ./sheet { Answer, Sheet }
+import ./sheet { Answer, Appeal, Sheet }
 
 // What a podium would have if each answer that now counts had been ruled that way at the time. A
 // sheet doesn't say when it was appealed, so that can make no difference.
@@ -102,6 +102,14 @@ pub spec fn can_answer(sheets: [Sheet], number: Int, podium: Podium) -> Bool {
     and sheets.get(number - 1) is some(sheet)
     and sheet.status is :standing
     and every given in sheet.answers { not given.is_correct and given.podium != podium }
+}
+
+// Whether the question still stands, and has any answer that the appeal would overturn.
+pub spec fn is_open_to(sheet: Sheet, appeal: Appeal) -> Bool {
+  sheet.status is :standing
+    and if appeal is :allow(podium) | :disallow(podium) {
+      sheet.answers.has(Answer { podium, is_correct: appeal is :disallow(_) })
+    }
 }
 
 // Whether the earlier sheets are unchanged, apart from this question's.

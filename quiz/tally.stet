@@ -43,7 +43,14 @@ fn add_sheet(edit scores: [Int], sheet: Sheet, stop_at_zero: Bool) {
     }
   }
 
-  for answer in sheet.answers_that_count() {
+  for index, answer in sheet.answers_that_count() {
+    // The prover can find this for itself, but only by a long search.
+    invariant every podium, score in scores {
+      had = (old scores)[podium]
+      sum = had + scoring.worth(sheet.answers[..index], sheet.stakes, podium)
+      if not stop_at_zero { score == sum } else if had >= 0 { score == max(sum, 0) }
+    }
+
     scores[answer.podium] = score_after(scores[answer.podium], answer, sheet.stakes, stop_at_zero)
   }
 }
