@@ -35,10 +35,13 @@ None.
 - Scrapping a question keeps the penalties that were given in it, and its record says standing.
 - An undo drops any buzz since its ruling. If the buzzers were open at the ruling, they reopen at once.
 - An answer that doesn't count, because an earlier one is now correct, can still be appealed.
-- An appeal during a question is refused as out of turn, whatever question it names.
+- An appeal during a question is refused as out of turn, whatever question it names. Any other that's refused is not open to appeal.
 - An obeyed appeal is a ruling, even if it changes no score. It sounds only `appeal`, and its undo sounds nothing.
+- At a reopening, the `open` cue sounds after any `wrong` cue.
+- With `stop_at_zero` on, a wrong answer that costs less, or nothing, is still wrong in every other way, and the log's ask gives the whole penalty.
 
 ### Records
+- A command logs each score that it changed once, and no other.
 - An obeyed appeal, its undo and their scores are in the record of the question appealed. Any other entry, even a refused appeal, is in that of the question that's current just after it.
 - Before the first ask, the current question is 0, which has no record.
 - After 10,000 questions, a ruling, an appeal, an undo or reading a record still takes well under a frame.
