@@ -55,6 +55,21 @@ fn add_sheet(edit scores: [Int], sheet: Sheet, stop_at_zero: Bool) {
   }
 }
 
+// This is the reverse of `add_sheet`, if scores don't stop at zero.
+fn take_back_sheet(edit scores: [Int], sheet: Sheet) {
+  claim every podium, score in scores {
+    score == (old scores)[podium] - scoring.face_value(sheet, podium)
+  }
+
+  for index, answer in sheet.answers_that_count() {
+    invariant every podium, score in scores {
+      score == (old scores)[podium] - scoring.worth(sheet.answers[..index], sheet.stakes, podium)
+    }
+
+    scores[answer.podium] -= score_after(0, answer, sheet.stakes, stop_at_zero: false)
+  }
+}
+
 // What a question now adds to each podium's score. That's never stored, since an appeal on an
 // earlier question could leave it out of date.
 pub fn Tally.gains(self, number: Int) -> List<Int> {
@@ -65,23 +80,15 @@ pub fn Tally.gains(self, number: Int) -> List<Int> {
   }
 
   // Earlier questions only matter if scores stop at zero.
-  if not @stop_at_zero { return face_values(@sheets[number - 1], @scores.size) }
+  if not @stop_at_zero {
+    return add_up(@sheets[number - 1..number], @scores.size, false)
+  }
 
   before = add_up(@sheets[..number - 1], @scores.size, @stop_at_zero)
   var gains = copy before
   add_sheet(edit gains, @sheets[number - 1], @stop_at_zero)
   for podium, had in before { gains[podium] -= had }
   gains
-}
-
-// What a question adds to each podium's score if nothing is forgiven.
-fn face_values(sheet: Sheet, podium_count: Size) -> List<Int> {
-  claim result.size == podium_count
-  claim every podium, value in result { value == scoring.face_value(sheet, podium) }
-
-  var values = List.filled(podium_count, 0)
-  add_sheet(edit values, sheet, stop_at_zero: false)
-  values
 }
 
 pub fn Tally.add_question(edit self, stakes: Question) { @sheets.push(Sheet(stakes)) }
@@ -105,7 +112,7 @@ pub fn Tally.amend(edit self, number: Size, appeal: Appeal) -> Snapshot fails Re
     @scores = add_up(@sheets, @scores.size, @stop_at_zero)
   } else {
     // That would be right here too, but no other question's gains can change, and this is quicker.
-    for podium, value in face_values(before.sheet, @scores.size) { @scores[podium] -= value }
+    take_back_sheet(edit @scores, before.sheet)
     add_sheet(edit @scores, @sheets[number - 1], @stop_at_zero)
     proof scoring.one_sheet_moves_a_score_by_its_stake(old @sheets, @sheets, number, false)
   }
